@@ -1,0 +1,14 @@
+# Notes
+
+## Open questions
+- **What are pieces even in?** The spec says "even pieces of work". We take the work to be the caller's comparisons, so pieces yield the same number of pairs, give or take one. That costs a counting pass when they're cut.
+- **Does a rule that skips or subdivides a group still own its pairs?** We say no. A rule produces only the pairs that it would yield alone, so a later rule may yield the others.
+- **May an item have several values for one key,** such as two phone numbers that match crosswise? We say no: a key has one value or none.
+
+## What must always hold
+1. No pair appears twice, in either order.
+2. No item is paired with itself.
+3. Every pair that some rule produces is yielded, under the first such rule, and no other pair is.
+4. The pieces together yield exactly the pairs of a single run, in any order of execution, and wherever they're stopped and resumed.
+5. A group that's skipped for its size is always reported.
+6. Memory grows with the items and the rules, and never with the pairs.
