@@ -1,0 +1,33 @@
+// The form that every rule is reduced to.
+//
+// A layout puts items in a line, and gives each a span, which starts at its own place and covers
+// the later places that it's paired with. So the pairs can be listed by walking the line, and two
+// items are a pair exactly when their spans overlap. That test is what lets a later rule pass over
+// a pair without remembering it.
+
+// An item that isn't in the line has an empty span at 0, which overlaps nothing.
+pub data Span { start: Size = 0, end: Size = 0 }
+
+// `line` has the item at each place, and `spans` has each item's span.
+pub type Layout { pub readonly line: List<Size>, pub readonly spans: List<Span> }
+
+pub fn Layout.new(item_count: Size) -> Layout {
+  Layout { line: [], spans: List.filled(item_count, Span {}) }
+}
+
+// Adds items that aren't in the line yet, and pairs each of them with all the others.
+pub fn Layout.add(edit self, items: [Size]) {
+  end = @line.size + items.size
+  for item in items {
+    @spans[item] = Span { start: @line.size, end }
+    @line.push(item)
+  }
+}
+
+// Whether this layout pairs two different items.
+pub fn Layout.joins(self, a: Size, b: Size) -> Bool {
+  @spans[a].start < @spans[b].end and @spans[b].start < @spans[a].end
+}
+
+// The place just after the last partner of the item at `place`.
+pub fn Layout.reach(self, place: Size) -> Size { @spans[@line[place]].end }

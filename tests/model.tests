@@ -1,0 +1,43 @@
+// A slow, plain version of the spec, which looks at every two items. Only `plan_for` calls the
+// package.
+import pairs { Grouping, Pair, Plan, Rule }
+
+// With so few values, generated items often share one.
+pub type Value = Int where 0 <= it <= 2
+pub type Field = Int where 0 <= it <= 2
+pub data Item { fields: [Value?; 3] }
+pub type Items = List<Item> where it.size <= 24
+
+pub type ModelRule = same_key(Field)
+pub type ModelRules = List<ModelRule> where it.size <= 5
+
+pub fn plan_for(items: [Item], rules: [ModelRule]) -> Plan {
+  Plan.new(items.size, rules.map(rule => match rule {
+    :same_key(field) => Rule.same_key(grouping(items, field))
+  }))
+}
+
+fn grouping(items: [Item], field: Field) -> Grouping {
+  Grouping.by(items, item => item.fields[field])
+}
+
+pub fn expected_pairs(items: [Item], rules: [ModelRule]) -> List<Pair> {
+  var found = List<Pair>()
+  for first in 0..items.size {
+    for second in first + 1..items.size {
+      if rules.find_where(each => produces(items, each, first, second)) is some(rule) {
+        found.push(Pair { first, second, rule })
+      }
+    }
+  }
+
+  found
+}
+
+fn produces(items: [Item], rule: ModelRule, a: Int, b: Int) -> Bool {
+  match rule {
+    :same_key(field) => items[a].fields[field] is some(key) and items[b].fields[field] == key
+  }
+}
+
+pub fn in_order(found: [Pair]) -> List<Pair> { found.sorted_by(pair => (pair.first, pair.second)) }
