@@ -15,11 +15,11 @@ pub fn Layout.new(item_count: Size) -> Layout {
   Layout { line: [], spans: List.filled(item_count, Span {}) }
 }
 
-// Adds items that aren't in the line yet, and pairs each of them with all the others.
-pub fn Layout.add(edit self, items: [Size]) {
-  end = @line.size + items.size
-  for item in items {
-    @spans[item] = Span { start: @line.size, end }
+// Adds items that aren't in the line yet, and pairs those that fit in a window of this size. A
+// group is a window that's as wide as its items.
+pub fn Layout.add(edit self, items: [Size], window: Int) {
+  for at, item in items {
+    @spans[item] = Span { start: @line.size, end: @line.size + min(window, items.size - at) }
     @line.push(item)
   }
 }

@@ -5,12 +5,15 @@ pub module
 
 import ./grouping
 import ./layout { Layout }
+import ./order
 import ./rule
 import ./walk { Position }
 
 pub type Grouping = grouping.Grouping
+pub type Order = order.Order
 pub type Pair = walk.Pair
 pub type Rule = rule.Rule
+pub type WindowSize = rule.WindowSize
 
 // The pairs that some rules produce. It holds neither the items nor the pairs, and never changes.
 pub type Plan { layouts: List<Layout> }

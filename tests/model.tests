@@ -1,6 +1,6 @@
 // A slow, plain version of the spec, which looks at every two items. Only `plan_for` calls the
 // package.
-import pairs { Grouping, Pair, Plan, Rule }
+import pairs { Grouping, Order, Pair, Plan, Rule }
 
 // With so few values, generated items often share one.
 pub type Value = Int where 0 <= it <= 2
@@ -8,12 +8,14 @@ pub type Field = Int where 0 <= it <= 2
 pub data Item { fields: [Value?; 3] }
 pub type Items = List<Item> where it.size <= 24
 
-pub type ModelRule = same_key(Field)
+pub type Width = Int where 2 <= it <= 6
+pub type ModelRule = same_key(Field) | window(Field, Width)
 pub type ModelRules = List<ModelRule> where it.size <= 5
 
 pub fn plan_for(items: [Item], rules: [ModelRule]) -> Plan {
   Plan.new(items.size, rules.map(rule => match rule {
     :same_key(field) => Rule.same_key(grouping(items, field))
+    :window(field, size) => Rule.window(Order.by(items, item => item.fields[field]), size)
   }))
 }
 
@@ -37,7 +39,20 @@ pub fn expected_pairs(items: [Item], rules: [ModelRule]) -> List<Pair> {
 fn produces(items: [Item], rule: ModelRule, a: Int, b: Int) -> Bool {
   match rule {
     :same_key(field) => items[a].fields[field] is some(key) and items[b].fields[field] == key
+    :window(field, size) =>
+      rank(items, field, a) is some(x) and rank(items, field, b) is some(y) and (x - y).abs() < size
   }
+}
+
+// How many items sort before this one, if it has the field.
+fn rank(items: [Item], field: Field, item: Int) -> Int? {
+  key = try items[item].fields[field]
+  var before = 0
+  for other in 0..items.size {
+    if items[other].fields[field] is some(value) and (value, other) < (key, item) { before += 1 }
+  }
+
+  before
 }
 
 pub fn in_order(found: [Pair]) -> List<Pair> { found.sorted_by(pair => (pair.first, pair.second)) }

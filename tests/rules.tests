@@ -1,4 +1,4 @@
-import pairs { Grouping, Pair, Plan, Rule }
+import pairs { Grouping, Order, Pair, Plan, Rule }
 import ./model { Items, ModelRules }
 
 test "a run yields the model's pairs, each once" (items: Items, rules: ModelRules) {
@@ -44,4 +44,27 @@ data NotANumber {}
 
 test "a key's failure reaches the caller" {
   expect Grouping.by(["1", "x"], text => text.to_int() else fail NotANumber {}) fails NotANumber {}
+}
+
+fn window(words: [Str], size: pairs.WindowSize) -> Rule {
+  Rule.window(Order.by(words, word => if word == "_" { none } else { word }), size)
+}
+
+test "a window pairs neighbors in the sort" {
+  words = ["d", "b", "a", "c"]
+  expect listed(Plan.new(4, [window(words, 2)])) == "1-2/0 1-3/0 0-3/0"
+  expect listed(Plan.new(4, [window(words, 3)])) == "1-2/0 2-3/0 1-3/0 0-1/0 0-3/0"
+}
+
+test "ties keep the list's order, and an item without a key takes no room in the window" {
+  expect listed(Plan.new(4, [window(["a", "_", "a", "a"], 2)])) == "0-2/0 2-3/0"
+}
+
+test "a window may be wider than the list" {
+  expect listed(Plan.new(3, [window(["a", "b", "c"], Int.max_value())])) == "0-1/0 0-2/0 1-2/0"
+}
+
+test "a key that's NaN sorts last, and doesn't upset the others" {
+  order = Order.by([2.0, 0.0 / 0.0, 1.0, 3.0], number => number)
+  expect listed(Plan.new(4, [Rule.window(order, 2)])) == "0-2/0 0-3/0 1-3/0"
 }

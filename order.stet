@@ -1,0 +1,17 @@
+// The items' sorted order, reduced to indexes so that the rest of the package needn't know the type
+// of the key.
+
+// Says where items fall in a sort. `sorted` has the index of each item that has a key.
+pub type Order { internal readonly item_count: Size, internal readonly sorted: List<Size> }
+
+// Sorts the items by a key, which is computed once for each. Items that tie stay in the order of
+// the list. Return none for an item that has no key, and it's left out of the order.
+pub fn Order.by<T, K: Ordered + Copy, E>(items: [T], key: fn(T) -> K? fails E) -> Order fails E {
+  var keyed = List<(K, Size)>()
+  for index, item in items {
+    if key(item) is some(value) { keyed.push((value, index)) }
+  }
+
+  keyed.sort_by(entry => entry.0)
+  Order { item_count: items.size, sorted: keyed.map(entry => entry.1) }
+}
