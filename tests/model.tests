@@ -1,6 +1,6 @@
-// A slow, plain version of the spec, which looks at every two items. Only `plan_for` calls the
+// A slow, plain version of the spec, which looks at every two items. Only `real_rules` calls the
 // package.
-import pairs { Grouping, Order, Pair, Plan, Rule }
+import pairs { Grouping, Order, OversizedGroup, Pair, Rule }
 
 // With so few values, generated items often share one.
 pub type Value = Int where 0 <= it <= 2
@@ -9,14 +9,16 @@ pub data Item { fields: [Value?; 3] }
 pub type Items = List<Item> where it.size <= 24
 
 pub type Width = Int where 2 <= it <= 6
-pub type ModelRule = same_key(Field) | window(Field, Width)
+pub type Limit = Int where 1 <= it <= 5
+pub type ModelRule = same_key(Field) | limited(Field, Limit) | window(Field, Width)
 pub type ModelRules = List<ModelRule> where it.size <= 5
 
-pub fn plan_for(items: [Item], rules: [ModelRule]) -> Plan {
-  Plan.new(items.size, rules.map(rule => match rule {
+pub fn real_rules(items: [Item], rules: [ModelRule]) -> List<Rule> {
+  rules.map(rule => match rule {
     :same_key(field) => Rule.same_key(grouping(items, field))
+    :limited(field, limit) => Rule.same_key_up_to(grouping(items, field), limit)
     :window(field, size) => Rule.window(Order.by(items, item => item.fields[field]), size)
-  }))
+  })
 }
 
 fn grouping(items: [Item], field: Field) -> Grouping {
@@ -39,9 +41,36 @@ pub fn expected_pairs(items: [Item], rules: [ModelRule]) -> List<Pair> {
 fn produces(items: [Item], rule: ModelRule, a: Int, b: Int) -> Bool {
   match rule {
     :same_key(field) => items[a].fields[field] is some(key) and items[b].fields[field] == key
+    :limited(field, limit) => {
+      group = group_of(items, field, a)
+      group.size <= limit and group.has(b)
+    }
     :window(field, size) =>
       rank(items, field, a) is some(x) and rank(items, field, b) is some(y) and (x - y).abs() < size
   }
+}
+
+// The skipped groups, by rule and then by their first item.
+pub fn expected_skipped(items: [Item], rules: [ModelRule]) -> List<OversizedGroup> {
+  var skipped = List<OversizedGroup>()
+  for index, rule in rules {
+    :limited(field, limit) = rule else continue
+    for item in 0..items.size {
+      group = group_of(items, field, item)
+      if group.size > limit {
+        skipped.push_unique(OversizedGroup { rule: index, items: group })
+      }
+    }
+  }
+
+  skipped
+}
+
+// The items that end up in a group with this one, including itself.
+fn group_of(items: [Item], field: Field, item: Int) -> List<Size> {
+  key = items[item].fields[field] else return []
+  everything = List<Size>.filled_by(items.size, other => other)
+  everything.filter(other => items[other].fields[field] == key)
 }
 
 // How many items sort before this one, if it has the field.

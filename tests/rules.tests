@@ -1,9 +1,22 @@
-import pairs { Grouping, Order, Pair, Plan, Rule }
+import pairs { Grouping, Order, Oversized, OversizedGroup, Pair, Plan, Rule }
 import ./model { Items, ModelRules }
 
 test "a run yields the model's pairs, each once" (items: Items, rules: ModelRules) {
-  found = model.plan_for(items, rules).pairs().list()
-  expect model.in_order(found) == model.expected_pairs(items, rules)
+  (plan, _) = Plan.skipping_oversized(items.size, model.real_rules(items, rules))
+  expect model.in_order(plan.pairs().list()) == model.expected_pairs(items, rules)
+}
+
+test "the model's skipped groups are reported, each once" (items: Items, rules: ModelRules) {
+  real = model.real_rules(items, rules)
+  (_, groups) = Plan.skipping_oversized(items.size, real)
+  expect groups.sorted_by(group => (group.rule, group.items[0]))
+    == model.expected_skipped(items, rules)
+
+  if groups.is_empty() {
+    expect Plan.new(items.size, real) succeeds
+  } else {
+    expect Plan.new(items.size, real) fails Oversized { groups: refused } and refused == groups
+  }
 }
 
 fn listed(plan: Plan) -> Text {
@@ -67,4 +80,23 @@ test "a window may be wider than the list" {
 test "a key that's NaN sorts last, and doesn't upset the others" {
   order = Order.by([2.0, 0.0 / 0.0, 1.0, 3.0], number => number)
   expect listed(Plan.new(4, [Rule.window(order, 2)])) == "0-2/0 0-3/0 1-3/0"
+}
+
+test "a group at the limit is paired, and one over it is reported" {
+  words = ["a", "b", "a", "b", "b"]
+  (plan, skipped) = Plan.skipping_oversized(5, [Rule.same_key_up_to(letter(words, 0), 2)])
+  expect listed(plan) == "0-2/0"
+  expect skipped == [OversizedGroup { rule: 0, items: [1, 3, 4] }]
+}
+
+test "a later rule yields a pair that an earlier one skipped" {
+  words = ["ax", "ax", "ay"]
+  rules = [Rule.same_key_up_to(letter(words, 0), 2), Rule.same_key(letter(words, 1))]
+  expect listed(Plan.skipping_oversized(3, rules).0) == "0-1/1"
+}
+
+test "a refusal names the limit and the largest group" {
+  words = ["a", "a", "b", "b", "b"]
+  expect Plan.new(5, [window(words, 2), Rule.same_key_up_to(letter(words, 0), 1)]) fails e
+    and "{e}" == "max_group is exceeded by 2 groups, and the largest has 3 items, under rule 1"
 }
