@@ -29,8 +29,8 @@ internal fn Grouping.items_with_key(self) -> List<Size> {
   items
 }
 
-// Returns the groups of two or more of these items that have the same key. Each group keeps its
-// items in the order given.
+// Returns the groups of two or more of these items that have the same key, or that all lack one.
+// Each group keeps its items in the order given.
 internal fn Grouping.divide(self, take items: List<Size>) -> List<List<Size>> {
   items.sort_by_int(item => @numbers[item] else -1)
   var groups = List<List<Size>>()

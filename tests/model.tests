@@ -10,13 +10,15 @@ pub type Items = List<Item> where it.size <= 24
 
 pub type Width = Int where 2 <= it <= 6
 pub type Limit = Int where 1 <= it <= 5
-pub type ModelRule = same_key(Field) | limited(Field, Limit) | window(Field, Width)
+pub type Fields = List<Field> where it.size <= 3
+pub type ModelRule = same_key(Field) | limited(Field, Limit, Fields) | window(Field, Width)
 pub type ModelRules = List<ModelRule> where it.size <= 5
 
 pub fn real_rules(items: [Item], rules: [ModelRule]) -> List<Rule> {
   rules.map(rule => match rule {
     :same_key(field) => Rule.same_key(grouping(items, field))
-    :limited(field, limit) => Rule.same_key_up_to(grouping(items, field), limit)
+    :limited(field, limit, further) =>
+      Rule.same_key_up_to(grouping(items, field), limit, further.map(next => grouping(items, next)))
     :window(field, size) => Rule.window(Order.by(items, item => item.fields[field]), size)
   })
 }
@@ -41,8 +43,8 @@ pub fn expected_pairs(items: [Item], rules: [ModelRule]) -> List<Pair> {
 fn produces(items: [Item], rule: ModelRule, a: Int, b: Int) -> Bool {
   match rule {
     :same_key(field) => items[a].fields[field] is some(key) and items[b].fields[field] == key
-    :limited(field, limit) => {
-      group = group_of(items, field, a)
+    :limited(field, limit, further) => {
+      group = group_of(items, field, limit, further, a)
       group.size <= limit and group.has(b)
     }
     :window(field, size) =>
@@ -54,9 +56,9 @@ fn produces(items: [Item], rule: ModelRule, a: Int, b: Int) -> Bool {
 pub fn expected_skipped(items: [Item], rules: [ModelRule]) -> List<OversizedGroup> {
   var skipped = List<OversizedGroup>()
   for index, rule in rules {
-    :limited(field, limit) = rule else continue
+    :limited(field, limit, further) = rule else continue
     for item in 0..items.size {
-      group = group_of(items, field, item)
+      group = group_of(items, field, limit, further, item)
       if group.size > limit {
         skipped.push_unique(OversizedGroup { rule: index, items: group })
       }
@@ -67,10 +69,17 @@ pub fn expected_skipped(items: [Item], rules: [ModelRule]) -> List<OversizedGrou
 }
 
 // The items that end up in a group with this one, including itself.
-fn group_of(items: [Item], field: Field, item: Int) -> List<Size> {
+fn group_of(items: [Item], field: Field, limit: Int, further: [Field], item: Int) -> List<Size> {
   key = items[item].fields[field] else return []
   everything = List<Size>.filled_by(items.size, other => other)
-  everything.filter(other => items[other].fields[field] == key)
+  var group = everything.filter(other => items[other].fields[field] == key)
+  for next in further {
+    if group.size > limit {
+      group.retain(other => items[other].fields[next] == items[item].fields[next])
+    }
+  }
+
+  group
 }
 
 // How many items sort before this one, if it has the field.

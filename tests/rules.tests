@@ -100,3 +100,32 @@ test "a refusal names the limit and the largest group" {
   expect Plan.new(5, [window(words, 2), Rule.same_key_up_to(letter(words, 0), 1)]) fails e
     and "{e}" == "max_group is exceeded by 2 groups, and the largest has 3 items, under rule 1"
 }
+
+fn subdividing(words: [Str], max_group: pairs.GroupSize) -> Rule {
+  Rule.same_key_up_to(letter(words, 0), max_group, split_by: [letter(words, 1), letter(words, 2)])
+}
+
+test "only a group that's too large is subdivided, and only until it fits" {
+  words = ["axp", "ayq", "bxp", "bxq", "byp", "byp", "byq", "bzp"]
+  expect listed(Plan.new(8, [subdividing(words, 2)])) == "0-1/0 2-3/0 4-5/0"
+}
+
+test "a part that's still too large after the last key is reported" {
+  words = ["axp", "axq", "axp", "axp", "axq"]
+  (plan, skipped) = Plan.skipping_oversized(5, [subdividing(words, 2)])
+  expect listed(plan) == "1-4/0"
+  expect skipped == [OversizedGroup { rule: 0, items: [0, 2, 3] }]
+}
+
+test "items that lack a further key stay together, and aren't dropped" {
+  expect listed(Plan.new(3, [subdividing(["a__", "axp", "a__"], 2)])) == "0-2/0"
+
+  (_, skipped) = Plan.skipping_oversized(3, [subdividing(["a__", "a__", "a__"], 2)])
+  expect skipped == [OversizedGroup { rule: 0, items: [0, 1, 2] }]
+}
+
+test "a later rule yields a pair that subdividing parted" {
+  words = ["axp", "ayp", "ayq"]
+  plan = Plan.new(3, [subdividing(words, 2), Rule.same_key(letter(words, 0))])
+  expect listed(plan) == "1-2/0 0-1/1 0-2/1"
+}
