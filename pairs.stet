@@ -3,6 +3,7 @@
 
 pub module
 
+import ./cuts
 import ./grouping
 import ./layout { Layout }
 import ./order
@@ -55,11 +56,40 @@ pub fn Plan.skipping_oversized(item_count: Size, rules: [Rule]) -> (Plan, List<O
 }
 
 // Returns a single run of all the pairs, rule by rule.
-pub fn Plan.pairs(self) -> Run { Run { layouts: @layouts, at: Position {} } }
+pub fn Plan.pairs(self) -> Run { @run(Piece { from: Position {}, to: walk.end_of(@layouts) }) }
 
-// An iterator over pairs.
-pub type Run { layouts: [Layout], at: Position }
+// Returns how many pairs a single run yields. It's quicker than the run, and uses every core.
+pub fn Plan.count(self) -> Int {
+  var total = 0
+  for index in 0..@layouts.size { total += walk.row_sizes(@layouts, index).sum() }
+  total
+}
+
+// A stretch of a plan's pairs.
+pub type Piece { from: Position, to: Position }
+Piece is Equal
+
+pub type PieceCount = Size where it >= 1
+
+// Cuts the pairs into exactly `count` pieces, whose numbers of pairs differ by at most one. It
+// takes about as long as counting them.
+pub fn Plan.pieces(self, count: PieceCount) -> List<Piece> {
+  bounds = cuts.even_cuts(@layouts, count)
+  List.filled_by(count, index => Piece { from: bounds[index], to: bounds[index + 1] })
+}
+
+// Returns a run of one piece's pairs. Runs share nothing that changes, so any number can go at
+// once.
+pub fn Plan.run(self, piece: Piece) -> Run {
+  from self
+
+  Run { layouts: @layouts, rest: piece }
+}
+
+// An iterator over pairs. `rest` is the piece that it has yet to yield, which a later run can
+// resume. It's unique, since a loop over a copy would leave `rest` behind, and repeat pairs.
+pub unique type Run { layouts: [Layout], pub readonly rest: Piece }
 
 pub Run is Iterator {
-  fn next(edit self) -> Pair? { walk.next_pair(@layouts, edit @at) }
+  fn next(edit self) -> Pair? { walk.next_pair(@layouts, edit @rest.from, @rest.to) }
 }

@@ -1,16 +1,22 @@
 // Walks the layouts' pairs in a fixed order, and passes over those that an earlier layout has.
+import parallel
 import ./layout { Layout }
 
 // Two items, by their indexes in the caller's list, and the index of the first rule that pairs
 // them. `first` is less than `second`.
 pub data Pair { first: Size, second: Size, rule: Size }
 
-// A point in the walk: the places `row` and `column` in the line of one rule's layout.
+// A point in the walk: the places `row` and `column` in the line of one rule's layout. Any three
+// numbers make a position, and most positions have no pair.
 pub data Position { rule: Size = 0, row: Size = 0, column: Size = 0 }
+Position is Ordered
 
-// Returns the first pair at or after `at`, and moves `at` just past it.
-pub fn next_pair(layouts: [Layout], edit at: Position) -> Pair? {
-  while at.rule < layouts.size {
+// A position that comes after every pair.
+pub fn end_of(layouts: [Layout]) -> Position { Position { rule: layouts.size } }
+
+// Returns the first pair that's at or after `at` and before `stop`, and moves `at` just past it.
+pub fn next_pair(layouts: [Layout], edit at: Position, stop: Position) -> Pair? {
+  while at < stop and at.rule < layouts.size {
     layout = layouts[at.rule]
     if at.row >= layout.line.size {
       at = Position { rule: at.rule + 1 }
@@ -18,7 +24,9 @@ pub fn next_pair(layouts: [Layout], edit at: Position) -> Pair? {
     }
 
     a = layout.line[at.row]
-    for column in max(at.column, at.row + 1)..layout.reach(at.row) {
+    reach = layout.reach(at.row)
+    end = if at.rule == stop.rule and at.row == stop.row { min(reach, stop.column) } else { reach }
+    for column in max(at.column, at.row + 1)..end {
       b = layout.line[column]
       if is_new(layouts[..at.rule], a, b) {
         at.column = column + 1
@@ -30,6 +38,17 @@ pub fn next_pair(layouts: [Layout], edit at: Position) -> Pair? {
   }
 
   none
+}
+
+// Returns how many pairs the walk finds in each row of one rule.
+pub fn row_sizes(layouts: [Layout], rule: Size) -> List<Int> {
+  layout = layouts[rule]
+  earlier = layouts[..rule]
+  parallel.filled_by(layout.line.size, row => {
+    a = layout.line[row]
+    partners = layout.line[row + 1..layout.reach(row)]
+    if earlier.is_empty() { partners.size } else { partners.count(b => is_new(earlier, a, b)) }
+  })
 }
 
 fn is_new(earlier: [Layout], a: Size, b: Size) -> Bool {

@@ -1,0 +1,67 @@
+import pairs { Grouping, Order, Pair, Plan, Rule }
+import parallel
+import random
+import ./model { Item, Items, ModelRule, ModelRules }
+
+type Count = Int where 1 <= it <= 40
+
+fn plan_for(items: [Item], rules: [ModelRule]) -> Plan {
+  Plan.skipping_oversized(items.size, model.real_rules(items, rules)).0
+}
+
+test "the pieces, end to end, are a single run" (items: Items, rules: ModelRules, count: Count) {
+  plan = plan_for(items, rules)
+  expect plan.pieces(count).flat_map(piece => plan.run(piece).list()) == plan.pairs().list()
+}
+
+test "the pieces are even" (items: Items, rules: ModelRules, count: Count) {
+  plan = plan_for(items, rules)
+  sizes = plan.pieces(count).map(piece => plan.run(piece).count())
+  expect sizes.size == count
+  expect (try sizes.max()) - (try sizes.min()) <= 1
+  expect plan.count() == model.expected_pairs(items, rules).size
+}
+
+test "pieces can stop and resume in any order" (
+  items: Items,
+  rules: ModelRules,
+  count: Count,
+  seed: u64,
+) {
+  plan = plan_for(items, rules)
+  var rng = random.new(seed), waiting = plan.pieces(count), found = List<Pair>()
+  while not waiting.is_empty() {
+    var run = plan.run(waiting.swap_remove(rng.below(waiting.size))), is_finished = false
+    for _ in 0..rng.below(4) {
+      if run.next() is some(pair) { found.push(pair) } else { is_finished = true }
+    }
+
+    if is_finished { expect plan.run(run.rest).count() == 0 } else { waiting.push(run.rest) }
+  }
+
+  expect model.in_order(found) == model.expected_pairs(items, rules)
+}
+
+// Items that all have one key, under a window and then under two rules that have every pair.
+fn crowded_plan(size: Size) -> Plan {
+  numbers = List.filled_by(size, index => index)
+  everyone = Rule.same_key(Grouping.by(numbers, _ => true))
+  Plan.new(size, [Rule.window(Order.by(numbers, number => -number), 20), everyone, everyone])
+}
+
+test "one large group is cut evenly, even where earlier rules have taken its pairs" {
+  plan = crowded_plan(100)
+  expect plan.pieces(4).map(piece => plan.run(piece).count()) == [1238, 1238, 1237, 1237]
+}
+
+test "pieces beyond the number of pairs are empty" {
+  plan = crowded_plan(each(0..4))
+  sizes = plan.pieces(5).map(piece => plan.run(piece).count())
+  expect sizes == List.filled_by(5, index => Int(index < plan.count()))
+}
+
+test "pieces run at the same time on one plan" {
+  plan = crowded_plan(200)
+  found = parallel.map(plan.pieces(16), piece => plan.run(piece).list()).flatten()
+  expect found == plan.pairs().list() and Set.of(found).size == 200 * 199 / 2
+}
