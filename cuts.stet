@@ -11,11 +11,11 @@ pub fn even_cuts(layouts: [Layout], count: Size) -> List<Position> {
   end = walk.end_of(layouts)
 
   // Only a row that has a cut in it is walked, and only as far as its last cut.
-  var cuts: List<Position> = [Position {}], passed = 0
+  var cuts: List<Position> = [walk.start], passed = 0
   for rule, rows in sizes {
     for row, size in rows {
       row_end = passed + size
-      var at = Position { rule, row }
+      var at = Position { rule, row, column: 0 }
       while cuts.size < count and pairs_before(cuts.size, count, total) < row_end {
         for _ in passed..pairs_before(cuts.size, count, total) {
           _ = walk.next_pair(layouts, edit at, end)

@@ -3,7 +3,10 @@
 
 pub module
 
+import bytes { Bytes }
+import json { Json }
 import ./cuts
+import ./fingerprint { Fingerprint }
 import ./grouping
 import ./layout { Layout }
 import ./order
@@ -19,7 +22,7 @@ pub type Rule = rule.Rule
 pub type WindowSize = rule.WindowSize
 
 // The pairs that some rules produce. It holds neither the items nor the pairs, and never changes.
-pub type Plan { layouts: List<Layout> }
+pub type Plan { layouts: List<Layout>, fingerprint: Fingerprint }
 
 // `Plan.new` would have had to skip these groups.
 pub data Oversized { groups: List<OversizedGroup> }
@@ -52,11 +55,16 @@ pub fn Plan.skipping_oversized(item_count: Size, rules: [Rule]) -> (Plan, List<O
     for items in take oversized { skipped.push(OversizedGroup { rule: index, items }) }
   }
 
-  (Plan { layouts }, skipped)
+  (Plan { fingerprint: fingerprint.of(layouts), layouts }, skipped)
 }
 
 // Returns a single run of all the pairs, rule by rule.
-pub fn Plan.pairs(self) -> Run { @run(Piece { from: Position {}, to: walk.end_of(@layouts) }) }
+pub fn Plan.pairs(self) -> Run {
+  Run {
+    layouts: @layouts,
+    rest: Piece { plan: @fingerprint, from: walk.start, to: walk.end_of(@layouts) },
+  }
+}
 
 // Returns how many pairs a single run yields. It's quicker than the run, and uses every core.
 pub fn Plan.count(self) -> Int {
@@ -65,9 +73,18 @@ pub fn Plan.count(self) -> Int {
   total
 }
 
-// A stretch of a plan's pairs.
-pub type Piece { from: Position, to: Position }
+// A stretch of a plan's pairs. It can be saved or sent, and then run on any plan that was made from
+// the same items, in the same order, by the same rules.
+pub type Piece { plan: Fingerprint, from: Position, to: Position }
 Piece is Equal
+pub Piece is Json, Bytes
+
+// The piece was cut from a plan with other pairs, so running it here would repeat or miss some.
+pub data WrongPlan {}
+
+WrongPlan is Shown {
+  fn text(self) -> Text { "the piece is from a plan with different items or rules" }
+}
 
 pub type PieceCount = Size where it >= 1
 
@@ -75,14 +92,19 @@ pub type PieceCount = Size where it >= 1
 // takes about as long as counting them.
 pub fn Plan.pieces(self, count: PieceCount) -> List<Piece> {
   bounds = cuts.even_cuts(@layouts, count)
-  List.filled_by(count, index => Piece { from: bounds[index], to: bounds[index + 1] })
+  List.filled_by(count, index => Piece {
+    plan: @fingerprint,
+    from: bounds[index],
+    to: bounds[index + 1],
+  })
 }
 
 // Returns a run of one piece's pairs. Runs share nothing that changes, so any number can go at
 // once.
-pub fn Plan.run(self, piece: Piece) -> Run {
+pub fn Plan.run(self, piece: Piece) -> Run fails WrongPlan {
   from self
 
+  if piece.plan != @fingerprint { fail WrongPlan {} }
   Run { layouts: @layouts, rest: piece }
 }
 

@@ -8,18 +8,21 @@ pub data Pair { first: Size, second: Size, rule: Size }
 
 // A point in the walk: the places `row` and `column` in the line of one rule's layout. Any three
 // numbers make a position, and most positions have no pair.
-pub data Position { rule: Size = 0, row: Size = 0, column: Size = 0 }
+// The fields have no defaults, so that a saved position that has lost one is refused.
+pub data Position { rule: Size, row: Size, column: Size }
 Position is Ordered
 
+pub const start = Position { rule: 0, row: 0, column: 0 }
+
 // A position that comes after every pair.
-pub fn end_of(layouts: [Layout]) -> Position { Position { rule: layouts.size } }
+pub fn end_of(layouts: [Layout]) -> Position { Position { rule: layouts.size, row: 0, column: 0 } }
 
 // Returns the first pair that's at or after `at` and before `stop`, and moves `at` just past it.
 pub fn next_pair(layouts: [Layout], edit at: Position, stop: Position) -> Pair? {
   while at < stop and at.rule < layouts.size {
     layout = layouts[at.rule]
     if at.row >= layout.line.size {
-      at = Position { rule: at.rule + 1 }
+      at = Position { rule: at.rule + 1, row: 0, column: 0 }
       continue
     }
 
@@ -34,7 +37,7 @@ pub fn next_pair(layouts: [Layout], edit at: Position, stop: Position) -> Pair? 
       }
     }
 
-    at = Position { rule: at.rule, row: at.row + 1 }
+    at = Position { rule: at.rule, row: at.row + 1, column: 0 }
   }
 
   none

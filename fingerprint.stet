@@ -1,0 +1,28 @@
+// A checksum of a plan, so that a saved piece isn't run on a plan whose pairs are different.
+import xxh { Xxh64 }
+import ./layout { Layout }
+
+// As bytes, it's a string in JSON, where a 64-bit number might be rounded on its way to a worker.
+pub type Fingerprint = [u8; 8]
+
+const chunk_size = 4096
+
+// Each row's item and reach are all that decide the pairs and their positions. Saved pieces hold
+// this value, so if the walk's order ever changes, it has to change too.
+pub fn of(layouts: [Layout]) -> Fingerprint {
+  var hash = Xxh64.new(), buffer = List<u8>()
+  for layout in layouts {
+    buffer.put_le64(u64(layout.line.size))
+    for row, item in layout.line {
+      buffer.put_le64(u64(item))
+      buffer.put_le64(u64(layout.reach(row)))
+      if buffer.size >= chunk_size {
+        hash.add(buffer)
+        buffer.clear()
+      }
+    }
+  }
+
+  hash.add(buffer)
+  hash.digest().be_bytes()
+}

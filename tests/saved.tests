@@ -1,0 +1,67 @@
+import bytes
+import json
+import pairs { Grouping, Order, Piece, Plan, Rule, WrongPlan }
+import ./model { Items, ModelRules }
+
+fn plan_of(words: [Str], window: pairs.WindowSize = 2) -> Plan {
+  Plan.new(words.size, [
+    Rule.same_key(Grouping.by(words, word => word.size)),
+    Rule.window(Order.by(words, word => word), window),
+  ])
+}
+
+const fruit = ["fig", "pear", "plum", "yam", "lime"]
+
+test "a saved piece runs on a plan that's made again" (items: Items, rules: ModelRules) {
+  (plan, _) = Plan.skipping_oversized(items.size, model.real_rules(items, rules))
+  (again, _) = Plan.skipping_oversized(items.size, model.real_rules(items, rules))
+  for piece in plan.pieces(3) {
+    expect bytes.try_decode<Piece>(bytes.encode(piece)) == piece
+    expect again.run(json.decode<Piece>(json.encode(piece))).list() == plan.run(piece).list()
+  }
+}
+
+// If this fails, the pieces that users have saved may no longer mean what they did.
+test "a piece's saved form stays the same" {
+  plan = plan_of(fruit)
+  saved = `{"plan":"9dGUT8BbrSo=","from":{"rule":0,"row":3,"column":0},`
+    + `"to":{"rule":2,"row":0,"column":0}}`
+  expect json.encode(plan.pieces(2)[1]) == saved
+  expect plan.run(json.decode<Piece>(saved)).map(pair => (pair.first, pair.second))
+    == [(2, 4), (0, 4), (2, 3)]
+}
+
+test "a piece is refused once the items or the rules have changed" {
+  piece = plan_of(fruit).pieces(2)[1]
+  expect plan_of(fruit, window: 3).run(piece) fails WrongPlan {}
+  expect plan_of(fruit.reversed()).run(piece) fails WrongPlan {}
+  expect plan_of(fruit[..4]).run(piece) fails WrongPlan {}
+  expect plan_of(["fig", "pear", "plum", "yam", "lemon"]).run(piece) fails WrongPlan {}
+  expect Plan.new(fruit.size, []).run(piece) fails WrongPlan {}
+}
+
+test "a change at the start of a large plan is noticed" {
+  var numbers = List.filled_by(2000, index => index)
+  piece = Plan.new(2000, [Rule.window(Order.by(numbers, number => number), 2)]).pieces(1)[0]
+  numbers.swap(0, 1)
+  changed = Plan.new(2000, [Rule.window(Order.by(numbers, number => number), 2)])
+  expect changed.run(piece) fails WrongPlan {}
+}
+
+test "a saved piece that has lost a field isn't read" {
+  saved = json.encode(plan_of(fruit).pieces(2)[1])
+  field = each("plan", "from", "to", "rule", "row", "column")
+  expect json.try_decode<Piece>(saved.replace(field, "other")) is none
+}
+
+type Bound { rule: Size, row: Size, column: Size }
+
+fn Bound.written(self) -> Text { `{"rule":` + "{@rule},\"row\":{@row},\"column\":{@column}}" }
+
+test "a piece with any bounds yields only the plan's pairs, each once" (from: Bound, to: Bound) {
+  plan = plan_of(fruit)
+  fingerprint = json.parse(json.encode(plan.pieces(1)[0])).at("plan").text()
+  saved = "\{\"plan\":\"{fingerprint}\",\"from\":{from.written()},\"to\":{to.written()}}"
+  found = plan.run(json.decode<Piece>(saved)).list()
+  expect Set.of(found).size == found.size and Set.of(plan.pairs().list()).has_all(Set.of(found))
+}
