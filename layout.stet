@@ -26,7 +26,8 @@ pub fn Layout.add(edit self, items: [Size], window: Int) {
 
 // Whether this layout pairs two different items.
 pub fn Layout.joins(self, a: Size, b: Size) -> Bool {
-  @spans[a].start < @spans[b].end and @spans[b].start < @spans[a].end
+  // Either half alone is a coin toss, so `and` would be a branch that's often mispredicted.
+  (@spans[a].start < @spans[b].end) & (@spans[b].start < @spans[a].end)
 }
 
 // The place just after the last partner of the item at `place`.

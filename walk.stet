@@ -18,7 +18,7 @@ pub const start = Position { rule: 0, row: 0, column: 0 }
 pub fn end_of(layouts: [Layout]) -> Position { Position { rule: layouts.size, row: 0, column: 0 } }
 
 // Returns the first pair that's at or after `at` and before `stop`, and moves `at` just past it.
-pub fn next_pair(layouts: [Layout], edit at: Position, stop: Position) -> Pair? {
+pub inline fn next_pair(layouts: [Layout], edit at: Position, stop: Position) -> Pair? {
   while at < stop and at.rule < layouts.size {
     layout = layouts[at.rule]
     if at.row >= layout.line.size {
