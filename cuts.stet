@@ -1,24 +1,36 @@
 // Finds where to cut the walk so that each piece has the same number of pairs.
 import ./layout { Layout }
-import ./walk { Position }
+import ./walk { Pair, Position }
 
 // Returns `count + 1` positions, from the walk's start to its end. The pieces lie between them.
 pub fn even_cuts(layouts: [Layout], count: Size) -> List<Position> {
   require count >= 1
+  claim result.size == count + 1
+    and result[0] == walk.start
+    and result[count] == walk.end_of(layouts)
+  claim ascends_to(result, walk.end_of(layouts))
 
   sizes = List.filled_by(layouts.size, rule => walk.row_sizes(layouts, rule))
   total = sizes.sum(rows => rows.sum())
-  end = walk.end_of(layouts)
 
   // Only a row that has a cut in it is walked, and only as far as its last cut.
   var cuts: List<Position> = [walk.start], passed = 0
   for rule, rows in sizes {
+    invariant ascends_to(cuts, Position { rule, row: 0, column: 0 })
+
     for row, size in rows {
+      invariant ascends_to(cuts, Position { rule, row, column: 0 })
+
       row_end = passed + size
+      next_row = Position { rule, row: row + 1, column: 0 }
       var at = Position { rule, row, column: 0 }
       while cuts.size < count and pairs_before(cuts.size, count, total) < row_end {
+        invariant ascends_to(cuts, at) and at <= next_row
+
         for _ in passed..pairs_before(cuts.size, count, total) {
-          _ = walk.next_pair(layouts, edit at, end)
+          invariant ascends_to(cuts, at) and at <= next_row
+
+          _ = walk.next_pair(layouts, edit at, next_row)
           passed += 1
         }
 
@@ -29,11 +41,28 @@ pub fn even_cuts(layouts: [Layout], count: Size) -> List<Position> {
     }
   }
 
-  cuts.grow_to(count + 1, end)
+  cuts.grow_to(count + 1, walk.end_of(layouts))
   cuts
 }
 
 // How many pairs the pieces before this one have. The earliest pieces get the pairs left over.
 fn pairs_before(piece: Int, count: Int, total: Int) -> Int {
   piece * (total / count) + min(piece, total % count)
+}
+
+// Whether the cuts are in order, and none comes after `last`.
+pub spec fn ascends_to(cuts: [Position], last: Position) -> Bool {
+  every i in 0..cuts.size {
+    cuts[i] <= last and every j in 0..i { cuts[j] <= cuts[i] }
+  }
+}
+
+// Whatever lies between the first cut and the last lies between two neighboring cuts.
+pub proof fn leave_no_gap(layouts: [Layout], cuts: [Position], last: Int, pair: Pair) {
+  require 0 <= last < cuts.size
+  claim if walk.lies_between(layouts, cuts[0], cuts[last], pair) {
+    any i in 0..last { walk.lies_between(layouts, cuts[i], cuts[i + 1], pair) }
+  }
+
+  if last > 0 { leave_no_gap(layouts, cuts, last - 1, pair) }
 }

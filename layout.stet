@@ -10,6 +10,12 @@ pub data Span { start: Size = 0, end: Size = 0 }
 
 // `line` has the item at each place, and `spans` has each item's span.
 pub type Layout { pub readonly line: List<Size>, pub readonly spans: List<Span> }
+  claim every place, item in @line {
+    item < @spans.size and @spans[item].start == place and place < @spans[item].end <= @line.size
+  }
+  claim every item, span in @spans {
+    span.end == 0 or (span.start < @line.size and @line[span.start] == item)
+  }
 
 pub fn Layout.new(item_count: Size) -> Layout {
   Layout { line: [], spans: List.filled(item_count, Span {}) }
@@ -18,7 +24,20 @@ pub fn Layout.new(item_count: Size) -> Layout {
 // Adds items that aren't in the line yet, and pairs those that fit in a window of this size. A
 // group is a window that's as wide as its items.
 pub fn Layout.add(edit self, items: [Size], window: Int) {
+  require window >= 1
+
+  spec end = @line.size + items.size
   for at, item in items {
+    invariant @line.size + items.size - at == end
+    invariant every place, placed in @line {
+      placed < @spans.size and @spans[placed].start == place and place < @spans[placed].end <= end
+    }
+
+    invariant every other, span in @spans {
+      span.end == 0 or (span.start < @line.size and @line[span.start] == other)
+    }
+
+    if @spans[item].end != 0 { panic("an item is in two groups of one rule") }
     @spans[item] = Span { start: @line.size, end: @line.size + min(window, items.size - at) }
     @line.push(item)
   }
@@ -26,9 +45,18 @@ pub fn Layout.add(edit self, items: [Size], window: Int) {
 
 // Whether this layout pairs two different items.
 pub fn Layout.joins(self, a: Size, b: Size) -> Bool {
+  claim result == @overlaps(a, b)
+
   // Either half alone is a coin toss, so `and` would be a branch that's often mispredicted.
   (@spans[a].start < @spans[b].end) & (@spans[b].start < @spans[a].end)
 }
 
 // The place just after the last partner of the item at `place`.
 pub fn Layout.reach(self, place: Size) -> Size { @spans[@line[place]].end }
+
+pub spec fn Layout.overlaps(self, a: Int, b: Int) -> Bool {
+  0 <= a < @spans.size
+    and 0 <= b < @spans.size
+    and @spans[a].start < @spans[b].end
+    and @spans[b].start < @spans[a].end
+}

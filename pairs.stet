@@ -60,6 +60,8 @@ pub fn Plan.skipping_oversized(item_count: Size, rules: [Rule]) -> (Plan, List<O
 
 // Returns a single run of all the pairs, rule by rule.
 pub fn Plan.pairs(self) -> Run {
+  claim every pair: Pair { result.has_left(pair) == @has(pair) }
+
   Run {
     layouts: @layouts,
     rest: Piece { plan: @fingerprint, from: walk.start, to: walk.end_of(@layouts) },
@@ -91,18 +93,42 @@ pub type PieceCount = Size where it >= 1
 // Cuts the pairs into exactly `count` pieces, whose numbers of pairs differ by at most one. It
 // takes about as long as counting them.
 pub fn Plan.pieces(self, count: PieceCount) -> List<Piece> {
+  claim result.size == count and every piece in result { @owns(piece) }
+
+  // Each of the plan's pairs is in one piece, and no pair is in two.
+  claim every pair: Pair {
+    @has(pair) == any piece in result { @has_in(piece, pair) }
+  }
+
+  claim every pair: Pair {
+    every i in 0..count {
+      every j in 0..i { not (@has_in(result[i], pair) and @has_in(result[j], pair)) }
+    }
+  }
+
   bounds = cuts.even_cuts(@layouts, count)
-  List.filled_by(count, index => Piece {
-    plan: @fingerprint,
-    from: bounds[index],
-    to: bounds[index + 1],
-  })
+  pieces =
+    List.filled_by(count, at => Piece { plan: @fingerprint, from: bounds[at], to: bounds[at + 1] })
+  prove every pair: Pair {
+    if @has(pair) {
+      any i in 0..count { @has_in(pieces[i], pair) }
+    }
+  } by {
+    cuts.leave_no_gap(@layouts, bounds, count, pair)
+  }
+
+  pieces
 }
 
 // Returns a run of one piece's pairs. Runs share nothing that changes, so any number can go at
 // once.
 pub fn Plan.run(self, piece: Piece) -> Run fails WrongPlan {
   from self
+  claim succeeds == @owns(piece)
+  claim if succeeds { result.is_of(self) and result.rest == piece }
+  claim if succeeds {
+    every pair: Pair { result.has_left(pair) == @has_in(piece, pair) }
+  }
 
   if piece.plan != @fingerprint { fail WrongPlan {} }
   Run { layouts: @layouts, rest: piece }
@@ -113,5 +139,36 @@ pub fn Plan.run(self, piece: Piece) -> Run fails WrongPlan {
 pub unique type Run { layouts: [Layout], pub readonly rest: Piece }
 
 pub Run is Iterator {
-  fn next(edit self) -> Pair? { walk.next_pair(@layouts, edit @rest.from, @rest.to) }
+  fn next(edit self) -> Pair? {
+    // The pair that's returned was left, and is the only one that no longer is.
+    claim every pair: Pair {
+      (old self).has_left(pair) == (result == pair or @has_left(pair))
+    }
+
+    claim if result is some(pair) { not @has_left(pair) }
+    claim if result is none {
+      every pair: Pair { not @has_left(pair) }
+    }
+
+    claim identical(@layouts, old @layouts) and @rest.plan == old @rest.plan
+
+    walk.next_pair(@layouts, edit @rest.from, @rest.to)
+  }
+}
+
+// The claims are written in terms of these definitions, which are never compiled.
+
+// Whether the pair is of two different items, and names the first rule that pairs them.
+pub spec fn Plan.has(self, pair: Pair) -> Bool { walk.is_candidate(@layouts, pair) }
+
+pub spec fn Plan.has_in(self, piece: Piece, pair: Pair) -> Bool {
+  walk.lies_between(@layouts, piece.from, piece.to, pair)
+}
+
+pub spec fn Plan.owns(self, piece: Piece) -> Bool { piece.plan == @fingerprint }
+
+pub spec fn Run.is_of(self, plan: Plan) -> Bool { identical(@layouts, plan.layouts) }
+
+pub spec fn Run.has_left(self, pair: Pair) -> Bool {
+  walk.lies_between(@layouts, @rest.from, @rest.to, pair)
 }

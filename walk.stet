@@ -17,9 +17,27 @@ pub const start = Position { rule: 0, row: 0, column: 0 }
 // A position that comes after every pair.
 pub fn end_of(layouts: [Layout]) -> Position { Position { rule: layouts.size, row: 0, column: 0 } }
 
-// Returns the first pair that's at or after `at` and before `stop`, and moves `at` just past it.
+// Returns the first pair that's at or after `at` and before `stop`, and moves `at` just past it. If
+// there's none, it moves `at` to `stop`.
 pub inline fn next_pair(layouts: [Layout], edit at: Position, stop: Position) -> Pair? {
+  claim every pair: Pair {
+    lies_between(layouts, old at, stop, pair)
+      == (result == pair or lies_between(layouts, at, stop, pair))
+  }
+
+  claim if result is some(pair) { not lies_between(layouts, at, stop, pair) }
+  claim if result is none {
+    every pair: Pair { not lies_between(layouts, at, stop, pair) }
+  }
+
+  claim if old at <= stop { old at <= at <= stop }
+
   while at < stop and at.rule < layouts.size {
+    invariant old at <= at
+    invariant every pair: Pair {
+      lies_between(layouts, old at, stop, pair) == lies_between(layouts, at, stop, pair)
+    }
+
     layout = layouts[at.rule]
     if at.row >= layout.line.size {
       at = Position { rule: at.rule + 1, row: 0, column: 0 }
@@ -30,6 +48,10 @@ pub inline fn next_pair(layouts: [Layout], edit at: Position, stop: Position) ->
     reach = layout.reach(at.row)
     end = if at.rule == stop.rule and at.row == stop.row { min(reach, stop.column) } else { reach }
     for column in max(at.column, at.row + 1)..end {
+      invariant every passed in max(at.column, at.row + 1)..column {
+        is_taken(layouts, at.rule, a, layout.line[passed])
+      }
+
       b = layout.line[column]
       if is_new(layouts[..at.rule], a, b) {
         at.column = column + 1
@@ -40,6 +62,7 @@ pub inline fn next_pair(layouts: [Layout], edit at: Position, stop: Position) ->
     at = Position { rule: at.rule, row: at.row + 1, column: 0 }
   }
 
+  at = stop
   none
 }
 
@@ -56,4 +79,26 @@ pub fn row_sizes(layouts: [Layout], rule: Size) -> List<Int> {
 
 fn is_new(earlier: [Layout], a: Size, b: Size) -> Bool {
   not earlier.any(layout => layout.joins(a, b))
+}
+
+// Whether a rule before this one pairs the two items.
+pub spec fn is_taken(layouts: [Layout], rule: Int, a: Int, b: Int) -> Bool {
+  any earlier in 0..min(rule, layouts.size) { layouts[earlier].overlaps(a, b) }
+}
+
+// Whether the pair is of two different items, and names the first rule that pairs them.
+pub spec fn is_candidate(layouts: [Layout], pair: Pair) -> Bool {
+  pair.first < pair.second
+    and pair.rule < layouts.size
+    and layouts[pair.rule].overlaps(pair.first, pair.second)
+    and not is_taken(layouts, pair.rule, pair.first, pair.second)
+}
+
+// Whether the pair is a candidate whose position is at or after `from`, and before `to`.
+pub spec fn lies_between(layouts: [Layout], from: Position, to: Position, pair: Pair) -> Bool {
+  if not is_candidate(layouts, pair) { return false }
+  a = layouts[pair.rule].spans[pair.first].start
+  b = layouts[pair.rule].spans[pair.second].start
+  position = Position { rule: pair.rule, row: min(a, b), column: max(a, b) }
+  from <= position < to
 }
