@@ -18,6 +18,8 @@ pub type Layout { pub readonly line: List<Size>, pub readonly spans: List<Span> 
   }
 
 pub fn Layout.new(item_count: Size) -> Layout {
+  claim every a: Size, b: Size { not result.overlaps(a, b) }
+
   Layout { line: [], spans: List.filled(item_count, Span {}) }
 }
 
@@ -25,10 +27,23 @@ pub fn Layout.new(item_count: Size) -> Layout {
 // group is a window that's as wide as its items.
 pub fn Layout.add(edit self, items: [Size], window: Int) {
   require window >= 1
+  claim every a: Size, b: Size {
+    @overlaps(a, b) == ((old self).overlaps(a, b) or share_window(items, window, a, b))
+  }
 
-  spec end = @line.size + items.size
+  spec start = @line.size
+  spec end = start + items.size
   for at, item in items {
-    invariant @line.size + items.size - at == end
+    invariant @line == old @line + items[..at] and @spans.size == old @spans.size
+    invariant every i in 0..at {
+      @spans[items[i]].start == start + i and @spans[items[i]].end == min(start + i + window, end)
+    }
+
+    invariant every other, span in @spans {
+      span == (old @spans)[other]
+        or ((old @spans)[other].end == 0 and span.start >= start and span.end > 0)
+    }
+
     invariant every place, placed in @line {
       placed < @spans.size and @spans[placed].start == place and place < @spans[placed].end <= end
     }
@@ -59,4 +74,13 @@ pub spec fn Layout.overlaps(self, a: Int, b: Int) -> Bool {
     and 0 <= b < @spans.size
     and @spans[a].start < @spans[b].end
     and @spans[b].start < @spans[a].end
+}
+
+// Whether a window of this size ever holds both items as it slides along the list.
+pub spec fn share_window(items: [Size], window: Int, a: Int, b: Int) -> Bool {
+  any i in 0..items.size {
+    any j in 0..items.size {
+      items[i] == a and items[j] == b and i - j < window and j - i < window
+    }
+  }
 }

@@ -7,8 +7,33 @@ pub type Order { internal readonly item_count: Size, internal readonly sorted: L
 // Sorts the items by a key, which is computed once for each. Items that tie stay in the order of
 // the list. Return none for an item that has no key, and it's left out of the order.
 pub fn Order.by<T, K: Ordered + Copy, E>(items: [T], key: fn(T) -> K? fails E) -> Order fails E {
+  claim if succeeds {
+    every index in 0..items.size { result.sorted.has(index) == (key(items[index]) is not none) }
+  }
+
+  claim if succeeds {
+    every i, later in result.sorted {
+      later < items.size and every earlier in result.sorted[..i] {
+        earlier < items.size
+          and key(items[earlier]) is some(a)
+          and key(items[later]) is some(b)
+          and (a < b or (a == b and earlier < later))
+      }
+    }
+  }
+
   var keyed = List<(K, Size)>()
   for index, item in items {
+    invariant every i, entry in keyed {
+      entry.1 < index
+        and key(items[entry.1]) == entry.0
+        and every j in 0..i { keyed[j].1 < entry.1 }
+    }
+
+    invariant every done in 0..index {
+      key(items[done]) is none or any entry in keyed { entry.1 == done }
+    }
+
     if key(item) is some(value) { keyed.push((value, index)) }
   }
 

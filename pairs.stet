@@ -22,7 +22,7 @@ pub type Rule = rule.Rule
 pub type WindowSize = rule.WindowSize
 
 // The pairs that some rules produce. It holds neither the items nor the pairs, and never changes.
-pub type Plan { layouts: List<Layout>, fingerprint: Fingerprint }
+pub type Plan { internal readonly layouts: List<Layout>, fingerprint: Fingerprint }
 
 // `Plan.new` would have had to skip these groups.
 pub data Oversized { groups: List<OversizedGroup> }
@@ -38,6 +38,11 @@ Oversized is Shown {
 // Makes a plan from rules that were all made from the same list of `item_count` items. It fails if
 // any group is too large for its rule, so that no pairs are lost unnoticed.
 pub fn Plan.new(item_count: Size, rules: [Rule]) -> Plan fails Oversized {
+  claim if succeeds { result.follows(rules, []) }
+  claim if fails Oversized { groups: refused } {
+    not refused.is_empty() and are_too_large(rules, refused)
+  }
+
   (plan, groups) = Plan.skipping_oversized(item_count, rules)
   if not groups.is_empty() { fail Oversized { groups } }
   plan
@@ -47,12 +52,19 @@ pub fn Plan.new(item_count: Size, rules: [Rule]) -> Plan fails Oversized {
 // rule may still pair their items.
 pub fn Plan.skipping_oversized(item_count: Size, rules: [Rule]) -> (Plan, List<OversizedGroup>) {
   require rules.all(each => each.is_for(item_count))
+  claim result.0.follows(rules, result.1)
 
   var layouts = List<Layout>(), skipped = List<OversizedGroup>()
   for index, each in rules {
+    invariant layouts.size == index
+    invariant every i in 0..index { rules[i].is_kept_by(layouts[i], i, skipped) }
+    invariant every group in skipped {
+      group.rule < index and rules[group.rule].is_too_large(group.items)
+    }
+
     (laid_out, oversized) = each.lay_out(item_count)
     layouts.push(laid_out)
-    for items in take oversized { skipped.push(OversizedGroup { rule: index, items }) }
+    skipped.append(oversized.map(items => OversizedGroup { rule: index, items }))
   }
 
   (Plan { fingerprint: fingerprint.of(layouts), layouts }, skipped)
@@ -163,6 +175,19 @@ pub spec fn Plan.has(self, pair: Pair) -> Bool { walk.is_candidate(@layouts, pai
 
 pub spec fn Plan.has_in(self, piece: Piece, pair: Pair) -> Bool {
   walk.lies_between(@layouts, piece.from, piece.to, pair)
+}
+
+// Whether the plan has the rules' pairs, apart from those in the skipped groups.
+pub spec fn Plan.follows(self, rules: [Rule], skipped: [OversizedGroup]) -> Bool {
+  @layouts.size == rules.size
+    and (every i in 0..rules.size { rules[i].is_kept_by(@layouts[i], i, skipped) })
+    and are_too_large(rules, skipped)
+}
+
+pub spec fn are_too_large(rules: [Rule], groups: [OversizedGroup]) -> Bool {
+  every group in groups {
+    group.rule < rules.size and rules[group.rule].is_too_large(group.items)
+  }
 }
 
 pub spec fn Plan.owns(self, piece: Piece) -> Bool { piece.plan == @fingerprint }

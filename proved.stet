@@ -1,6 +1,8 @@
 // The laws that take several calls to state. This file is only here for its proofs, and the
 // package's users can't import it.
-import ./pairs { Pair, Piece, PieceCount, Plan }
+import ./pairs { Grouping, Order, OversizedGroup, Pair, PieceCount, Plan, Rule }
+import ./rule { is_reported }
+import ./walk
 
 // A single run yields each of the plan's pairs once, and nothing else.
 pub fn single_run(plan: Plan) -> List<Pair> {
@@ -57,3 +59,26 @@ pub fn in_turns(plan: Plan, count: PieceCount, turns: [Size]) -> List<Pair>? {
 
   found
 }
+
+// A pair has what the rule that it names asks for.
+pub proof fn no_pair_is_invented(plan: Plan, rules: [Rule], skipped: [OversizedGroup], pair: Pair) {
+  require plan.follows(rules, skipped), plan.has(pair)
+  claim pair.rule < rules.size and rules[pair.rule].may_pair(pair.first, pair.second)
+}
+
+// Two items that a rule has to pair come under that rule or an earlier one, or else are both in a
+// group that was reported for it.
+pub proof fn no_pair_is_lost(plan: Plan, rules: [Rule], skipped: [OversizedGroup], pair: Pair) {
+  require plan.follows(rules, skipped), pair.first < pair.second, pair.rule < rules.size
+  require rules[pair.rule].must_pair(pair.first, pair.second)
+  claim is_reported(skipped, pair.rule, pair.first, pair.second)
+    or any earlier in 0..=pair.rule { plan.has(Pair { ..pair, rule: earlier }) }
+
+  walk.some_rule_is_first(plan.layouts, pair)
+}
+
+// A generic function's claims are proved for the types that something calls it with.
+pub fn group_by_number(items: [Int?]) -> Grouping { Grouping.by(items, item => item) }
+pub fn group_by_text(items: [Text?]) -> Grouping { Grouping.by(items, item => item) }
+pub fn sort_by_number(items: [Int?]) -> Order { Order.by(items, item => item) }
+pub fn sort_by_text(items: [Text?]) -> Order { Order.by(items, item => item) }

@@ -102,3 +102,20 @@ pub spec fn lies_between(layouts: [Layout], from: Position, to: Position, pair: 
   position = Position { rule: pair.rule, row: min(a, b), column: max(a, b) }
   from <= position < to
 }
+
+// If a rule pairs two items, then some rule is the first to.
+pub proof fn some_rule_is_first(layouts: [Layout], pair: Pair) {
+  require pair.first < pair.second, pair.rule < layouts.size
+  decreases pair.rule
+  claim if layouts[pair.rule].overlaps(pair.first, pair.second) {
+    any rule in 0..=pair.rule { is_candidate(layouts, Pair { ..pair, rule }) }
+  }
+
+  if layouts[..pair.rule].find_where(layout => layout.overlaps(pair.first, pair.second))
+      is some(rule) {
+    some_rule_is_first(layouts, Pair { ..pair, rule })
+  } else {
+    prove is_candidate(layouts, Pair { ..pair, rule: pair.rule })
+      == layouts[pair.rule].overlaps(pair.first, pair.second)
+  }
+}
