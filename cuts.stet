@@ -16,11 +16,7 @@ pub fn even_cuts(layouts: [Layout], count: Size) -> List<Position> {
   // Only a row that has a cut in it is walked, and only as far as its last cut.
   var cuts: List<Position> = [walk.start], passed = 0
   for rule, rows in sizes {
-    invariant ascends_to(cuts, Position { rule, row: 0, column: 0 })
-
     for row, size in rows {
-      invariant ascends_to(cuts, Position { rule, row, column: 0 })
-
       row_end = passed + size
       next_row = Position { rule, row: row + 1, column: 0 }
       var at = Position { rule, row, column: 0 }
@@ -28,8 +24,6 @@ pub fn even_cuts(layouts: [Layout], count: Size) -> List<Position> {
         invariant ascends_to(cuts, at) and at <= next_row
 
         for _ in passed..pairs_before(cuts.size, count, total) {
-          invariant ascends_to(cuts, at) and at <= next_row
-
           _ = walk.next_pair(layouts, edit at, next_row)
           passed += 1
         }

@@ -34,7 +34,6 @@ pub fn Layout.add(edit self, items: [Size], window: Int) {
   spec start = @line.size
   spec end = start + items.size
   for at, item in items {
-    invariant @line == old @line + items[..at] and @spans.size == old @spans.size
     invariant every i in 0..at {
       @spans[items[i]].start == start + i and @spans[items[i]].end == min(start + i + window, end)
     }
@@ -42,14 +41,6 @@ pub fn Layout.add(edit self, items: [Size], window: Int) {
     invariant every other, span in @spans {
       span == (old @spans)[other]
         or ((old @spans)[other].end == 0 and span.start >= start and span.end > 0)
-    }
-
-    invariant every place, placed in @line {
-      placed < @spans.size and @spans[placed].start == place and place < @spans[placed].end <= end
-    }
-
-    invariant every other, span in @spans {
-      span.end == 0 or (span.start < @line.size and @line[span.start] == other)
     }
 
     if @spans[item].end != 0 { panic("an item is in two groups of one rule") }

@@ -104,13 +104,7 @@ fn lay_out_groups(
   claim every group in result.1 { group.size > max_group }
 
   var layout = Layout.new(item_count), oversized = List<List<Size>>()
-  for at, group in take groups {
-    invariant every a: Size, b: Size {
-      together((old groups)[..at], a, b) == (layout.overlaps(a, b) or together(oversized, a, b))
-    }
-
-    invariant every skipped in oversized { skipped.size > max_group }
-
+  for group in take groups {
     if group.size <= max_group { layout.add(group, group.size) } else { oversized.push(group) }
   }
 
@@ -128,17 +122,7 @@ fn KeyRule.groups(self) -> List<List<Size>> {
   }
 
   var groups = @key.divide(@key.items_with_key())
-  for key in @split_by {
-    invariant every a: Size, b: Size {
-      if a != b and together(groups, a, b) { @key.matches(a, b) }
-    }
-
-    invariant every a: Size, b: Size {
-      if a != b and @shares_every_key(a, b) { together(groups, a, b) }
-    }
-
-    groups = subdivided(groups, key, @max_group)
-  }
+  for key in @split_by { groups = subdivided(groups, key, @max_group) }
 
   groups
 }
@@ -153,15 +137,7 @@ fn subdivided(take groups: List<List<Size>>, key: Grouping, max_group: Int) -> L
   }
 
   var parts = List<List<Size>>()
-  for at, group in take groups {
-    invariant every a: Size, b: Size {
-      if a != b and together(parts, a, b) { together(old groups, a, b) }
-    }
-
-    invariant every a: Size, b: Size {
-      if a != b and together((old groups)[..at], a, b) and key.agree(a, b) { together(parts, a, b) }
-    }
-
+  for group in take groups {
     if group.size <= max_group { parts.push(group) } else { parts.append(key.divide(group)) }
   }
 

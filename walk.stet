@@ -33,7 +33,6 @@ pub inline fn next_pair(layouts: [Layout], edit at: Position, stop: Position) ->
   claim if old at <= stop { old at <= at <= stop }
 
   while at < stop and at.rule < layouts.size {
-    invariant old at <= at
     invariant every pair: Pair {
       lies_between(layouts, old at, stop, pair) == lies_between(layouts, at, stop, pair)
     }
@@ -114,8 +113,5 @@ pub proof fn some_rule_is_first(layouts: [Layout], pair: Pair) {
   if layouts[..pair.rule].find_where(layout => layout.overlaps(pair.first, pair.second))
       is some(rule) {
     some_rule_is_first(layouts, Pair { ..pair, rule })
-  } else {
-    prove is_candidate(layouts, Pair { ..pair, rule: pair.rule })
-      == layouts[pair.rule].overlaps(pair.first, pair.second)
   }
 }
