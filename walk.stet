@@ -31,8 +31,10 @@ pub inline fn next_pair(layouts: [Layout], edit at: Position, stop: Position) ->
   }
 
   claim if old at <= stop { old at <= at <= stop }
+  claim terminates
 
   while at < stop and at.rule < layouts.size {
+    decreases (layouts.size - at.rule, max(layouts[at.rule].line.size - at.row, 0))
     invariant every pair: Pair {
       lies_between(layouts, old at, stop, pair) == lies_between(layouts, at, stop, pair)
     }
