@@ -1,5 +1,6 @@
 import pairs { Grouping, Order, Oversized, OversizedGroup, Pair, Plan, Rule }
-import ./model { Items, ModelRules }
+import random
+import ./model { Item, Items, ModelRule, ModelRules, Value }
 
 test "a run yields the model's pairs, each once" (items: Items, rules: ModelRules) {
   (plan, _) = Plan.skipping_oversized(items.size, model.real_rules(items, rules))
@@ -17,6 +18,28 @@ test "the model's skipped groups are reported, each once" (items: Items, rules: 
   } else {
     expect Plan.new(items.size, real) fails Oversized { groups: refused } and refused == groups
   }
+}
+
+fn random_value(edit rng: random.Rng) -> Value? { Value.of(rng.below(4)) }
+
+// Generated lists are mostly short, and seldom have a group that's subdivided twice.
+test "a longer list agrees with the model under every kind of rule" {
+  var rng = random.new(each(0..6))
+  items = List.filled_by(90, _ => Item {
+    fields: [random_value(edit rng), random_value(edit rng), random_value(edit rng)],
+  })
+
+  rules: List<ModelRule> = [
+    :limited(0, 2, [1, 2]),
+    :window(1, 4),
+    :limited(2, 5, [0, 1]),
+    :same_key(1),
+  ]
+  (plan, skipped) = Plan.skipping_oversized(items.size, model.real_rules(items, rules))
+  expect model.in_order(plan.pairs().list()) == model.expected_pairs(items, rules)
+  expect not skipped.is_empty()
+  expect skipped.sorted_by(group => (group.rule, group.items[0]))
+    == model.expected_skipped(items, rules)
 }
 
 fn listed(plan: Plan) -> Text {
