@@ -12,3 +12,12 @@
 4. The pieces together yield exactly the pairs of a single run, in any order of execution, and wherever they're stopped and resumed.
 5. A group that's skipped for its size is always reported.
 6. Memory grows with the items and the rules, and never with the pairs.
+
+## Other rules
+- Items that tie in a sort stay in the order of the list, so a window can part two items with the same sort key. A key that's NaN sorts last.
+- An item with no sort key takes no room in a window.
+- When a group is subdivided, the items that lack the further key make one part of their own.
+- An item that subdividing leaves alone isn't reported, since no group was skipped.
+- A reported group lists its items in ascending order.
+- A run goes rule by rule, and the same items and rules always give the same order.
+- If there are more pieces than pairs, the last pieces are empty.

@@ -1,2 +1,81 @@
 # pairs
-Lists the pairs of items that are worth comparing. SPEC.md says what it's for.
+Lists the pairs of items that are worth comparing, for a duplicate finder that can't afford to compare every two. You give it rules, each a shared key or a window in a sort. It yields each pair once, under the first rule that produces it, without remembering past pairs, and cuts the work into even pieces that can be saved and resumed.
+
+Add it to a program with `stet add DIR acme/pairs`, where DIR is this folder and `acme` is any scope you like. It needs no grants.
+
+```stet
+import acme/pairs { Grouping, Order, Plan, Rule }
+
+data Person { name: Text, town: Text, born: Int, email: Text? = none }
+
+fn main() {
+  people = [
+    Person { name: "Ann Lee", town: "York", born: 1980, email: "ann@example.com" },
+    Person { name: "Lee, Ann", town: "York", born: 1980, email: "ann@example.com" },
+    Person { name: "Bo Diaz", town: "York", born: 1975 },
+    Person { name: "Bo Dias", town: "Leeds", born: 1975 },
+  ]
+
+  email = Grouping.by(people, person => person.email)
+  town = Grouping.by(people, person => person.town)
+  born = Grouping.by(people, person => person.born)
+  name = Order.by(people, person => person.name)
+  plan = Plan.new(people.size, [
+    Rule.same_key(email),
+    Rule.same_key_up_to(town, 100, split_by: [born]),
+    Rule.window(name, 2),
+  ])
+
+  for pair in plan.pairs() {
+    Console.print("{people[pair.first].name} / {people[pair.second].name}, by rule {pair.rule}")
+  }
+}
+```
+
+A pair has the indexes of two items, the lower first, and the index of its rule. demo/main.stet goes on to report oversized groups, and to save and resume pieces.
+
+## Rules
+| Call | Pairs |
+|-|-|
+| `Rule.same_key(key)` | Every two items that have the same key. |
+| `Rule.same_key_up_to(key, max_group, split_by: […])` | The same, in groups of up to `max_group` items. A larger group is subdivided by each further key in turn, until its parts fit. A part that never fits is *oversized*. |
+| `Rule.window(order, size)` | Each item with the `size - 1` after it in the order. |
+
+`Grouping.by` and `Order.by` take a key of any type that can be hashed or sorted, such as a tuple. **Return none for a blank key,** and the rule leaves that item out. Otherwise all the blanks match each other.
+
+## Plans and pieces
+| Call | What it does |
+|-|-|
+| `Plan.new(item_count, rules)` | Makes a plan, or fails with `Oversized`, which lists every oversized group. |
+| `Plan.skipping_oversized(item_count, rules)` | Returns a plan that skips those groups, along with their list. |
+| `plan.pairs()` | Returns a run of all the pairs. A run is an iterator. |
+| `plan.count()` | Counts the pairs. |
+| `plan.pieces(count)` | Cuts them into `count` pieces, whose numbers of pairs differ by at most one. |
+| `plan.run(piece)` | Returns a run of one piece, or fails with `WrongPlan` if the piece is from a different plan. |
+| `run.rest` | Is the piece that the run has yet to yield. |
+
+To use every core, with a `score` of your own and `import parallel`:
+
+```stet
+scores = parallel.map(plan.pieces(64), piece => plan.run(piece).map(pair => score(pair)))
+```
+
+A piece is a few numbers, which `json.encode` or `bytes.encode` can save or send. Another process can run it once it has made the plan from the same items, in the same order, by the same rules. To stop partway, take pairs with `run.next()`, and save `run.rest` in the same write as their results. Whatever was yielded after the last save is yielded again when you resume from it.
+
+## Cost
+A plan takes about 24 bytes for each item and rule, however many pairs there are. Running, counting and cutting all take time for each pair that a rule produces, even if an earlier rule has it, so give a `max_group` to any key that could be very common.
+
+test/scale.stet times three rules. On four cores, ten million records took 5.5 s to plan and 1.5 s to cut, and their 661 million pairs took 7 s to list on one core, or 2 s as pieces. Memory peaked at 2.1 GB, including the records.
+
+## What's proved
+- No item is paired with itself, and no two items come up twice, in either order or under two rules.
+- A single run yields each of a plan's pairs exactly once. So do its pieces together, in any order, and wherever they stop and resume.
+- The items of a pair share the key, or the window, of the rule that it names.
+- If two items share a rule's window, or its key and all its further keys, they're yielded under that rule or an earlier one, or else they're both in a group that's reported. A reported group is larger than its rule allows.
+- `Grouping.by` matches equal keys, and `Order.by` sorts by key, for items that are optional Ints or Texts and are their own keys. Other keys are only tested.
+
+The proofs cover the calls that return. The laws that take several calls are in proved.stet.
+
+**Only tested,** mostly against a slow model that looks at every two items: that a group is subdivided just until it fits, exactly which items a reported group has, that pieces are even, that `count` is right, and that a saved piece reads back. Memory was measured by hand.
+
+**Checked on every call:** making a plan panics if a rule was made from a list of another size, or if a bug puts an item in two groups of one rule. A piece is matched to its plan by a 64-bit checksum of the plan's pairs. That catches accidents, but not forgery, or a change to the items that leaves the pairs as they were.

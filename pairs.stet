@@ -147,7 +147,7 @@ pub fn Plan.run(self, piece: Piece) -> Run fails WrongPlan {
 }
 
 // An iterator over pairs. `rest` is the piece that it has yet to yield, which a later run can
-// resume. It's unique, since a loop over a copy would leave `rest` behind, and repeat pairs.
+// resume. It's unique, since running a copy would leave `rest` behind, and repeat pairs.
 pub unique type Run { layouts: [Layout], pub readonly rest: Piece }
 
 pub Run is Iterator {

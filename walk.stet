@@ -7,8 +7,8 @@ import ./layout { Layout }
 pub data Pair { first: Size, second: Size, rule: Size }
 
 // A point in the walk: the places `row` and `column` in the line of one rule's layout. Any three
-// numbers make a position, and most positions have no pair.
-// The fields have no defaults, so that a saved position that has lost one is refused.
+// numbers make a position, and most positions have no pair. The fields have no defaults, so that a
+// saved position that has lost one is refused.
 pub data Position { rule: Size, row: Size, column: Size }
 Position is Ordered
 
