@@ -6,6 +6,7 @@ pub type Grouping { numbers: List<Size?> }
 // Groups the items by a key, which is computed once for each. Return none for an item that has no
 // key, or all the blank ones will match each other.
 pub fn Grouping.by<T, K: Key + Copy, E>(items: [T], key: fn(T) -> K? fails E) -> Grouping fails E {
+  claim if succeeds { result.item_count() == items.size }
   claim if succeeds {
     every a in 0..items.size {
       result.has_key(a) == (key(items[a]) is not none)

@@ -38,6 +38,7 @@ Oversized is Shown {
 // Makes a plan from rules that were all made from the same list of `item_count` items. It fails if
 // any group is too large for its rule, so that no pairs are lost unnoticed.
 pub fn Plan.new(item_count: Size, rules: [Rule]) -> Plan fails Oversized {
+  claim every each in rules { each.is_for(item_count) }  // Otherwise it panics.
   claim if succeeds { result.follows(rules, []) }
   claim if fails Oversized { groups: refused } {
     not refused.is_empty() and are_too_large(rules, refused)

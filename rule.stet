@@ -26,6 +26,7 @@ pub fn Rule.same_key(take key: Grouping) -> Rule {
   }
 
   claim every group: List<Size> { not result.is_too_large(group) }
+  claim every count: Size { result.is_for(count) == ((old key).item_count() == count) }
 
   Rule.same_key_up_to(key, Int.max_value())
 }
@@ -46,6 +47,11 @@ pub fn Rule.same_key_up_to(
   }
 
   claim every group: List<Size> { result.is_too_large(group) == (group.size > max_group) }
+  claim every count: Size {
+    result.is_for(count)
+      == ((old key).item_count() == count
+        and every next in old split_by { next.item_count() == count })
+  }
 
   Rule { kind: :same_key(KeyRule { key, max_group, split_by }) }
 }
@@ -57,6 +63,8 @@ pub fn Rule.window(take order: Order, size: WindowSize) -> Rule {
     result.may_pair(a, b) == share_window((old order).sorted, size, a, b)
       and result.must_pair(a, b) == result.may_pair(a, b)
   }
+
+  claim every count: Size { result.is_for(count) == ((old order).item_count == count) }
 
   Rule { kind: :window(order, size) }
 }

@@ -1,0 +1,52 @@
+// A rule that was made from another list would pair the wrong items, or quietly leave some out.
+import pairs { Grouping, Order, Plan, Rule }
+import runtime
+import sim
+import tasks
+
+const item_count = 4
+
+type Part = key | limited_key | first_further_key | last_further_key | order
+type Call = new | skipping_oversized
+
+// No item has a key, so a wrong size can't be caught by luck, as an index that's out of range.
+fn blanks(size: Size) -> List<Int?> { List.filled(size, none) }
+fn grouping(size: Size) -> Grouping { Grouping.by(blanks(size), item => item) }
+
+// A rule in which just this part was made from a list of `size` items.
+fn rule_with(part: Part, size: Size) -> Rule {
+  right = grouping(item_count)
+  match part {
+    :key => Rule.same_key(grouping(size))
+    :limited_key => Rule.same_key_up_to(grouping(size), 2, split_by: [right])
+    :first_further_key => Rule.same_key_up_to(right, 2, split_by: [grouping(size), right])
+    :last_further_key => Rule.same_key_up_to(right, 2, split_by: [right, grouping(size)])
+    :order => Rule.window(Order.by(blanks(size), item => item), 2)
+  }
+}
+
+// Makes a plan of three rules, with that rule at `place`.
+fn make_plan(call: Call, part: Part, size: Size, place: Size) {
+  var rules = [rule_with(:key, item_count), rule_with(:order, item_count)].list()
+  rules.insert(place, rule_with(part, size))
+  match call {
+    :new => _ = Plan.new(item_count, rules)
+    :skipping_oversized => _ = Plan.skipping_oversized(item_count, rules)
+  }
+}
+
+test "making a plan panics if any part of a rule is from a list of another size" {
+  (call, part, place) = (each(Call.all), each(Part.all), each(0..3))
+  size = each(0, item_count - 1, item_count + 1)
+  sim.allow_panics(1)
+  expect tasks.isolated(() => make_plan(call, part, size, place)) fails tasks.StopReport {
+    reason: :panic,
+    ..,
+  }
+
+  expect runtime.last_stop()?.kind == "Requires"
+}
+
+test "the same rules make a plan when the sizes agree" {
+  expect make_plan(each(Call.all), each(Part.all), item_count, each(0..3)) succeeds
+}
