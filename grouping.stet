@@ -43,9 +43,12 @@ internal fn Grouping.item_count(self) -> Size { @numbers.size }
 
 internal fn Grouping.items_with_key(self) -> List<Size> {
   claim every item: Size { result.has(item) == @has_key(item) }
+  claim ascends(result)
 
   var items = List<Size>()
   for item, number in @numbers {
+    invariant ascends(items) and every earlier in items { earlier < item }
+
     if number is not none { items.push(item) }
   }
 
@@ -61,7 +64,17 @@ internal fn Grouping.divide(self, take items: List<Size>) -> List<List<Size>> {
     }
   }
 
+  claim if ascends(old items) {
+    every group in result { @is_part_of(old items, group) }
+  }
+
   items.sort_by_int(item => @numbers[item] else -1)
+  prove every j in 0..items.size {
+    every i in 0..j {
+      if ascends(old items) and @agree(items[i], items[j]) { items[i] < items[j] }
+    }
+  }
+
   var groups = List<List<Size>>(), start = 0
   for at, item in items {
     invariant 0 <= start <= at
@@ -78,8 +91,18 @@ internal fn Grouping.divide(self, take items: List<Size>) -> List<List<Size>> {
       }
     }
 
+    invariant if ascends(old items) {
+      every group in groups { @is_part_of(old items, group) }
+    }
+
     end = at + 1
     if end < items.size and @numbers[items[end]] == @numbers[item] { continue }
+    prove every j in end..items.size { not @agree(items[start], items[j]) }
+    prove every b: Size {
+      items[start..end].has(b) == (items.has(b) and @agree(items[start], b))
+    }
+
+    prove if ascends(old items) { @is_part_of(old items, items[start..end]) }
     if end - start > 1 { groups.push(copy items[start..end]) }
     start = end
   }
@@ -96,6 +119,24 @@ pub spec fn Grouping.agree(self, a: Int, b: Int) -> Bool { @numbers.get(a) == @n
 
 pub spec fn Grouping.matches(self, a: Int, b: Int) -> Bool { @has_key(a) and @agree(a, b) }
 
+// How many items have this one's key, including itself.
+pub spec fn Grouping.group_size(self, item: Int) -> Int {
+  range_list(0, @item_count()).count(other => @matches(item, other))
+}
+
 pub spec fn together(groups: [List<Size>], a: Size, b: Size) -> Bool {
   any group in groups { group.has(a) and group.has(b) }
+}
+
+// Whether `part` lists, in ascending order, just those of the items that agree with its first.
+pub spec fn Grouping.is_part_of(self, items: [Size], part: [Size]) -> Bool {
+  part.size > 0 and ascends(part) and every item: Size {
+    part.has(item) == (items.has(item) and @agree(part[0], item))
+  }
+}
+
+pub spec fn ascends(items: [Size]) -> Bool {
+  every j in 0..items.size {
+    every i in 0..j { items[i] < items[j] }
+  }
 }

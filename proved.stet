@@ -77,6 +77,17 @@ pub proof fn no_pair_is_lost(plan: Plan, rules: [Rule], skipped: [OversizedGroup
   walk.some_rule_is_first(plan.layouts, pair)
 }
 
+// A plan has a pair exactly when its rule produces it and no earlier rule does. So a group that
+// fits its rule's limit is paired whole, whatever further keys the rule has.
+pub proof fn pairs_are_exact(plan: Plan, rules: [Rule], skipped: [OversizedGroup], pair: Pair) {
+  require plan.follows(rules, skipped)
+  claim plan.has(pair)
+    == (pair.first < pair.second
+      and pair.rule < rules.size
+      and rules[pair.rule].produces(pair.first, pair.second)
+      and every earlier in 0..pair.rule { not rules[earlier].produces(pair.first, pair.second) })
+}
+
 // A generic function's claims are proved for the types that something calls it with.
 pub fn group_by_number(items: [Int?]) -> Grouping { Grouping.by(items, item => item) }
 pub fn group_by_text(items: [Text?]) -> Grouping { Grouping.by(items, item => item) }

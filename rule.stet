@@ -1,5 +1,7 @@
 // The rules that a caller can ask for, and how each becomes a layout.
-import ./grouping { Grouping, together }
+part proofs/rule
+
+import ./grouping { Grouping, ascends, together }
 import ./layout { Layout, share_window }
 import ./order { Order }
 
@@ -23,6 +25,7 @@ pub fn Rule.same_key(take key: Grouping) -> Rule {
   claim every a: Size, b: Size {
     result.may_pair(a, b) == (old key).matches(a, b)
       and result.must_pair(a, b) == (old key).matches(a, b)
+      and result.produces(a, b) == (old key).matches(a, b)
   }
 
   claim every group: List<Size> { not result.is_too_large(group) }
@@ -46,6 +49,13 @@ pub fn Rule.same_key_up_to(
         == ((old key).matches(a, b) and every next in old split_by { next.agree(a, b) })
   }
 
+  // A group that fits is paired whole, whatever the further keys are.
+  claim every a: Size, b: Size {
+    if (old key).matches(a, b) and (old key).group_size(a) <= max_group { result.produces(a, b) }
+  }
+
+  spec asked = KeyRule { key: old key, max_group, split_by: old split_by }
+  claim every a: Size, b: Size { result.produces(a, b) == asked.produces(a, b) }
   claim every group: List<Size> { result.is_too_large(group) == (group.size > max_group) }
   claim every count: Size {
     result.is_for(count)
@@ -53,6 +63,7 @@ pub fn Rule.same_key_up_to(
         and every next in old split_by { next.item_count() == count })
   }
 
+  prove every a: Size { asked.group_size(0, a) == key.group_size(a) }
   Rule { kind: :same_key(KeyRule { key, max_group, split_by }) }
 }
 
@@ -62,6 +73,7 @@ pub fn Rule.window(take order: Order, size: WindowSize) -> Rule {
   claim every a: Size, b: Size {
     result.may_pair(a, b) == share_window((old order).sorted, size, a, b)
       and result.must_pair(a, b) == result.may_pair(a, b)
+      and result.produces(a, b) == result.may_pair(a, b)
   }
 
   claim every count: Size { result.is_for(count) == ((old order).item_count == count) }
@@ -80,6 +92,10 @@ pub fn Rule.is_for(self, item_count: Size) -> Bool {
 
 // Returns the rule's pairs as a layout, and the groups that were too large to go in it.
 internal fn Rule.lay_out(self, item_count: Size) -> (Layout, List<List<Size>>) {
+  claim every a: Size, b: Size {
+    if a != b { result.0.overlaps(a, b) == @produces(a, b) }
+  }
+
   claim every a: Size, b: Size {
     if a != b and result.0.overlaps(a, b) { @may_pair(a, b) }
   }
@@ -109,6 +125,10 @@ fn lay_out_groups(
     together(old groups, a, b) == (result.0.overlaps(a, b) or together(result.1, a, b))
   }
 
+  claim every a: Size, b: Size {
+    result.0.overlaps(a, b) == fit_together(old groups, max_group, a, b)
+  }
+
   claim every group in result.1 { group.size > max_group }
 
   var layout = Layout.new(item_count), oversized = List<List<Size>>()
@@ -129,9 +149,20 @@ fn KeyRule.groups(self) -> List<List<Size>> {
     if a != b and @shares_every_key(a, b) { together(result, a, b) }
   }
 
-  var groups = @key.divide(@key.items_with_key())
-  for key in @split_by { groups = subdivided(groups, key, @max_group) }
+  claim every a: Size, b: Size {
+    if a != b { fit_together(result, @max_group, a, b) == @produces(a, b) }
+  }
 
+  var groups = @key.divide(@key.items_with_key())
+  for depth, key in @split_by {
+    invariant @is_divided_to(depth, groups)
+
+    spec before = groups
+    groups = subdivided(groups, key, @max_group)
+    proof divides_further(self, depth, before, groups)
+  }
+
+  proof pairs_what_fits(self, groups)
   groups
 }
 
@@ -144,17 +175,54 @@ fn subdivided(take groups: List<List<Size>>, key: Grouping, max_group: Int) -> L
     if a != b and together(old groups, a, b) and key.agree(a, b) { together(result, a, b) }
   }
 
+  claim is_subdivision(old groups, key, max_group, result)
+
   var parts = List<List<Size>>()
-  for group in take groups {
+  for at, group in take groups {
+    invariant is_subdivision((old groups)[..at], key, max_group, parts)
+
     if group.size <= max_group { parts.push(group) } else { parts.append(key.divide(group)) }
   }
 
   parts
 }
 
-// The claims are written in terms of these definitions, which are never compiled. `may_pair` and
-// `must_pair` differ only for a rule that subdivides, where the answer depends on groups' sizes.
+// The claims are written in terms of these definitions, which are never compiled.
 
+// Whether the rule would pair two different items if it were the only rule.
+pub spec fn Rule.produces(self, a: Size, b: Size) -> Bool {
+  match @kind {
+    :same_key(rule) => rule.produces(a, b)
+    :window(order, size) => share_window(order.sorted, size, a, b)
+  }
+}
+
+// Two items are paired if some number of the further keys, even none, leaves them in a group that
+// fits.
+spec fn KeyRule.produces(self, a: Size, b: Size) -> Bool {
+  any depth in 0..=@split_by.size {
+    @shares_keys(depth, a, b) and @group_size(depth, a) <= @max_group
+  }
+}
+
+// Whether two items share the key, and the first `depth` of the further keys.
+spec fn KeyRule.shares_keys(self, depth: Int, a: Int, b: Int) -> Bool {
+  @key.matches(a, b) and every i in 0..min(depth, @split_by.size) { @split_by[i].agree(a, b) }
+}
+
+// How many items share those keys with this one, including itself.
+spec fn KeyRule.group_size(self, depth: Int, item: Int) -> Int {
+  range_list(0, @key.item_count()).count(other => @shares_keys(depth, item, other))
+}
+
+// Whether `group` lists, in ascending order, just the items that share those keys with its first.
+spec fn KeyRule.is_group(self, depth: Int, group: [Size]) -> Bool {
+  group.size > 0
+    and ascends(group)
+    and every item: Size { group.has(item) == @shares_keys(depth, group[0], item) }
+}
+
+// `may_pair` and `must_pair` are bounds on `produces` that don't depend on any group's size.
 pub spec fn Rule.may_pair(self, a: Size, b: Size) -> Bool {
   match @kind {
     :same_key(rule) => rule.key.matches(a, b)
@@ -170,8 +238,8 @@ pub spec fn Rule.must_pair(self, a: Size, b: Size) -> Bool {
   }
 }
 
-// Whether the layout has only pairs that this rule may make, and has all that it must, apart from
-// those in a group that's reported under its index.
+// Whether the layout has just the pairs that this rule produces. Those are all pairs that it may
+// make, and all that it must, apart from those in a group that's reported under its index.
 internal spec fn Rule.is_kept_by(
   self,
   layout: Layout,
@@ -180,7 +248,8 @@ internal spec fn Rule.is_kept_by(
 ) -> Bool {
   every a: Size, b: Size {
     if a != b {
-      (not layout.overlaps(a, b) or @may_pair(a, b))
+      layout.overlaps(a, b) == @produces(a, b)
+        and (not layout.overlaps(a, b) or @may_pair(a, b))
         and (not @must_pair(a, b) or layout.overlaps(a, b) or is_reported(skipped, index, a, b))
     }
   }
