@@ -41,7 +41,7 @@ pub fn Plan.new(item_count: Size, rules: [Rule]) -> Plan fails Oversized {
   claim every each in rules { each.is_for(item_count) }  // Otherwise it panics.
   claim if succeeds { result.follows(rules, []) }
   claim if fails Oversized { groups: refused } {
-    not refused.is_empty() and are_too_large(rules, refused)
+    not refused.is_empty() and are_too_large(rules, refused) and are_skipped_by(rules, refused)
   }
 
   (plan, groups) = Plan.skipping_oversized(item_count, rules)
@@ -62,6 +62,8 @@ pub fn Plan.skipping_oversized(item_count: Size, rules: [Rule]) -> (Plan, List<O
     invariant every group in skipped {
       group.rule < index and rules[group.rule].is_too_large(group.items)
     }
+
+    invariant are_skipped_by(rules[..index], skipped)
 
     (laid_out, oversized) = each.lay_out(item_count)
     layouts.push(laid_out)
@@ -183,6 +185,14 @@ pub spec fn Plan.follows(self, rules: [Rule], skipped: [OversizedGroup]) -> Bool
   @layouts.size == rules.size
     and (every i in 0..rules.size { rules[i].is_kept_by(@layouts[i], i, skipped) })
     and are_too_large(rules, skipped)
+    and are_skipped_by(rules, skipped)
+}
+
+// Whether these are all the groups that the rules skip, and no others.
+pub spec fn are_skipped_by(rules: [Rule], groups: [OversizedGroup]) -> Bool {
+  every group: OversizedGroup {
+    groups.has(group) == (group.rule < rules.size and rules[group.rule].skips(group.items))
+  }
 }
 
 pub spec fn are_too_large(rules: [Rule], groups: [OversizedGroup]) -> Bool {

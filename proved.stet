@@ -1,5 +1,6 @@
 // The laws that take several calls to state. This file is only here for its proofs, and the
 // package's users can't import it.
+import ./grouping { ascends }
 import ./pairs { Grouping, Order, OversizedGroup, Pair, PieceCount, Plan, Rule }
 import ./rule { is_reported }
 import ./walk
@@ -86,6 +87,20 @@ pub proof fn pairs_are_exact(plan: Plan, rules: [Rule], skipped: [OversizedGroup
       and pair.rule < rules.size
       and rules[pair.rule].produces(pair.first, pair.second)
       and every earlier in 0..pair.rule { not rules[earlier].produces(pair.first, pair.second) })
+}
+
+// A report holds no unrelated item and leaves out no related one, so it can't excuse a lost pair.
+pub proof fn reports_are_whole_groups(
+  plan: Plan,
+  rules: [Rule],
+  skipped: [OversizedGroup],
+  group: OversizedGroup,
+  a: Size,
+  b: Size,
+) {
+  require plan.follows(rules, skipped), skipped.has(group), group.items.has(a)
+  claim group.rule < rules.size and group.items.has(b) == rules[group.rule].must_pair(a, b)
+  claim ascends(group.items)
 }
 
 // A generic function's claims are proved for the types that something calls it with.

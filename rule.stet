@@ -28,7 +28,7 @@ pub fn Rule.same_key(take key: Grouping) -> Rule {
       and result.produces(a, b) == (old key).matches(a, b)
   }
 
-  claim every group: List<Size> { not result.is_too_large(group) }
+  claim every group: List<Size> { not result.is_too_large(group) and not result.skips(group) }
   claim every count: Size { result.is_for(count) == ((old key).item_count() == count) }
 
   Rule.same_key_up_to(key, Int.max_value())
@@ -56,6 +56,7 @@ pub fn Rule.same_key_up_to(
 
   spec asked = KeyRule { key: old key, max_group, split_by: old split_by }
   claim every a: Size, b: Size { result.produces(a, b) == asked.produces(a, b) }
+  claim every group: List<Size> { result.skips(group) == asked.skips(group) }
   claim every group: List<Size> { result.is_too_large(group) == (group.size > max_group) }
   claim every count: Size {
     result.is_for(count)
@@ -76,6 +77,7 @@ pub fn Rule.window(take order: Order, size: WindowSize) -> Rule {
       and result.produces(a, b) == result.may_pair(a, b)
   }
 
+  claim every group: List<Size> { not result.skips(group) }
   claim every count: Size { result.is_for(count) == ((old order).item_count == count) }
 
   Rule { kind: :window(order, size) }
@@ -105,6 +107,7 @@ internal fn Rule.lay_out(self, item_count: Size) -> (Layout, List<List<Size>>) {
   }
 
   claim every group in result.1 { @is_too_large(group) }
+  claim every group: List<Size> { result.1.has(group) == @skips(group) }
 
   match @kind {
     :same_key(rule) => lay_out_groups(rule.groups(), rule.max_group, item_count)
@@ -129,7 +132,9 @@ fn lay_out_groups(
     result.0.overlaps(a, b) == fit_together(old groups, max_group, a, b)
   }
 
-  claim every group in result.1 { group.size > max_group }
+  claim every group: List<Size> {
+    result.1.has(group) == ((old groups).has(group) and group.size > max_group)
+  }
 
   var layout = Layout.new(item_count), oversized = List<List<Size>>()
   for group in take groups {
@@ -153,6 +158,10 @@ fn KeyRule.groups(self) -> List<List<Size>> {
     if a != b { fit_together(result, @max_group, a, b) == @produces(a, b) }
   }
 
+  claim every group: List<Size> {
+    (result.has(group) and group.size > @max_group) == @skips(group)
+  }
+
   var groups = @key.divide(@key.items_with_key())
   for depth, key in @split_by {
     invariant @is_divided_to(depth, groups)
@@ -163,6 +172,12 @@ fn KeyRule.groups(self) -> List<List<Size>> {
   }
 
   proof pairs_what_fits(self, groups)
+  prove every group: List<Size> {
+    if @skips(group) { groups.has(group) }
+  } by {
+    keeps_what_is_skipped(self, groups, group)
+  }
+
   groups
 }
 
@@ -203,6 +218,16 @@ spec fn KeyRule.produces(self, a: Size, b: Size) -> Bool {
   any depth in 0..=@split_by.size {
     @shares_keys(depth, a, b) and @group_size(depth, a) <= @max_group
   }
+}
+
+// Whether the rule leaves out this group for its size.
+pub spec fn Rule.skips(self, group: [Size]) -> Bool {
+  @kind is :same_key(rule) and rule.skips(group)
+}
+
+// A group is skipped if it shares every key, and still doesn't fit.
+spec fn KeyRule.skips(self, group: [Size]) -> Bool {
+  @is_group(@split_by.size, group) and group.size > @max_group
 }
 
 // Whether two items share the key, and the first `depth` of the further keys.

@@ -98,6 +98,23 @@ proof fn pairs_what_fits(rule: KeyRule, groups: [List<Size>]) {
   }
 }
 
+proof fn keeps_what_is_skipped(rule: KeyRule, groups: [List<Size>], skipped: [Size]) {
+  require rule.is_divided_to(rule.split_by.size, groups), rule.skips(skipped)
+  claim any group in groups { group == skipped }
+
+  prove skipped.has(skipped[0]) and skipped.has(skipped[1])
+  prove together(groups, skipped[0], skipped[1])
+  prove every group in groups {
+    if group.has(skipped[0]) { group == skipped }
+  } by {
+    prove every item in skipped { group.has(item) }
+    pigeonhole(skipped, item => item, group)
+    prove rule.is_group(rule.split_by.size, group)
+    prove every item in group { skipped.has(item) }
+    same_members_sorted(group, skipped, (a, b) => a < b)
+  }
+}
+
 proof fn sizes_are_right(rule: KeyRule, last: Int, groups: [List<Size>]) {
   claim every group in groups {
     every depth in 0..=last {
