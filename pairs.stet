@@ -76,6 +76,7 @@ pub fn Plan.skipping_oversized(item_count: Size, rules: [Rule]) -> (Plan, List<O
 // Returns a single run of all the pairs, rule by rule.
 pub fn Plan.pairs(self) -> Run {
   claim every pair: Pair { result.has_left(pair) == @has(pair) }
+  claim result.count_left() == @size()
 
   Run {
     layouts: @layouts,
@@ -85,8 +86,15 @@ pub fn Plan.pairs(self) -> Run {
 
 // Returns how many pairs a single run yields. It's quicker than the run, and uses every core.
 pub fn Plan.count(self) -> Int {
+  claim result == @size()
+
   var total = 0
-  for index in 0..@layouts.size { total += walk.row_sizes(@layouts, index).sum() }
+  for index in 0..@layouts.size {
+    invariant total == walk.count_in_rules(@layouts, index)
+
+    total += walk.row_sizes(@layouts, index).sum()
+  }
+
   total
 }
 
@@ -165,9 +173,15 @@ pub Run is Iterator {
       every pair: Pair { not @has_left(pair) }
     }
 
+    claim (result is none) == ((old self).count_left() == 0)
+    claim @count_left() == (old self).count_left() - Int(result is not none)
     claim identical(@layouts, old @layouts) and @rest.plan == old @rest.plan
 
-    walk.next_pair(@layouts, edit @rest.from, @rest.to)
+    proof walk.rank_ascends(@layouts, @rest.from, @rest.to)
+    proof walk.rank_ascends(@layouts, @rest.to, @rest.from)
+    pair = walk.next_pair(@layouts, edit @rest.from, @rest.to)
+    proof walk.rank_ascends(@layouts, @rest.from, @rest.to)
+    pair
   }
 }
 
@@ -201,10 +215,18 @@ pub spec fn are_too_large(rules: [Rule], groups: [OversizedGroup]) -> Bool {
   }
 }
 
+// How many pairs the plan has.
+pub spec fn Plan.size(self) -> Int { walk.count_in_rules(@layouts, @layouts.size) }
+
 pub spec fn Plan.owns(self, piece: Piece) -> Bool { piece.plan == @fingerprint }
 
 pub spec fn Run.is_of(self, plan: Plan) -> Bool { identical(@layouts, plan.layouts) }
 
 pub spec fn Run.has_left(self, pair: Pair) -> Bool {
   walk.lies_between(@layouts, @rest.from, @rest.to, pair)
+}
+
+// How many pairs the run has yet to yield.
+pub spec fn Run.count_left(self) -> Int {
+  max(walk.rank(@layouts, @rest.to) - walk.rank(@layouts, @rest.from), 0)
 }

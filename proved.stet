@@ -5,12 +5,17 @@ import ./pairs { Grouping, Order, OversizedGroup, Pair, PieceCount, Plan, Rule }
 import ./rule { is_reported }
 import ./walk
 
-// A single run yields each of the plan's pairs once, and nothing else.
+// A single run ends, and yields each of the plan's pairs once, and nothing else. `count` says how
+// many that is.
 pub fn single_run(plan: Plan) -> List<Pair> {
   claim every pair: Pair { result.count_of(pair) == Int(plan.has(pair)) }
+  claim if plan.count() returns count { result.size == count }
+  claim terminates
 
   var run = plan.pairs(), found = List<Pair>()
   while run.next() is some(next) {
+    decreases run.count_left()
+    invariant found.size + run.count_left() == plan.size()
     invariant every pair: Pair {
       found.count_of(pair) + Int(run.has_left(pair)) == Int(plan.has(pair))
     }

@@ -1,4 +1,6 @@
 // Walks the layouts' pairs in a fixed order, and passes over those that an earlier layout has.
+part proofs/walk
+
 import parallel
 import ./layout { Layout }
 
@@ -31,6 +33,11 @@ pub inline fn next_pair(layouts: [Layout], edit at: Position, stop: Position) ->
   }
 
   claim if old at <= stop { old at <= at <= stop }
+  claim if old at <= stop {
+    rank(layouts, at) == rank(layouts, old at) + Int(result is not none)
+  }
+
+  claim if result is none { at == stop } else { old at < stop }
   claim terminates
 
   while at < stop and at.rule < layouts.size {
@@ -39,8 +46,11 @@ pub inline fn next_pair(layouts: [Layout], edit at: Position, stop: Position) ->
       lies_between(layouts, old at, stop, pair) == lies_between(layouts, at, stop, pair)
     }
 
+    invariant rank(layouts, min(at, stop)) == rank(layouts, min(old at, stop))
+
     layout = layouts[at.rule]
     if at.row >= layout.line.size {
+      proof passes_rule(layouts, at, stop)
       at = Position { rule: at.rule + 1, row: 0, column: 0 }
       continue
     }
@@ -55,11 +65,13 @@ pub inline fn next_pair(layouts: [Layout], edit at: Position, stop: Position) ->
 
       b = layout.line[column]
       if is_new(layouts[..at.rule], a, b) {
+        proof finds_pair(layouts, at, column)
         at.column = column + 1
         return Pair { first: min(a, b), second: max(a, b), rule: at.rule }
       }
     }
 
+    proof passes_row(layouts, at, stop, end)
     at = Position { rule: at.rule, row: at.row + 1, column: 0 }
   }
 
@@ -69,6 +81,10 @@ pub inline fn next_pair(layouts: [Layout], edit at: Position, stop: Position) ->
 
 // Returns how many pairs the walk finds in each row of one rule.
 pub fn row_sizes(layouts: [Layout], rule: Size) -> List<Int> {
+  claim rule < layouts.size and result.size == layouts[rule].line.size
+  claim every row, size in result { size == count_in_row(layouts, rule, row, result.size) }
+  claim result.sum() == count_in_rows(layouts, rule, result.size)
+
   layout = layouts[rule]
   earlier = layouts[..rule]
   parallel.filled_by(layout.line.size, row => {
@@ -102,6 +118,43 @@ pub spec fn lies_between(layouts: [Layout], from: Position, to: Position, pair: 
   b = layouts[pair.rule].spans[pair.second].start
   position = Position { rule: pair.rule, row: min(a, b), column: max(a, b) }
   from <= position < to
+}
+
+// How many pairs come before this position.
+pub spec fn rank(layouts: [Layout], at: Position) -> Int {
+  count_in_rules(layouts, at.rule)
+    + count_in_rows(layouts, at.rule, at.row)
+    + count_in_row(layouts, at.rule, at.row, at.column)
+}
+
+// How many pairs the rules before `end` have.
+pub spec fn count_in_rules(layouts: [Layout], end: Int) -> Int {
+  claim result >= 0
+
+  range_list(0, min(end, layouts.size))
+    .sum(rule => count_in_rows(layouts, rule, row_count(layouts, rule)))
+}
+
+// How many pairs a rule has in the rows before `end`.
+pub spec fn count_in_rows(layouts: [Layout], rule: Int, end: Int) -> Int {
+  claim result >= 0
+
+  rows = row_count(layouts, rule)
+  range_list(0, min(end, rows)).sum(row => count_in_row(layouts, rule, row, rows))
+}
+
+// How many pairs a row has in the columns before `end`.
+pub spec fn count_in_row(layouts: [Layout], rule: Int, row: Int, end: Int) -> Int {
+  claim result >= 0
+
+  if not (0 <= row < row_count(layouts, rule)) { return 0 }
+  line = layouts[rule].line
+  reach = layouts[rule].spans[line[row]].end
+  line[row + 1..max(row + 1, min(end, reach))].count(b => not is_taken(layouts, rule, line[row], b))
+}
+
+pub spec fn row_count(layouts: [Layout], rule: Int) -> Int {
+  if 0 <= rule < layouts.size { layouts[rule].line.size } else { 0 }
 }
 
 // If a rule pairs two items, then some rule is the first to.

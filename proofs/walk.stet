@@ -1,0 +1,101 @@
+// How each move of the walk changes its rank.
+part of walk
+
+pub proof fn rank_ascends(layouts: [Layout], from: Position, to: Position) {
+  claim if from <= to { rank(layouts, from) <= rank(layouts, to) }
+
+  rows = row_count(layouts, from.rule)
+  row_count_ascends(layouts, from.rule, from.row, from.column, to.column)
+  row_count_ascends(layouts, from.rule, from.row, from.column, rows)
+  adds_row(layouts, from.rule, from.row)
+  rows_count_ascends(layouts, from.rule, from.row + 1, to.row)
+  rows_count_ascends(layouts, from.rule, from.row + 1, rows)
+  adds_rule(layouts, from.rule)
+  rules_count_ascends(layouts, from.rule + 1, to.rule)
+}
+
+proof fn row_count_ascends(layouts: [Layout], rule: Int, row: Int, from: Int, to: Int) {
+  claim if from <= to or row_count(layouts, rule) <= to {
+    count_in_row(layouts, rule, row, from) <= count_in_row(layouts, rule, row, to)
+  }
+}
+
+proof fn rows_count_ascends(layouts: [Layout], rule: Int, from: Int, to: Int) {
+  claim if from <= to or row_count(layouts, rule) <= to {
+    count_in_rows(layouts, rule, from) <= count_in_rows(layouts, rule, to)
+  }
+}
+
+proof fn rules_count_ascends(layouts: [Layout], from: Int, to: Int) {
+  claim if from <= to { count_in_rules(layouts, from) <= count_in_rules(layouts, to) }
+}
+
+pub proof fn adds_row(layouts: [Layout], rule: Int, row: Size) {
+  claim count_in_rows(layouts, rule, row + 1)
+    == count_in_rows(layouts, rule, row)
+      + count_in_row(layouts, rule, row, row_count(layouts, rule))
+}
+
+pub proof fn adds_rule(layouts: [Layout], rule: Size) {
+  claim count_in_rules(layouts, rule + 1)
+    == count_in_rules(layouts, rule) + count_in_rows(layouts, rule, row_count(layouts, rule))
+}
+
+// Whether earlier rules have all of the row's pairs, from this position up to the column `end`.
+spec fn is_taken_until(layouts: [Layout], at: Position, end: Int) -> Bool {
+  at.row < row_count(layouts, at.rule)
+    and end <= layouts[at.rule].spans[layouts[at.rule].line[at.row]].end
+    and every column in max(at.column, at.row + 1)..end {
+      is_taken(layouts, at.rule, layouts[at.rule].line[at.row], layouts[at.rule].line[column])
+    }
+}
+
+proof fn passes_columns(layouts: [Layout], at: Position, end: Int) {
+  require is_taken_until(layouts, at, end)
+  claim count_in_row(layouts, at.rule, at.row, max(at.column, end))
+    == count_in_row(layouts, at.rule, at.row, at.column)
+}
+
+proof fn finds_pair(layouts: [Layout], at: Position, column: Size) {
+  require is_taken_until(layouts, at, column)
+  require max(at.column, at.row + 1)
+    <= column
+    < layouts[at.rule].spans[layouts[at.rule].line[at.row]].end
+  require not is_taken(
+    layouts,
+    at.rule,
+    layouts[at.rule].line[at.row],
+    layouts[at.rule].line[column],
+  )
+  claim rank(layouts, Position { ..at, column: column + 1 }) == rank(layouts, at) + 1
+
+  passes_columns(layouts, at, column)
+}
+
+proof fn passes_row(layouts: [Layout], at: Position, stop: Position, end: Int) {
+  require at < stop, is_taken_until(layouts, at, end)
+  require end == layouts[at.rule].spans[layouts[at.rule].line[at.row]].end
+    or (at.rule == stop.rule and at.row == stop.row and end == stop.column)
+  claim rank(layouts, min(Position { rule: at.rule, row: at.row + 1, column: 0 }, stop))
+    == rank(layouts, at)
+
+  if at.rule == stop.rule and at.row == stop.row {
+    passes_columns(layouts, at, min(end, stop.column))
+    prove count_in_row(layouts, at.rule, at.row, stop.column)
+      == count_in_row(layouts, at.rule, at.row, at.column)
+  } else {
+    passes_columns(layouts, at, end)
+    prove count_in_row(layouts, at.rule, at.row, row_count(layouts, at.rule))
+      == count_in_row(layouts, at.rule, at.row, at.column)
+    prove count_in_row(layouts, at.rule, at.row + 1, 0) == 0
+    adds_row(layouts, at.rule, at.row)
+  }
+}
+
+proof fn passes_rule(layouts: [Layout], at: Position, stop: Position) {
+  require at < stop, at.rule < layouts.size, at.row >= row_count(layouts, at.rule)
+  claim rank(layouts, min(Position { rule: at.rule + 1, row: 0, column: 0 }, stop))
+    == rank(layouts, at)
+
+  adds_rule(layouts, at.rule)
+}
