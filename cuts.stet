@@ -9,21 +9,44 @@ pub fn even_cuts(layouts: [Layout], count: Size) -> List<Position> {
     and result[0] == walk.start
     and result[count] == walk.end_of(layouts)
   claim ascends_to(result, walk.end_of(layouts))
+  claim are_even(layouts, result, count)
 
   sizes = List.filled_by(layouts.size, rule => walk.row_sizes(layouts, rule))
   total = sizes.sum(rows => rows.sum())
 
+  prove sizes.map(rows => rows.sum()) == range_list(0, layouts.size)
+    .map(rule => walk.count_in_rows(layouts, rule, walk.row_count(layouts, rule)))
+  prove total == walk.count_in_rules(layouts, layouts.size)
+
   // Only a row that has a cut in it is walked, and only as far as its last cut.
   var cuts: List<Position> = [walk.start], passed = 0
   for rule, rows in sizes {
+    invariant passed == walk.count_in_rules(layouts, rule)
+    invariant are_even(layouts, cuts, count) and 1 <= cuts.size <= count
+    invariant cuts.size == count or passed <= share_before(cuts.size, count, total)
+
     for row, size in rows {
+      invariant passed
+        == walk.count_in_rules(layouts, rule) + walk.count_in_rows(layouts, rule, row)
+      invariant are_even(layouts, cuts, count) and 1 <= cuts.size <= count
+      invariant cuts.size == count or passed <= share_before(cuts.size, count, total)
+
+      proof walk.adds_row(layouts, rule, row)
       row_end = passed + size
       next_row = Position { rule, row: row + 1, column: 0 }
       var at = Position { rule, row, column: 0 }
       while cuts.size < count and pairs_before(cuts.size, count, total) < row_end {
         invariant ascends_to(cuts, at) and at <= next_row
+        invariant passed == walk.rank(layouts, at) and row_end == walk.rank(layouts, next_row)
+        invariant are_even(layouts, cuts, count) and 1 <= cuts.size <= count
+        invariant cuts.size == count or passed <= share_before(cuts.size, count, total)
 
-        for _ in passed..pairs_before(cuts.size, count, total) {
+        for done in passed..pairs_before(cuts.size, count, total) {
+          invariant passed == done
+            and passed == walk.rank(layouts, at)
+            and at <= next_row
+            and ascends_to(cuts, at)
+
           _ = walk.next_pair(layouts, edit at, next_row)
           passed += 1
         }
@@ -33,6 +56,8 @@ pub fn even_cuts(layouts: [Layout], count: Size) -> List<Position> {
 
       passed = row_end
     }
+
+    proof walk.adds_rule(layouts, rule)
   }
 
   cuts.grow_to(count + 1, walk.end_of(layouts))
@@ -41,6 +66,19 @@ pub fn even_cuts(layouts: [Layout], count: Size) -> List<Position> {
 
 // How many pairs the pieces before this one have. The earliest pieces get the pairs left over.
 fn pairs_before(piece: Int, count: Int, total: Int) -> Int {
+  claim if count >= 1 { result == share_before(piece, count, total) }
+
+  piece * (total / count) + min(piece, total % count)
+}
+
+// Whether each cut has its share of the pairs before it.
+pub spec fn are_even(layouts: [Layout], cuts: [Position], count: Int) -> Bool {
+  total = walk.count_in_rules(layouts, layouts.size)
+  every piece, cut in cuts { walk.rank(layouts, cut) == share_before(piece, count, total) }
+}
+
+pub spec fn share_before(piece: Int, count: Int, total: Int) -> Int {
+  if count < 1 { return 0 }
   piece * (total / count) + min(piece, total % count)
 }
 

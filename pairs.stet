@@ -129,6 +129,11 @@ pub fn Plan.pieces(self, count: PieceCount) -> List<Piece> {
     }
   }
 
+  // The pairs are shared out equally, and the earliest pieces get one each of those left over.
+  claim every i, piece in result {
+    @size_of(piece) == @size() / count + Int(i < @size() % count)
+  }
+
   bounds = cuts.even_cuts(@layouts, count)
   pieces =
     List.filled_by(count, at => Piece { plan: @fingerprint, from: bounds[at], to: bounds[at + 1] })
@@ -149,6 +154,7 @@ pub fn Plan.run(self, piece: Piece) -> Run fails WrongPlan {
   from self
   claim succeeds == @owns(piece)
   claim if succeeds { result.is_of(self) and result.rest == piece }
+  claim if succeeds { result.count_left() == @size_of(piece) }
   claim if succeeds {
     every pair: Pair { result.has_left(pair) == @has_in(piece, pair) }
   }
@@ -218,6 +224,10 @@ pub spec fn are_too_large(rules: [Rule], groups: [OversizedGroup]) -> Bool {
 // How many pairs the plan has.
 pub spec fn Plan.size(self) -> Int { walk.count_in_rules(@layouts, @layouts.size) }
 
+pub spec fn Plan.size_of(self, piece: Piece) -> Int {
+  walk.count_between(@layouts, piece.from, piece.to)
+}
+
 pub spec fn Plan.owns(self, piece: Piece) -> Bool { piece.plan == @fingerprint }
 
 pub spec fn Run.is_of(self, plan: Plan) -> Bool { identical(@layouts, plan.layouts) }
@@ -227,6 +237,4 @@ pub spec fn Run.has_left(self, pair: Pair) -> Bool {
 }
 
 // How many pairs the run has yet to yield.
-pub spec fn Run.count_left(self) -> Int {
-  max(walk.rank(@layouts, @rest.to) - walk.rank(@layouts, @rest.from), 0)
-}
+pub spec fn Run.count_left(self) -> Int { walk.count_between(@layouts, @rest.from, @rest.to) }

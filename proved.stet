@@ -1,7 +1,7 @@
 // The laws that take several calls to state. This file is only here for its proofs, and the
 // package's users can't import it.
 import ./grouping { ascends }
-import ./pairs { Grouping, Order, OversizedGroup, Pair, PieceCount, Plan, Rule }
+import ./pairs { Grouping, Order, OversizedGroup, Pair, PieceCount, Plan, Rule, Run }
 import ./rule { is_reported }
 import ./walk
 
@@ -61,6 +61,28 @@ pub fn in_turns(plan: Plan, count: PieceCount, turns: [Size]) -> List<Pair>? {
 
     var run = plan.run(piece)
     if run.next() is not none { return none }
+  }
+
+  found
+}
+
+// Any two pieces yield the same number of pairs, give or take one.
+pub fn yields_of_two(plan: Plan, count: PieceCount, a: Size, b: Size) -> (Int, Int) {
+  require a < count, b < count
+  claim succeeds and -1 <= result.0 - result.1 <= 1
+
+  pieces = plan.pieces(count)
+  (yield_of(plan.run(pieces[a])), yield_of(plan.run(pieces[b])))
+}
+
+fn yield_of(take run: Run) -> Int {
+  claim result == (old run).count_left()
+
+  var found = 0
+  while run.next() is not none {
+    invariant found + run.count_left() == (old run).count_left()
+
+    found += 1
   }
 
   found

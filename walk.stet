@@ -120,6 +120,10 @@ pub spec fn lies_between(layouts: [Layout], from: Position, to: Position, pair: 
   from <= position < to
 }
 
+pub spec fn count_between(layouts: [Layout], from: Position, to: Position) -> Int {
+  max(rank(layouts, to) - rank(layouts, from), 0)
+}
+
 // How many pairs come before this position.
 pub spec fn rank(layouts: [Layout], at: Position) -> Int {
   count_in_rules(layouts, at.rule)
