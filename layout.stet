@@ -19,6 +19,7 @@ pub type Layout { pub readonly line: List<Size>, pub readonly spans: List<Span> 
 
 pub fn Layout.new(item_count: Size) -> Layout {
   claim every a: Size, b: Size { not result.overlaps(a, b) }
+  claim result.spans.size == item_count
 
   Layout { line: [], spans: List.filled(item_count, Span {}) }
 }
@@ -65,6 +66,11 @@ pub spec fn Layout.overlaps(self, a: Int, b: Int) -> Bool {
     and 0 <= b < @spans.size
     and @spans[a].start < @spans[b].end
     and @spans[b].start < @spans[a].end
+}
+
+// Whether the layouts are all for the same number of items, so that one can look up another's.
+pub spec fn are_same_size(layouts: [Layout]) -> Bool {
+  every layout in layouts { layout.spans.size == layouts[0].spans.size }
 }
 
 // Whether a window of this size ever holds both items as it slides along the list.

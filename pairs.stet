@@ -8,7 +8,7 @@ import json { Json }
 import ./cuts
 import ./fingerprint { Fingerprint }
 import ./grouping
-import ./layout { Layout }
+import ./layout { Layout, are_same_size }
 import ./order
 import ./rule
 import ./walk { Position }
@@ -23,6 +23,7 @@ pub type WindowSize = rule.WindowSize
 
 // The pairs that some rules produce. It holds neither the items nor the pairs, and never changes.
 pub type Plan { internal readonly layouts: List<Layout>, fingerprint: Fingerprint }
+  claim are_same_size(@layouts)
 
 // `Plan.new` would have had to skip these groups.
 pub data Oversized { groups: List<OversizedGroup> }
@@ -58,6 +59,7 @@ pub fn Plan.skipping_oversized(item_count: Size, rules: [Rule]) -> (Plan, List<O
   var layouts = List<Layout>(), skipped = List<OversizedGroup>()
   for index, each in rules {
     invariant layouts.size == index
+    invariant every done in layouts { done.spans.size == item_count }
     invariant every i in 0..index { rules[i].is_kept_by(layouts[i], i, skipped) }
     invariant every group in skipped {
       group.rule < index and rules[group.rule].is_too_large(group.items)
@@ -166,9 +168,17 @@ pub fn Plan.run(self, piece: Piece) -> Run fails WrongPlan {
 // An iterator over pairs. `rest` is the piece that it has yet to yield, which a later run can
 // resume. It's unique, since running a copy would leave `rest` behind, and repeat pairs.
 pub unique type Run { layouts: [Layout], pub readonly rest: Piece }
+  claim are_same_size(@layouts)
 
 pub Run is Iterator {
   fn next(edit self) -> Pair? {
+    // These hold for any piece, even a damaged one.
+    claim never panics
+    claim terminates
+
+    // So a run can't remember past pairs.
+    claim never allocates
+
     // The pair that's returned was left, and is the only one that no longer is.
     claim every pair: Pair {
       (old self).has_left(pair) == (result == pair or @has_left(pair))

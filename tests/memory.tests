@@ -1,0 +1,38 @@
+import pairs { Grouping, Order, Plan, Rule }
+import sim
+import tasks
+
+const item_count = 1500
+const pair_count = item_count * (item_count - 1) / 2
+
+// This is less than a byte for each pair.
+const limits = tasks.Limits { memory: 1_000_000 }
+
+// Each kind of rule produces about half of all the pairs or more, and together they have them all.
+fn crowded_plan() -> Plan {
+  numbers = List.filled_by(item_count, index => index)
+  everyone = Grouping.by(numbers, _ => true)
+  parity = Grouping.by(numbers, number => number % 2)
+  Plan.new(item_count, [
+    Rule.same_key_up_to(everyone, item_count / 2, split_by: [parity]),
+    Rule.window(Order.by(numbers, number => number), item_count / 2),
+    Rule.same_key(everyone),
+  ])
+}
+
+test "planning, counting, cutting and running take less than a byte for each pair" {
+  totals = tasks.isolated(limits, () => {
+    plan = crowded_plan()
+    (plan.count(), plan.pairs().count(), plan.pieces(7).sum(piece => plan.run(piece).count()))
+  })
+
+  expect totals == (pair_count, pair_count, pair_count)
+}
+
+test "the same limit stops a caller who keeps the pairs" {
+  sim.allow_panics(1)
+  expect tasks.isolated(limits, () => crowded_plan().pairs().list().size) fails tasks.StopReport {
+    reason: :memory,
+    ..,
+  }
+}
