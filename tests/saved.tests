@@ -65,3 +65,34 @@ test "a piece with any bounds yields only the plan's pairs, each once" (from: Bo
   found = plan.run(json.decode<Piece>(saved)).list()
   expect Set.of(found).size == found.size and Set.of(plan.pairs().list()).has_all(Set.of(found))
 }
+
+// Every plan of three items, under two rules. Many differ only in an item, a reach or a rule's
+// place.
+fn small_plans() -> List<Plan> {
+  var rules = List<Rule>()
+  for word in ["___", "aa_", "a_a", "_aa", "aaa", "abc", "bac", "cba"] {
+    keys = word.bytes.map(letter => if letter == '_' { none } else { letter })
+    rules.push(Rule.same_key(Grouping.by(keys, key => key)))
+    for size in [2, 3] { rules.push(Rule.window(Order.by(keys, key => key), size)) }
+  }
+
+  rules.flat_map(first => rules.map(second => Plan.new(3, [first, second])))
+}
+
+test "a plan that accepts another's piece yields the same pairs for it" {
+  plans = small_plans()
+  for source in plans {
+    for piece in source.pieces(2) {
+      expected = source.run(piece).list()
+      for plan in plans {
+        run = plan.run(piece) catch WrongPlan {} { continue }
+        expect run.list() == expected
+      }
+    }
+  }
+}
+
+test "a refusal says that the piece is from another plan" {
+  expect plan_of(fruit[..4]).run(plan_of(fruit).pieces(1)[0]) fails e
+    and "{e}" == "the piece is from a plan with different items or rules"
+}
