@@ -135,3 +135,17 @@ pub fn group_by_number(items: [Int?]) -> Grouping { Grouping.by(items, item => i
 pub fn group_by_text(items: [Text?]) -> Grouping { Grouping.by(items, item => item) }
 pub fn sort_by_number(items: [Int?]) -> Order { Order.by(items, item => item) }
 pub fn sort_by_text(items: [Text?]) -> Order { Order.by(items, item => item) }
+
+// These keys are like most callers': a record's field, which may be borrowed, or a tuple of them.
+pub data Person { name: Text, born: Int, email: Text? }
+
+pub fn group_by_field(people: [Person]) -> Grouping { Grouping.by(people, person => person.email) }
+pub fn sort_by_field(people: [Person]) -> Order { Order.by(people, person => person.name[..]) }
+
+pub fn group_by_tuple(people: [Person]) -> Grouping {
+  Grouping.by(people, person => (person.name[..], person.born))
+}
+
+pub fn sort_by_tuple(people: [Person]) -> Order {
+  Order.by(people, person => (person.name[..], person.born))
+}

@@ -105,6 +105,15 @@ test "a key that's NaN sorts last, and doesn't upset the others" {
   expect listed(Plan.new(4, [Rule.window(order, 2)])) == "0-2/0 0-3/0 1-3/0"
 }
 
+test "NaNs tie with each other, even inside a tuple, and so do the two zeros" {
+  nan = 0.0 / 0.0
+  numbers = [nan, 0.0, -nan, -0.0, 1.0 / 0.0, nan]
+  alone = Order.by(numbers, number => number)
+  in_tuple = Order.by(numbers, number => (true, number))
+  expect listed(Plan.new(6, [Rule.window(alone, 2)])) == "1-3/0 3-4/0 0-4/0 0-2/0 2-5/0"
+  expect listed(Plan.new(6, [Rule.window(in_tuple, 2)])) == "1-3/0 3-4/0 0-4/0 0-2/0 2-5/0"
+}
+
 test "a group at the limit is paired, and one over it is reported" {
   words = ["a", "b", "a", "b", "b"]
   (plan, skipped) = Plan.skipping_oversized(5, [Rule.same_key_up_to(letter(words, 0), 2)])
