@@ -9,6 +9,7 @@ import ./walk
 // many that is.
 pub fn single_run(plan: Plan) -> List<Pair> {
   claim every pair: Pair { result.count_of(pair) == Int(plan.has(pair)) }
+  claim result.size == plan.size()
   claim if plan.count() returns count { result.size == count }
   claim terminates
 
@@ -66,10 +67,12 @@ pub fn in_turns(plan: Plan, count: PieceCount, turns: [Size]) -> List<Pair>? {
   found
 }
 
-// Any two pieces yield the same number of pairs, give or take one.
+// Any two pieces yield the same number of pairs, give or take one, and each yields its share of a
+// single run.
 pub fn yields_of_two(plan: Plan, count: PieceCount, a: Size, b: Size) -> (Int, Int) {
   require a < count, b < count
   claim succeeds and -1 <= result.0 - result.1 <= 1
+  claim succeeds and result.0 == plan.size() / count + Int(a < plan.size() % count)
 
   pieces = plan.pieces(count)
   (yield_of(plan.run(pieces[a])), yield_of(plan.run(pieces[b])))
