@@ -21,6 +21,7 @@ pub fn even_cuts(layouts: [Layout], count: Size) -> List<Position> {
   // Only a row that has a cut in it is walked, and only as far as its last cut.
   var cuts: List<Position> = [walk.start], passed = 0
   for rule, rows in sizes {
+    // `passed` counts the pairs before this point, and the walk never passes the next cut's share.
     invariant passed == walk.count_in_rules(layouts, rule)
     invariant are_even(layouts, cuts, count) and 1 <= cuts.size <= count
     invariant cuts.size == count or passed <= share_before(cuts.size, count, total)
@@ -28,17 +29,13 @@ pub fn even_cuts(layouts: [Layout], count: Size) -> List<Position> {
     for row, size in rows {
       invariant passed
         == walk.count_in_rules(layouts, rule) + walk.count_in_rows(layouts, rule, row)
-      invariant are_even(layouts, cuts, count) and 1 <= cuts.size <= count
-      invariant cuts.size == count or passed <= share_before(cuts.size, count, total)
 
       proof walk.adds_row(layouts, rule, row)
       row_end = passed + size
       next_row = Position { rule, row: row + 1, column: 0 }
       var at = Position { rule, row, column: 0 }
       while cuts.size < count and pairs_before(cuts.size, count, total) < row_end {
-        invariant ascends_to(cuts, at) and at <= next_row
         invariant passed == walk.rank(layouts, at) and row_end == walk.rank(layouts, next_row)
-        invariant are_even(layouts, cuts, count) and 1 <= cuts.size <= count
         invariant cuts.size == count or passed <= share_before(cuts.size, count, total)
 
         for done in passed..pairs_before(cuts.size, count, total) {

@@ -47,8 +47,6 @@ internal fn Grouping.items_with_key(self) -> List<Size> {
 
   var items = List<Size>()
   for item, number in @numbers {
-    invariant ascends(items) and every earlier in items { earlier < item }
-
     if number is not none { items.push(item) }
   }
 
@@ -69,11 +67,6 @@ internal fn Grouping.divide(self, take items: List<Size>) -> List<List<Size>> {
   }
 
   items.sort_by_int(item => @numbers[item] else -1)
-  prove every j in 0..items.size {
-    every i in 0..j {
-      if ascends(old items) and @agree(items[i], items[j]) { items[i] < items[j] }
-    }
-  }
 
   var groups = List<List<Size>>(), start = 0
   for at, item in items {
@@ -91,13 +84,8 @@ internal fn Grouping.divide(self, take items: List<Size>) -> List<List<Size>> {
       }
     }
 
-    invariant if ascends(old items) {
-      every group in groups { @is_part_of(old items, group) }
-    }
-
     end = at + 1
     if end < items.size and @numbers[items[end]] == @numbers[item] { continue }
-    prove every j in end..items.size { not @agree(items[start], items[j]) }
     prove every b: Size {
       items[start..end].has(b) == (items.has(b) and @agree(items[start], b))
     }

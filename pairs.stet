@@ -59,12 +59,7 @@ pub fn Plan.skipping_oversized(item_count: Size, rules: [Rule]) -> (Plan, List<O
   var layouts = List<Layout>(), skipped = List<OversizedGroup>()
   for index, each in rules {
     invariant layouts.size == index
-    invariant every done in layouts { done.spans.size == item_count }
     invariant every i in 0..index { rules[i].is_kept_by(layouts[i], i, skipped) }
-    invariant every group in skipped {
-      group.rule < index and rules[group.rule].is_too_large(group.items)
-    }
-
     invariant are_skipped_by(rules[..index], skipped)
 
     (laid_out, oversized) = each.lay_out(item_count)
@@ -91,11 +86,7 @@ pub fn Plan.count(self) -> Int {
   claim result == @size()
 
   var total = 0
-  for index in 0..@layouts.size {
-    invariant total == walk.count_in_rules(@layouts, index)
-
-    total += walk.row_sizes(@layouts, index).sum()
-  }
+  for index in 0..@layouts.size { total += walk.row_sizes(@layouts, index).sum() }
 
   total
 }
@@ -193,7 +184,6 @@ pub Run is Iterator {
     claim @count_left() == (old self).count_left() - Int(result is not none)
     claim identical(@layouts, old @layouts) and @rest.plan == old @rest.plan
 
-    proof walk.rank_ascends(@layouts, @rest.from, @rest.to)
     proof walk.rank_ascends(@layouts, @rest.to, @rest.from)
     pair = walk.next_pair(@layouts, edit @rest.from, @rest.to)
     proof walk.rank_ascends(@layouts, @rest.from, @rest.to)
@@ -210,7 +200,7 @@ pub spec fn Plan.has_in(self, piece: Piece, pair: Pair) -> Bool {
   walk.lies_between(@layouts, piece.from, piece.to, pair)
 }
 
-// Whether the plan has the rules' pairs, apart from those in the skipped groups.
+// Whether the plan has just the pairs that the rules produce, and `skipped` has what they skip.
 pub spec fn Plan.follows(self, rules: [Rule], skipped: [OversizedGroup]) -> Bool {
   @layouts.size == rules.size
     and (every i in 0..rules.size { rules[i].is_kept_by(@layouts[i], i, skipped) })

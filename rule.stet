@@ -167,6 +167,7 @@ fn KeyRule.groups(self) -> List<List<Size>> {
 
   var groups = @key.divide(@key.items_with_key())
   for depth, key in @split_by {
+    // Each group shares the keys so far, or else fitted before it came to them.
     invariant @is_divided_to(depth, groups)
 
     spec before = groups
@@ -196,9 +197,7 @@ fn subdivided(take groups: List<List<Size>>, key: Grouping, max_group: Int) -> L
   claim is_subdivision(old groups, key, max_group, result)
 
   var parts = List<List<Size>>()
-  for at, group in take groups {
-    invariant is_subdivision((old groups)[..at], key, max_group, parts)
-
+  for group in take groups {
     if group.size <= max_group { parts.push(group) } else { parts.append(key.divide(group)) }
   }
 

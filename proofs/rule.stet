@@ -92,9 +92,6 @@ proof fn pairs_what_fits(rule: KeyRule, groups: [List<Size>]) {
         }
       }
     }
-  } by {
-    size_is_right(rule, depth, group, a)
-    prove rule.shares_keys(depth, a, b)
   }
 }
 
@@ -142,14 +139,10 @@ proof fn size_is_count(items: [Size], end: Size, passes: fn(Int) -> Bool) {
 
   if end > 0 {
     if passes(end - 1) {
-      prove items.has(end - 1)
       prove items.has(items[items.size - 1])
-      prove items[items.size - 1] == end - 1
       size_is_count(items[..items.size - 1], end - 1, passes)
     } else {
       size_is_count(items, end - 1, passes)
     }
-  } else {
-    prove if items.size > 0 { items.has(items[0]) }
   }
 }

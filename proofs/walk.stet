@@ -7,11 +7,8 @@ pub proof fn rank_ascends(layouts: [Layout], from: Position, to: Position) {
   rows = row_count(layouts, from.rule)
   row_count_ascends(layouts, from.rule, from.row, from.column, to.column)
   row_count_ascends(layouts, from.rule, from.row, from.column, rows)
-  adds_row(layouts, from.rule, from.row)
   rows_count_ascends(layouts, from.rule, from.row + 1, to.row)
   rows_count_ascends(layouts, from.rule, from.row + 1, rows)
-  adds_rule(layouts, from.rule)
-  rules_count_ascends(layouts, from.rule + 1, to.rule)
 }
 
 proof fn row_count_ascends(layouts: [Layout], rule: Int, row: Int, from: Int, to: Int) {
@@ -24,10 +21,6 @@ proof fn rows_count_ascends(layouts: [Layout], rule: Int, from: Int, to: Int) {
   claim if from <= to or row_count(layouts, rule) <= to {
     count_in_rows(layouts, rule, from) <= count_in_rows(layouts, rule, to)
   }
-}
-
-proof fn rules_count_ascends(layouts: [Layout], from: Int, to: Int) {
-  claim if from <= to { count_in_rules(layouts, from) <= count_in_rules(layouts, to) }
 }
 
 pub proof fn adds_row(layouts: [Layout], rule: Int, row: Size) {
@@ -68,8 +61,6 @@ proof fn finds_pair(layouts: [Layout], at: Position, column: Size) {
     layouts[at.rule].line[column],
   )
   claim rank(layouts, Position { ..at, column: column + 1 }) == rank(layouts, at) + 1
-
-  passes_columns(layouts, at, column)
 }
 
 proof fn passes_row(layouts: [Layout], at: Position, stop: Position, end: Int) {
@@ -81,14 +72,6 @@ proof fn passes_row(layouts: [Layout], at: Position, stop: Position, end: Int) {
 
   if at.rule == stop.rule and at.row == stop.row {
     passes_columns(layouts, at, min(end, stop.column))
-    prove count_in_row(layouts, at.rule, at.row, stop.column)
-      == count_in_row(layouts, at.rule, at.row, at.column)
-  } else {
-    passes_columns(layouts, at, end)
-    prove count_in_row(layouts, at.rule, at.row, row_count(layouts, at.rule))
-      == count_in_row(layouts, at.rule, at.row, at.column)
-    prove count_in_row(layouts, at.rule, at.row + 1, 0) == 0
-    adds_row(layouts, at.rule, at.row)
   }
 }
 
@@ -96,6 +79,4 @@ proof fn passes_rule(layouts: [Layout], at: Position, stop: Position) {
   require at < stop, at.rule < layouts.size, at.row >= row_count(layouts, at.rule)
   claim rank(layouts, min(Position { rule: at.rule + 1, row: 0, column: 0 }, stop))
     == rank(layouts, at)
-
-  adds_rule(layouts, at.rule)
 }
