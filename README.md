@@ -69,13 +69,24 @@ test/scale.stet times three rules. On four cores, ten million records took 5.5 s
 
 ## What's proved
 - No item is paired with itself, and no two items come up twice, in either order or under two rules.
-- A single run yields each of a plan's pairs exactly once. So do its pieces together, in any order, and wherever they stop and resume.
-- The items of a pair share the key, or the window, of the rule that it names.
-- If two items share a rule's window, or its key and all its further keys, they're yielded under that rule or an earlier one, or else they're both in a group that's reported. A reported group is larger than its rule allows.
-- `Grouping.by` matches equal keys, and `Order.by` sorts by key, for items that are optional Ints or Texts and are their own keys. Other keys are only tested.
+- A plan has every pair that a rule produces, under the first such rule, and no others. A group that fits its limit is paired whole, and a larger one is subdivided just until its parts fit.
+- The reports are the groups that are still too large after a rule's last key, and no others. Each lists all the items that share those keys and no other item, in ascending order. `Plan.new` fails exactly when there is one.
+- So if two items share a rule's window, or its key and all its further keys, they're yielded under that rule or an earlier one, or else they're both in a group that's reported.
+- A single run ends, and yields each of a plan's pairs exactly once. So do its pieces together, in any order, and wherever they stop and resume.
+- `count` is the number of pairs in a single run, and the numbers that any two pieces yield differ by at most one.
+- Taking a run's next pair always ends, and never panics or allocates memory, even if its piece was damaged.
+- `Grouping.by` matches equal keys, and `Order.by` sorts by key and keeps ties in the list's order.
 
-The proofs cover the calls that return. The laws that take several calls are in proved.stet.
+The laws that take several calls are in proved.stet, and the longer lemmas are in proofs/.
 
-**Only tested,** mostly against a slow model that looks at every two items: that a group is subdivided just until it fits, exactly which items a reported group has, that pieces are even, that `count` is right, and that a saved piece reads back. Memory was measured by hand.
+**Where the proofs stop.** Apart from a run's, they cover only the calls that return, so it's only tested that making, counting and cutting a plan don't panic on valid input. `Grouping.by` and `Order.by` are proved for the sample keys in proved.stet: an Int, a text, and a tuple of the two. Other keys, such as floats, are only tested, and then only a few.
 
-**Checked on every call:** making a plan panics if a rule was made from a list of another size, or if a bug puts an item in two groups of one rule. A piece is matched to its plan by a 64-bit checksum of the plan's pairs. That catches accidents, but not forgery, or a change to the items that leaves the pairs as they were.
+**Only tested:**
+- No group is reported twice. This, the pairs and the reports are also compared with a slow model that looks at every two items.
+- A saved piece reads back, keeps its saved form, and runs on a plan that's made again. A plan for which it would yield other pairs refuses it.
+- Planning, counting and cutting don't take memory for each pair. A test does the whole job on a million pairs in under a megabyte. The figures under Cost were measured by hand.
+
+**Checked on every call:**
+- Making a plan panics if a key, a further key or an order was made from a list of another size. It's proved that no plan is made then, and a test tries each.
+- It also panics if a bug puts an item in two groups of one rule.
+- A piece is matched to its plan by a 64-bit checksum of the plan's pairs. That catches accidents, but not forgery, damage to the piece's bounds, or a change to the items that leaves the pairs as they were.
