@@ -72,7 +72,7 @@ test/scale.stet times three rules. On four cores, ten million records took 5.5 s
 - A plan has every pair that a rule produces, under the first such rule, and no others. A group that fits its limit is paired whole, and a larger one is subdivided just until its parts fit.
 - The reports are the groups that are still too large after a rule's last key, and no others. Each lists all the items that share those keys and no other item, in ascending order. `Plan.new` fails exactly when there is one.
 - So if two items share a rule's window, or its key and all its further keys, they're yielded under that rule or an earlier one, or else they're both in a group that's reported.
-- A single run ends, and yields each of a plan's pairs exactly once. So do its pieces together, in any order, and wherever they stop and resume.
+- A single run ends, and yields each of a plan's pairs exactly once. So do its pieces together, in any order. Both can be stopped and resumed anywhere, and still finish.
 - `count` is the number of pairs in a single run, and the numbers that any two pieces yield differ by at most one.
 - Taking a run's next pair always ends, and never panics or allocates memory, even if its piece was damaged.
 - `Grouping.by` matches equal keys, and `Order.by` sorts by key and keeps ties in the list's order.

@@ -75,6 +75,9 @@ pub fn Plan.pairs(self) -> Run {
   claim every pair: Pair { result.has_left(pair) == @has(pair) }
   claim result.count_left() == @size()
 
+  // It can be stopped and resumed like any piece.
+  claim result.is_of(self) and @owns(result.rest)
+
   Run {
     layouts: @layouts,
     rest: Piece { plan: @fingerprint, from: walk.start, to: walk.end_of(@layouts) },

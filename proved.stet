@@ -1,7 +1,7 @@
 // The laws that take several calls to state. This file is only here for its proofs, and the
 // package's users can't import it.
 import ./grouping { ascends }
-import ./pairs { Grouping, Order, OversizedGroup, Pair, PieceCount, Plan, Rule, Run }
+import ./pairs { Grouping, Order, OversizedGroup, Pair, Piece, PieceCount, Plan, Rule, Run }
 import ./rule { is_reported }
 import ./walk
 
@@ -25,6 +25,33 @@ pub fn single_run(plan: Plan) -> List<Pair> {
   }
 
   found
+}
+
+// A single run yields the same pairs if it's stopped and resumed after every one.
+pub fn resumed_single_run(plan: Plan) -> List<Pair> {
+  claim succeeds and every pair: Pair { result.count_of(pair) == Int(plan.has(pair)) }
+
+  one_pair_at_a_time(plan, plan.pairs().rest)
+}
+
+// Resuming always gets further, so any piece finishes, however often it's stopped.
+fn one_pair_at_a_time(plan: Plan, piece: Piece) -> List<Pair> {
+  proved require plan.owns(piece)
+  claim succeeds and every pair: Pair { result.count_of(pair) == Int(plan.has_in(piece, pair)) }
+  claim terminates
+
+  var rest = piece, found = List<Pair>()
+  loop {
+    decreases plan.size_of(rest)
+    invariant plan.owns(rest)
+    invariant every pair: Pair {
+      found.count_of(pair) + Int(plan.has_in(rest, pair)) == Int(plan.has_in(piece, pair))
+    }
+
+    var run = plan.run(rest)
+    found.push(run.next() else return found)
+    rest = run.rest
+  }
 }
 
 // Two items come up once at most, whichever way round and under whichever rule, and never as one.

@@ -21,6 +21,17 @@ test "a saved piece runs on a plan that's made again" (items: Items, rules: Mode
   }
 }
 
+test "a single run can be saved after every pair, and resumed" (items: Items, rules: ModelRules) {
+  (plan, _) = Plan.skipping_oversized(items.size, model.real_rules(items, rules))
+  var run = plan.pairs(), left = plan.pairs().list()
+  while run.next() is some(pair) {
+    expect left.remove(0) == pair
+    expect plan.run(json.decode<Piece>(json.encode(run.rest))).list() == left
+  }
+
+  expect left.is_empty() and plan.run(run.rest).count() == 0
+}
+
 // If this fails, the pieces that users have saved may no longer mean what they did.
 test "a piece's saved form stays the same" {
   plan = plan_of(fruit)
