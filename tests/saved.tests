@@ -59,6 +59,26 @@ test "a change at the start of a large plan is noticed" {
   expect changed.run(piece) fails WrongPlan {}
 }
 
+const long_size = 600
+const long_rule_count = 4
+
+// Windows over the list in its own order, except that one rule has two items swapped.
+fn long_plan(changed_rule: Size, a: Size, b: Size) -> Plan {
+  Plan.new(long_size, List.filled_by(long_rule_count, rule => {
+    var numbers = List.filled_by(long_size, index => index)
+    if rule == changed_rule { numbers.swap(a, b) }
+    Rule.window(Order.by(numbers, number => number), rule + 2)
+  }))
+}
+
+// Items that are 256 apart have indexes with the same low byte.
+test "a change is noticed in any rule of a large plan, and at either end" {
+  (rule, distance) = (each(0..long_rule_count), each(1, 256))
+  first = each(0, long_size / 2, long_size - 1 - distance)
+  piece = long_plan(rule, first, first).pieces(1)[0]
+  expect long_plan(rule, first, first + distance).run(piece) fails WrongPlan {}
+}
+
 test "a saved piece that has lost a field isn't read" {
   saved = json.encode(plan_of(fruit).pieces(2)[1])
   field = each("plan", "from", "to", "rule", "row", "column")
