@@ -60,6 +60,15 @@ test "pieces beyond the number of pairs are empty" {
   expect sizes == List.filled_by(5, index => Int(index < plan.count()))
 }
 
+test "a plan can be cut into thousands of pieces, or more than it has pairs" {
+  plan = crowded_plan(100)
+  count = each(2000, 4949, 4950, 4951, 20_000)
+  found = plan.pieces(count).map(piece => plan.run(piece).list())
+  expect found.flatten() == plan.pairs().list()
+  expect found.map(part => part.size)
+    == List.filled_by(count, index => 4950 / count + Int(index < 4950 % count))
+}
+
 test "pieces run at the same time on one plan" {
   plan = crowded_plan(200)
   found = parallel.map(plan.pieces(16), piece => plan.run(piece).list()).flatten()

@@ -76,6 +76,22 @@ test "a key can borrow from its item, be a tuple, or never be missing" {
   expect Plan.new(2, [both, name]).pairs().list() == [Pair { first: 0, second: 1, rule: 1 }]
 }
 
+test "a key is computed once for each item" {
+  numbers = List.filled_by(50, index => index)
+  var grouped = List<Int>(), ordered = List<Int>()
+  _ = Grouping.by(numbers, number => {
+    grouped.push(number)
+    number % 3
+  })
+
+  _ = Order.by(numbers, number => {
+    ordered.push(number)
+    number % 3
+  })
+
+  expect grouped == numbers and ordered == numbers
+}
+
 data NotANumber {}
 
 test "a key's failure reaches the caller" {
