@@ -2,6 +2,7 @@
 
 ## Open questions
 - **What are pieces even in?** The spec says "even pieces of work". We take the work to be the caller's comparisons, so pieces yield the same number of pairs, give or take one. That costs a counting pass when they're cut.
+- **Where does a sort key with a NaN in one part go?** We put it last, as Stet's `sort_by` does. So a window of 2 over `("Ann", 60)`, `("Ann", NaN)`, `("Bo", 70)` and `("Cy", 80)` doesn't pair the two Anns, and nothing says so. We could instead sort such a key by the parts before its NaN, or refuse it.
 - **Does a rule that skips or subdivides a group still own its pairs?** We say no. A rule produces only the pairs that it would yield alone, so a later rule may yield the others.
 - **May an item have several values for one key,** such as two phone numbers that match crosswise? We say no: a key has one value or none.
 
@@ -14,7 +15,7 @@
 6. Memory grows with the items and the rules, and never with the pairs.
 
 ## Other rules
-- Items that tie in a sort stay in the order of the list, so a window can part two items with the same sort key. A key that's NaN sorts last.
+- Items that tie in a sort stay in the order of the list, so a window can part two items with the same sort key.
 - An item with no sort key takes no room in a window.
 - When a group is subdivided, the items that lack the further key make one part of their own.
 - An item that subdividing leaves alone isn't reported, since no group was skipped.

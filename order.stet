@@ -5,7 +5,8 @@
 pub type Order { internal readonly item_count: Size, internal readonly sorted: List<Size> }
 
 // Sorts the items by a key, which is computed once for each. Items that tie stay in the order of
-// the list. Return none for an item that has no key, and it's left out of the order.
+// the list. Return none for an item that has no key, and it's left out of the order. A key with a
+// NaN anywhere in it sorts last.
 pub fn Order.by<T, K: Ordered + Copy, E>(items: [T], key: fn(T) -> K? fails E) -> Order fails E {
   claim if succeeds { result.item_count == items.size }
   claim if succeeds {

@@ -130,6 +130,18 @@ test "NaNs tie with each other, even inside a tuple, and so do the two zeros" {
   expect listed(Plan.new(6, [Rule.window(in_tuple, 2)])) == "1-3/0 3-4/0 0-4/0 0-2/0 2-5/0"
 }
 
+// This is what `sort_by` does. NOTES.md asks the owner whether it should stay so.
+test "a tuple with a NaN in it sorts last, whatever its other parts are" {
+  nan = 0.0 / 0.0
+  order = Order.by([("Cy", nan), ("Ann", 60.0), ("Ann", nan), ("Bo", 70.0)], person => person)
+  expect listed(Plan.new(4, [Rule.window(order, 2)])) == "1-3/0 0-3/0 0-2/0"
+}
+
+test "a tuple with a missing part is still a key" {
+  people: List<(Int, Text?)> = [(1980, none), (1980, none), (1980, "ann@example.com")]
+  expect listed(Plan.new(3, [Rule.same_key(Grouping.by(people, person => person))])) == "0-1/0"
+}
+
 test "a group at the limit is paired, and one over it is reported" {
   words = ["a", "b", "a", "b", "b"]
   (plan, skipped) = Plan.skipping_oversized(5, [Rule.same_key_up_to(letter(words, 0), 2)])
