@@ -53,7 +53,7 @@ A pair has the indexes of two items, the lower first, and the index of its rule.
 | `plan.pairs()` | Returns a run of all the pairs. A run is an iterator. |
 | `plan.count()` | Counts the pairs. |
 | `plan.pieces(count)` | Cuts them into `count` pieces, whose numbers of pairs differ by at most one. |
-| `plan.run(piece)` | Returns a run of one piece, or fails with `WrongPlan` if the piece is from a different plan. |
+| `plan.run(piece)` | Returns a run of one piece, or fails with `WrongPlan` if the piece is from a plan with different pairs. |
 | `run.rest` | Is the piece that the run has yet to yield. |
 
 To use every core, with a `score` of your own and `import parallel`:
@@ -62,10 +62,12 @@ To use every core, with a `score` of your own and `import parallel`:
 scores = parallel.map(plan.pieces(64), piece => plan.run(piece).map(pair => score(pair)))
 ```
 
-A piece is a few numbers, which `json.encode` or `bytes.encode` can save or send. Another process can run it once it has made the plan from the same items, in the same order, by the same rules. To stop partway, take pairs with `run.next()`, and save `run.rest` in the same write as their results. Whatever was yielded after the last save is yielded again when you resume from it.
+A piece is a few numbers, which `json.encode` or `bytes.encode` can save or send. Another process can run it once it has made the plan from the same items, in the same order, by the same rules. `WrongPlan` only notices a change that alters the pairs of indexes, so if your items can change, save their version with the piece, and check it yourself.
+
+To stop partway, take pairs with `run.next()`, and save `run.rest` in the same write as their results. Whatever was yielded after the last save is yielded again when you resume from it.
 
 ## Cost
-A plan takes about 24 bytes for each item and rule, however many pairs there are. Running, counting and cutting all take time for each pair that a rule produces, even if an earlier rule has it, so give a `max_group` to any key that could be very common.
+A plan takes about 24 bytes for each item and rule, however many pairs there are. Running, counting and cutting all take time for each pair that a rule produces, even if an earlier rule has it, so give a `max_group` to any key that could be very common. Pieces are even in the pairs that they yield, so one that passes over many of an earlier rule's pairs takes longer to list.
 
 test/scale.stet times three rules. On four cores, ten million records took 5.5 s to plan and 1.5 s to cut, and their 661 million pairs took 7 s to list on one core, or 2 s as pieces. Memory peaked at 2.1 GB, including the records.
 

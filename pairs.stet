@@ -110,7 +110,7 @@ WrongPlan is Shown {
 pub type PieceCount = Size where it >= 1
 
 // Cuts the pairs into exactly `count` pieces, whose numbers of pairs differ by at most one. It
-// takes about as long as counting them.
+// counts them and then walks up to each cut, so very many pieces add about a single run's time.
 pub fn Plan.pieces(self, count: PieceCount) -> List<Piece> {
   claim result.size == count and every piece in result { @owns(piece) }
 
