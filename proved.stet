@@ -43,7 +43,6 @@ fn one_pair_at_a_time(plan: Plan, piece: Piece) -> List<Pair> {
   var rest = piece, found = List<Pair>()
   loop {
     decreases plan.size_of(rest)
-    invariant plan.owns(rest)
     invariant every pair: Pair {
       found.count_of(pair) + Int(plan.has_in(rest, pair)) == Int(plan.has_in(piece, pair))
     }
