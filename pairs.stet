@@ -19,10 +19,16 @@ pub type Order = order.Order
 pub type OversizedGroup = rule.OversizedGroup
 pub type Pair = walk.Pair
 pub type Rule = rule.Rule
+pub type SetApart = rule.SetApart
 pub type WindowSize = rule.WindowSize
 
 // The pairs that some rules produce. It holds neither the items nor the pairs, and never changes.
-pub type Plan { internal readonly layouts: List<Layout>, fingerprint: Fingerprint }
+pub type Plan {
+  internal readonly layouts: List<Layout>,
+  fingerprint: Fingerprint,
+  // The items that lost pairs for lack of a further key, in order of rule and then of that key.
+  pub readonly set_apart: List<SetApart>,
+}
   claim are_same_size(@layouts)
 
 // `Plan.new` would have had to skip these groups.
@@ -67,7 +73,7 @@ pub fn Plan.skipping_oversized(item_count: Size, rules: [Rule]) -> (Plan, List<O
     skipped.append(oversized.map(items => OversizedGroup { rule: index, items }))
   }
 
-  (Plan { fingerprint: fingerprint.of(layouts), layouts }, skipped)
+  (Plan { fingerprint: fingerprint.of(layouts), layouts, set_apart: [] }, skipped)
 }
 
 // Returns a single run of all the pairs, rule by rule.

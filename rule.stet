@@ -14,6 +14,10 @@ pub type GroupSize = Int where it >= 1
 // of the group's items, in ascending order.
 pub data OversizedGroup { rule: Size, items: List<Size> }
 
+// The items that a rule parted from others of their group because they lack one of its further
+// keys. `further_key` is that key's index in `split_by`, and `items` are in ascending order.
+pub data SetApart { rule: Size, further_key: Size, items: List<Size> }
+
 // A reason for two items to be worth comparing.
 pub type Rule { kind: Kind }
 

@@ -1,0 +1,114 @@
+import pairs { Grouping, Oversized, OversizedGroup, Plan, Rule, SetApart }
+import random
+
+data Person { town: Text, year: Int? = none, initial: Char? = none }
+
+fn town(people: [Person]) -> Grouping { Grouping.by(people, person => person.town) }
+fn year(people: [Person]) -> Grouping { Grouping.by(people, person => person.year) }
+fn initial(people: [Person]) -> Grouping { Grouping.by(people, person => person.initial) }
+
+fn town_then_year(people: [Person], max_group: pairs.GroupSize) -> Rule {
+  Rule.same_key_up_to(town(people), max_group, split_by: [year(people)])
+}
+
+fn listed(plan: Plan) -> Text {
+  plan.pairs().map(pair => "{pair.first}-{pair.second}/{pair.rule}").join(" ")
+}
+
+const york = [
+  Person { town: "York", year: 1980 },
+  Person { town: "York" },
+  Person { town: "York", year: 1975 },
+  Person { town: "York", year: 1975 },
+]
+
+test "an item that lacks the key that subdivides its group is set apart" {
+  plan = Plan.new(4, [town_then_year(york, 3)])
+  expect listed(plan) == "2-3/0"
+  expect plan.set_apart == [SetApart { rule: 0, further_key: 0, items: [1] }]
+}
+
+test "a group that fits sets nothing apart" {
+  plan = Plan.new(4, [town_then_year(york, 4)])
+  expect listed(plan) == "0-1/0 0-2/0 0-3/0 1-2/0 1-3/0 2-3/0"
+  expect plan.set_apart.is_empty()
+}
+
+test "an item is set apart even if another rule has all its pairs" {
+  plan = Plan.new(4, [Rule.same_key(town(york)), town_then_year(york, 3)])
+  expect listed(plan) == "0-1/0 0-2/0 0-3/0 1-2/0 1-3/0 2-3/0"
+  expect plan.set_apart == [SetApart { rule: 1, further_key: 0, items: [1] }]
+}
+
+test "a further key that the whole group lacks sets nothing apart" {
+  people = [
+    Person { town: "York", initial: 'A' },
+    Person { town: "York", initial: 'A' },
+    Person { town: "York" },
+    Person { town: "York", initial: 'B' },
+  ]
+  plan = Plan.new(4, [Rule.same_key_up_to(town(people), 2, [year(people), initial(people)])])
+  expect listed(plan) == "0-1/0"
+  expect plan.set_apart == [SetApart { rule: 0, further_key: 1, items: [2] }]
+}
+
+test "one entry covers all of a rule's groups, and its items may be in an oversized one too" {
+  people = [
+    Person { town: "York" },
+    Person { town: "York" },
+    Person { town: "York" },
+    Person { town: "York", year: 1980 },
+    Person { town: "Leeds" },
+    Person { town: "Leeds", year: 1975 },
+    Person { town: "Leeds", year: 1975 },
+    Person { town: "Hull" },
+    Person { town: "Hull", year: 1990 },
+  ]
+  rules = [town_then_year(people, 2)]
+  oversized = OversizedGroup { rule: 0, items: [0, 1, 2] }
+  expect Plan.new(9, rules) fails Oversized { groups } and groups == [oversized]
+
+  (plan, skipped) = Plan.skipping_oversized(9, rules)
+  expect listed(plan) == "5-6/0 7-8/0" and skipped == [oversized]
+  expect plan.set_apart == [SetApart { rule: 0, further_key: 0, items: [0, 1, 2, 4] }]
+}
+
+const person_count = 2000
+
+// Records 2n and 2n + 1 are one person's. A tenth of the records have no year.
+fn duplicated_people() -> List<Person> {
+  var rng = random.new(1), records = List<Person>()
+  for _ in 0..person_count {
+    person = Person {
+      town: "town {rng.below(4)}",
+      year: 1940 + rng.below(60),
+      initial: Char(u8('A') + u8(rng.below(26))),
+    }
+
+    for _ in 0..2 {
+      records.push(if rng.below(10) == 0 { Person { ..person, year: none } } else { person })
+    }
+  }
+
+  records
+}
+
+fn duplicates_found(plan: Plan) -> Int {
+  plan.pairs().filter(pair => pair.first / 2 == pair.second / 2).size
+}
+
+test "the records that lose their duplicates in crowded towns are reported" {
+  records = duplicated_people()
+  plan = Plan.new(records.size, [town_then_year(records, 200)])
+  expect duplicates_found(plan) < person_count
+
+  blank = List<Size>.filled_by(records.size, at => at).filter(at => records[at].year is none)
+  expect plan.set_apart == [SetApart { rule: 0, further_key: 0, items: blank }]
+}
+
+test "a second rule that's subdivided by something else finds those duplicates" {
+  records = duplicated_people()
+  by_initial = Rule.same_key_up_to(town(records), 200, split_by: [initial(records)])
+  plan = Plan.new(records.size, [town_then_year(records, 200), by_initial])
+  expect duplicates_found(plan) == person_count
+}
