@@ -209,12 +209,42 @@ pub spec fn Plan.has_in(self, piece: Piece, pair: Pair) -> Bool {
   walk.lies_between(@layouts, piece.from, piece.to, pair)
 }
 
-// Whether the plan has just the pairs that the rules produce, and `skipped` has what they skip.
+// Whether the plan has just the pairs that the rules produce and the items that they set apart, and
+// `skipped` has what they skip.
 pub spec fn Plan.follows(self, rules: [Rule], skipped: [OversizedGroup]) -> Bool {
   @layouts.size == rules.size
     and (every i in 0..rules.size { rules[i].is_kept_by(@layouts[i], i, skipped) })
     and are_too_large(rules, skipped)
     and are_skipped_by(rules, skipped)
+    and are_set_apart_by(rules, @set_apart)
+}
+
+// Whether there's one entry, in order, for each rule and further key that set anything apart, and
+// it lists just those items.
+pub spec fn are_set_apart_by(rules: [Rule], entries: [SetApart]) -> Bool {
+  (every entry in entries {
+    entry.rule < rules.size and rules[entry.rule].is_listed_in(entry)
+  })
+    and are_in_order(entries)
+    and every index in 0..rules.size {
+      every depth: Size, item: Size {
+        if rules[index].sets_apart(depth, item) { is_set_apart(entries, index, depth, item) }
+      }
+    }
+}
+
+pub spec fn are_in_order(entries: [SetApart]) -> Bool {
+  every i, later in entries {
+    every earlier in entries[..i] {
+      (earlier.rule, earlier.further_key) < (later.rule, later.further_key)
+    }
+  }
+}
+
+pub spec fn is_set_apart(entries: [SetApart], rule: Int, further_key: Int, item: Size) -> Bool {
+  any entry in entries {
+    entry.rule == rule and entry.further_key == further_key and entry.items.has(item)
+  }
 }
 
 // Whether these are all the groups that the rules skip, and no others.

@@ -1,7 +1,9 @@
 // The laws that take several calls to state. This file is only here for its proofs, and the
 // package's users can't import it.
 import ./grouping { ascends }
-import ./pairs { Grouping, Order, OversizedGroup, Pair, Piece, PieceCount, Plan, Rule, Run }
+import ./pairs {
+  Grouping, Order, OversizedGroup, Pair, Piece, PieceCount, Plan, Rule, Run, is_set_apart,
+}
 import ./rule { is_reported }
 import ./walk
 
@@ -129,6 +131,26 @@ pub proof fn no_pair_is_lost(plan: Plan, rules: [Rule], skipped: [OversizedGroup
   require plan.follows(rules, skipped), pair.first < pair.second, pair.rule < rules.size
   require rules[pair.rule].must_pair(pair.first, pair.second)
   claim is_reported(skipped, pair.rule, pair.first, pair.second)
+    or any earlier in 0..=pair.rule { plan.has(Pair { ..pair, rule: earlier }) }
+
+  walk.some_rule_is_first(plan.layouts, pair)
+}
+
+// A blank isn't a different value. Two items that a rule can only tell apart by one's blank come
+// under that rule or an earlier one, or else the one with the blank is reported as set apart.
+pub proof fn no_pair_is_lost_to_a_blank(
+  plan: Plan,
+  rules: [Rule],
+  skipped: [OversizedGroup],
+  pair: Pair,
+  further_key: Size,
+  blank: Size,
+  other: Size,
+) {
+  require plan.follows(rules, skipped), pair.rule < rules.size
+  require pair.first == min(blank, other), pair.second == max(blank, other)
+  require rules[pair.rule].meets_blank(further_key, blank, other)
+  claim is_set_apart(plan.set_apart, pair.rule, further_key, blank)
     or any earlier in 0..=pair.rule { plan.has(Pair { ..pair, rule: earlier }) }
 
   walk.some_rule_is_first(plan.layouts, pair)

@@ -33,6 +33,7 @@ pub fn Rule.same_key(take key: Grouping) -> Rule {
   }
 
   claim every group: List<Size> { not result.is_too_large(group) and not result.skips(group) }
+  claim every depth: Size, item: Size { not result.sets_apart(depth, item) }
   claim every count: Size { result.is_for(count) == ((old key).item_count() == count) }
 
   Rule.same_key_up_to(key, Int.max_value())
@@ -61,6 +62,14 @@ pub fn Rule.same_key_up_to(
   spec asked = KeyRule { key: old key, max_group, split_by: old split_by }
   claim every a: Size, b: Size { result.produces(a, b) == asked.produces(a, b) }
   claim every group: List<Size> { result.skips(group) == asked.skips(group) }
+  claim every depth: Size, item: Size {
+    result.sets_apart(depth, item) == asked.sets_apart(depth, item)
+  }
+
+  claim every depth: Size, a: Size, b: Size {
+    result.meets_blank(depth, a, b) == asked.meets_blank(depth, a, b)
+  }
+
   claim every group: List<Size> { result.is_too_large(group) == (group.size > max_group) }
   claim every count: Size {
     result.is_for(count)
@@ -82,6 +91,7 @@ pub fn Rule.window(take order: Order, size: WindowSize) -> Rule {
   }
 
   claim every group: List<Size> { not result.skips(group) }
+  claim every depth: Size, item: Size { not result.sets_apart(depth, item) }
   claim every count: Size { result.is_for(count) == ((old order).item_count == count) }
 
   Rule { kind: :window(order, size) }
@@ -236,6 +246,29 @@ spec fn KeyRule.skips(self, group: [Size]) -> Bool {
   @is_group(@split_by.size, group) and group.size > @max_group
 }
 
+// Whether the rule's further key at index `depth` sets the item apart.
+pub spec fn Rule.sets_apart(self, depth: Int, item: Size) -> Bool {
+  @kind is :same_key(rule) and rule.sets_apart(depth, item)
+}
+
+// An item is set apart if its group is subdivided by a key that it lacks, and another there has.
+spec fn KeyRule.sets_apart(self, depth: Int, item: Size) -> Bool {
+  @group_size(depth, item) > @max_group and any other: Size { @meets_blank(depth, item, other) }
+}
+
+// Whether the first of the rule's keys to tell two items apart is the further key at `depth`, and
+// only because `blank` lacks it.
+pub spec fn Rule.meets_blank(self, depth: Int, blank: Size, other: Size) -> Bool {
+  @kind is :same_key(rule) and rule.meets_blank(depth, blank, other)
+}
+
+spec fn KeyRule.meets_blank(self, depth: Int, blank: Size, other: Size) -> Bool {
+  0 <= depth < @split_by.size
+    and @shares_keys(depth, blank, other)
+    and not @split_by[depth].has_key(blank)
+    and @split_by[depth].has_key(other)
+}
+
 // Whether two items share the key, and the first `depth` of the further keys.
 spec fn KeyRule.shares_keys(self, depth: Int, a: Int, b: Int) -> Bool {
   @key.matches(a, b) and every i in 0..min(depth, @split_by.size) { @split_by[i].agree(a, b) }
@@ -289,6 +322,14 @@ internal spec fn Rule.is_kept_by(
 pub spec fn is_reported(skipped: [OversizedGroup], rule: Int, a: Size, b: Size) -> Bool {
   any group in skipped {
     group.rule == rule and group.items.has(a) and group.items.has(b)
+  }
+}
+
+// Whether the entry has some items, in ascending order, and they're just those that its further key
+// sets apart under this rule.
+internal spec fn Rule.is_listed_in(self, entry: SetApart) -> Bool {
+  entry.items.size > 0 and ascends(entry.items) and every item: Size {
+    entry.items.has(item) == @sets_apart(entry.further_key, item)
   }
 }
 

@@ -1,6 +1,6 @@
 // A slow, plain version of the spec, which looks at every two items. Only `real_rules` calls the
 // package.
-import pairs { Grouping, Order, OversizedGroup, Pair, Rule }
+import pairs { Grouping, Order, OversizedGroup, Pair, Rule, SetApart }
 
 // With so few values, generated items often share one.
 pub type Value = Int where 0 <= it <= 2
@@ -66,6 +66,27 @@ pub fn expected_skipped(items: [Item], rules: [ModelRule]) -> List<OversizedGrou
   }
 
   skipped
+}
+
+pub fn expected_set_apart(items: [Item], rules: [ModelRule]) -> List<SetApart> {
+  var entries = List<SetApart>()
+  for index, rule in rules {
+    :limited(field, limit, further) = rule else continue
+    for further_key, next in further {
+      apart = List<Size>.filled_by(items.size, item => item).filter(item => {
+        group = group_of(items, field, limit, further[..further_key], item)
+        group.size > limit
+          and items[item].fields[next] is none
+          and group.any(other => items[other].fields[next] is not none)
+      })
+
+      if not apart.is_empty() {
+        entries.push(SetApart { rule: index, further_key, items: apart })
+      }
+    }
+  }
+
+  entries
 }
 
 // The items that end up in a group with this one, including itself.

@@ -20,6 +20,41 @@ test "the model's skipped groups are reported, each once" (items: Items, rules: 
   }
 }
 
+test "a plan sets apart the model's items, however it's made" (items: Items, rules: ModelRules) {
+  real = model.real_rules(items, rules)
+  expected = model.expected_set_apart(items, rules)
+  (plan, skipped) = Plan.skipping_oversized(items.size, real)
+  expect plan.set_apart == expected
+  if skipped.is_empty() { expect Plan.new(items.size, real).set_apart == expected }
+}
+
+// This doesn't ask the model, or look at any group's size.
+test "two items with a key and no conflicting further key are paired or reported" (
+  items: Items,
+  limit: model.Limit,
+  further: model.Fields,
+) {
+  rules = model.real_rules(items, [:limited(0, limit, further)])
+  (plan, skipped) = Plan.skipping_oversized(items.size, rules)
+  found = Set.of(plan.pairs().list())
+  for second, b in items {
+    for first, a in items[..second] {
+      if a.fields[0] is none or a.fields[0] != b.fields[0] { continue }
+      if found.has(Pair { first, second, rule: 0 }) { continue }
+      key = further.find_where(field => a.fields[field] != b.fields[field]) else {
+        expect skipped.any(group => group.items.has(first) and group.items.has(second))
+        continue
+      }
+
+      for item in [first, second] {
+        if items[item].fields[further[key]] is none {
+          expect plan.set_apart.any(entry => entry.further_key == key and entry.items.has(item))
+        }
+      }
+    }
+  }
+}
+
 fn random_value(edit rng: random.Rng) -> Value? { Value.of(rng.below(4)) }
 
 // Generated lists are mostly short, and seldom have a group that's subdivided twice.
@@ -40,6 +75,7 @@ test "a longer list agrees with the model under every kind of rule" {
   expect not skipped.is_empty()
   expect skipped.sorted_by(group => (group.rule, group.items[0]))
     == model.expected_skipped(items, rules)
+  expect plan.set_apart.size == 4 and plan.set_apart == model.expected_set_apart(items, rules)
 }
 
 fn listed(plan: Plan) -> Text {
