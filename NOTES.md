@@ -6,7 +6,6 @@
 - **Should a damaged piece be refused?** We only refuse one that can't be read, or whose checksum is wrong. Of 312 one-bit changes to a piece's bytes, 29 ran and yielded the wrong stretch of pairs. A checksum of the bounds would catch those, but would change the saved form.
 - **Where does a sort key with a NaN in one part go?** We put it last, as Stet's `sort_by` does. So a window of 2 over `("Ann", 60)`, `("Ann", NaN)`, `("Bo", 70)` and `("Cy", 80)` doesn't pair the two Anns, and nothing says so. We could instead sort such a key by the parts before its NaN, or refuse it.
 - **Does a rule that skips or subdivides a group still own its pairs?** We say no. A rule produces only the pairs that it would yield alone, so a later rule may yield the others.
-- **Should an item that lacks a further key be reported?** We say no. When a group is subdivided, such items make one part of their own. So in a crowded town that's subdivided by birth year, that rule never pairs a record that has no year with its duplicate that has one. We could instead report those items, or pair them with the whole group.
 - **May an item have several values for one key,** such as two phone numbers that match crosswise? We say no: a key has one value or none.
 
 ## What must always hold
@@ -16,11 +15,12 @@
 4. The pieces together yield exactly the pairs of a single run, in any order of execution, and wherever they're stopped and resumed.
 5. A group that's skipped for its size is always reported.
 6. Memory grows with the items and the rules, and never with the pairs.
+7. If a rule parts two items only because one of them lacks a further key, that one is reported as set apart.
 
 ## Other rules
 - Items that tie in a sort stay in the order of the list, so a window can part two items with the same sort key.
 - An item with no sort key takes no room in a window.
-- An item that subdividing leaves alone isn't reported, since no group was skipped.
+- An item that subdividing leaves alone isn't reported, unless it's set apart for lack of the further key.
 - A reported group lists its items in ascending order.
 - A run goes rule by rule, and the same items and rules always give the same order.
 - If there are more pieces than pairs, the last pieces are empty.

@@ -6,7 +6,7 @@ Add it to a program with `stet add DIR acme/pairs`, where DIR is this folder and
 ```stet
 import acme/pairs { Grouping, Order, Plan, Rule }
 
-data Person { name: Text, town: Text, born: Int, email: Text? = none }
+data Person { name: Text, town: Text, born: Int?, email: Text? = none }
 
 fn main() {
   people = [
@@ -25,6 +25,10 @@ fn main() {
     Rule.same_key_up_to(town, 100, split_by: [born]),
     Rule.window(name, 2),
   ])
+
+  for entry in plan.set_apart {
+    Log.line("rule {entry.rule} set apart {entry.items.size} people with a blank further key")
+  }
 
   for pair in plan.pairs() {
     Console.print("{people[pair.first].name} / {people[pair.second].name}, by rule {pair.rule}")
@@ -45,11 +49,29 @@ A pair has the indexes of two items, the lower first, and the index of its rule.
 
 **Keep NaN out of a sort key.** A key with a NaN anywhere in it sorts last, so `("Ann", NaN)` isn't near the other Anns. Put infinity in its place.
 
+## Items that are set apart
+When a group is subdivided, the items that lack the further key make one part of their own. So in a crowded town that's subdivided by birth year, that rule doesn't pair a record that has no year with its duplicate that has one. An item is *set apart* when a group that it's in is subdivided by a further key that it lacks, and some other item of that group has.
+
+`plan.set_apart` lists them, however the plan was made. It has one `SetApart { rule, further_key, items }` for each rule and further key that set anything apart, in order of rule and then of key. `further_key` is the key's index in `split_by`, and both indexes start at 0. `items` are from all of that rule's groups, in ascending order, each once. An item may be in several entries, and in an oversized group too. **Setting items apart never makes `Plan.new` fail,** so look at the list.
+
+The remedy is a second rule on the same key, subdivided by something else that those items have:
+
+```stet
+initial = Grouping.by(people, person => person.name.char_list().first())
+plan = Plan.new(people.size, [
+  Rule.same_key_up_to(town, 200, split_by: [born]),
+  Rule.same_key_up_to(town, 200, split_by: [initial]),
+])
+```
+
+The second rule yields only the pairs that the first didn't. An entry depends on its own rule alone, so the first rule's is still there afterward.
+
 ## Plans and pieces
 | Call | What it does |
 |-|-|
 | `Plan.new(item_count, rules)` | Makes a plan, or fails with `Oversized`, which lists every oversized group. |
 | `Plan.skipping_oversized(item_count, rules)` | Returns a plan that skips those groups, along with their list. |
+| `plan.set_apart` | Lists the items that were set apart for lack of a further key. |
 | `plan.pairs()` | Returns a run of all the pairs. A run is an iterator. |
 | `plan.count()` | Counts the pairs. |
 | `plan.pieces(count)` | Cuts them into `count` pieces, whose numbers of pairs differ by at most one. |
@@ -67,15 +89,17 @@ A piece is a few numbers, which `json.encode` or `bytes.encode` can save or send
 To stop partway, take pairs with `run.next()`, and save `run.rest` in the same write as their results. Whatever was yielded after the last save is yielded again when you resume from it.
 
 ## Cost
-A plan takes about 24 bytes for each item and rule, however many pairs there are. Running, counting and cutting all take time for each pair that a rule produces, even if an earlier rule has it, so give a `max_group` to any key that could be very common. Pieces are even in the pairs that they yield, so one that passes over many of an earlier rule's pairs takes longer to list.
+A plan takes about 24 bytes for each item and rule, and 8 more each time an item is set apart, however many pairs there are. Running, counting and cutting all take time for each pair that a rule produces, even if an earlier rule has it, so give a `max_group` to any key that could be very common. Pieces are even in the pairs that they yield, so one that passes over many of an earlier rule's pairs takes longer to list.
 
 test/scale.stet times three rules. On four cores, ten million records took 5.5 s to plan and 1.5 s to cut, and their 661 million pairs took 7 s to list on one core, or 2 s as pieces. Memory peaked at 2.1 GB, including the records.
 
 ## What's proved
 - No item is paired with itself, and no two items come up twice, in either order or under two rules.
 - A plan has every pair that a rule produces, under the first such rule, and no others. A group that fits its limit is paired whole, and a larger one is subdivided just until its parts fit.
-- The reports are the groups that are still too large after a rule's last key, and no others. Each lists all the items that share those keys and no other item, in ascending order. `Plan.new` fails exactly when there is one.
+- The oversized groups that are reported are those that are still too large after a rule's last key, and no others. Each lists all the items that share those keys and no other item, in ascending order. `Plan.new` fails exactly when there is one.
 - So if two items share a rule's window, or its key and all its further keys, they're yielded under that rule or an earlier one, or else they're both in a group that's reported.
+- `set_apart` has every item that's set apart and no other, in the entries and the order given above.
+- So if two items share a rule's key, and the first further key that they differ in is one that one of them lacks, they're yielded under that rule or an earlier one, or else that one is reported as set apart by that key.
 - A single run ends, and yields each of a plan's pairs exactly once. So do its pieces together, in any order. Both can be stopped and resumed anywhere, and still finish.
 - `count` is the number of pairs in a single run, and the numbers that any two pieces yield differ by at most one.
 - Taking a run's next pair always ends, and never panics or allocates memory, even if its piece was damaged.
@@ -86,7 +110,7 @@ The laws that take several calls are in proved.stet, and the longer lemmas are i
 **Where the proofs stop.** Apart from a run's, they cover only the calls that return, so it's only tested that making, counting and cutting a plan don't panic on valid input. `Grouping.by` and `Order.by` are proved for the sample keys in proved.stet: an Int, a text, and a tuple of the two. Other keys, such as floats, are only tested, and then only a few.
 
 **Only tested:**
-- No group is reported twice. This, the pairs and the reports are also compared with a slow model that looks at every two items.
+- No group is reported twice. This, the pairs and both reports are also compared with a slow model that looks at every two items.
 - A saved piece reads back, keeps its saved form, and runs on a plan that's made again. A plan for which it would yield other pairs refuses it.
 - Planning, counting and cutting don't take memory for each pair. A test does the whole job on a million pairs in under a megabyte. The figures under Cost were measured by hand.
 

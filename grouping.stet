@@ -41,6 +41,8 @@ pub fn Grouping.by<T, K: Key + Copy, E>(items: [T], key: fn(T) -> K? fails E) ->
 
 internal fn Grouping.item_count(self) -> Size { @numbers.size }
 
+internal fn Grouping.is_blank(self, item: Size) -> Bool { @numbers[item] is none }
+
 internal fn Grouping.items_with_key(self) -> List<Size> {
   claim every item: Size { result.has(item) == @has_key(item) }
   claim ascends(result)

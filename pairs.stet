@@ -10,7 +10,7 @@ import ./fingerprint { Fingerprint }
 import ./grouping
 import ./layout { Layout, are_same_size }
 import ./order
-import ./rule
+import ./rule { are_in_order, is_set_apart }
 import ./walk { Position }
 
 pub type Grouping = grouping.Grouping
@@ -26,7 +26,7 @@ pub type WindowSize = rule.WindowSize
 pub type Plan {
   internal readonly layouts: List<Layout>,
   fingerprint: Fingerprint,
-  // The items that lost pairs for lack of a further key, in order of rule and then of that key.
+  // The items that a rule parted from others for lack of a further key, by rule and then by key.
   pub readonly set_apart: List<SetApart>,
 }
   claim are_same_size(@layouts)
@@ -43,7 +43,8 @@ Oversized is Shown {
 }
 
 // Makes a plan from rules that were all made from the same list of `item_count` items. It fails if
-// any group is too large for its rule, so that no pairs are lost unnoticed.
+// any group is too large for its rule, so that none is skipped unnoticed. Setting items apart
+// doesn't make it fail, so look at the plan's `set_apart` too.
 pub fn Plan.new(item_count: Size, rules: [Rule]) -> Plan fails Oversized {
   claim every each in rules { each.is_for(item_count) }  // Otherwise it panics.
   claim if succeeds { result.follows(rules, []) }
@@ -62,18 +63,20 @@ pub fn Plan.skipping_oversized(item_count: Size, rules: [Rule]) -> (Plan, List<O
   require rules.all(each => each.is_for(item_count))
   claim result.0.follows(rules, result.1)
 
-  var layouts = List<Layout>(), skipped = List<OversizedGroup>()
+  var layouts = List<Layout>(), skipped = List<OversizedGroup>(), set_apart = List<SetApart>()
   for index, each in rules {
     invariant layouts.size == index
     invariant every i in 0..index { rules[i].is_kept_by(layouts[i], i, skipped) }
     invariant are_skipped_by(rules[..index], skipped)
+    invariant are_set_apart_by(rules[..index], set_apart)
 
-    (laid_out, oversized) = each.lay_out(item_count)
+    (laid_out, oversized, apart) = each.lay_out(index, item_count)
     layouts.push(laid_out)
     skipped.append(oversized.map(items => OversizedGroup { rule: index, items }))
+    set_apart.append(apart)
   }
 
-  (Plan { fingerprint: fingerprint.of(layouts), layouts, set_apart: [] }, skipped)
+  (Plan { fingerprint: fingerprint.of(layouts), layouts, set_apart }, skipped)
 }
 
 // Returns a single run of all the pairs, rule by rule.
@@ -231,20 +234,6 @@ pub spec fn are_set_apart_by(rules: [Rule], entries: [SetApart]) -> Bool {
         if rules[index].sets_apart(depth, item) { is_set_apart(entries, index, depth, item) }
       }
     }
-}
-
-pub spec fn are_in_order(entries: [SetApart]) -> Bool {
-  every i, later in entries {
-    every earlier in entries[..i] {
-      (earlier.rule, earlier.further_key) < (later.rule, later.further_key)
-    }
-  }
-}
-
-pub spec fn is_set_apart(entries: [SetApart], rule: Int, further_key: Int, item: Size) -> Bool {
-  any entry in entries {
-    entry.rule == rule and entry.further_key == further_key and entry.items.has(item)
-  }
 }
 
 // Whether these are all the groups that the rules skip, and no others.

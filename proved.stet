@@ -1,10 +1,8 @@
 // The laws that take several calls to state. This file is only here for its proofs, and the
 // package's users can't import it.
 import ./grouping { ascends }
-import ./pairs {
-  Grouping, Order, OversizedGroup, Pair, Piece, PieceCount, Plan, Rule, Run, is_set_apart,
-}
-import ./rule { is_reported }
+import ./pairs { Grouping, Order, OversizedGroup, Pair, Piece, PieceCount, Plan, Rule, Run }
+import ./rule { is_reported, is_set_apart }
 import ./walk
 
 // A single run ends, and yields each of the plan's pairs once, and nothing else. `count` says how

@@ -41,8 +41,9 @@ pub fn Rule.same_key(take key: Grouping) -> Rule {
 
 // Pairs every two items that have the same key, in groups of up to `max_group` items. A larger
 // group is subdivided by the first key in `split_by`, any part that's still too large by the next,
-// and so on. The items that lack such a key make one part. What's too large after the last key is
-// reported when the plan is made.
+// and so on. The items that lack such a key make one part, and are in the plan's `set_apart` if
+// another in their group has it. What's too large after the last key is reported when the plan is
+// made.
 pub fn Rule.same_key_up_to(
   take key: Grouping,
   max_group: GroupSize,
@@ -106,8 +107,13 @@ pub fn Rule.is_for(self, item_count: Size) -> Bool {
   }
 }
 
-// Returns the rule's pairs as a layout, and the groups that were too large to go in it.
-internal fn Rule.lay_out(self, item_count: Size) -> (Layout, List<List<Size>>) {
+// Returns the rule's pairs as a layout, the groups that were too large to go in it, and what its
+// further keys set apart. `index` is the rule's place in the plan.
+internal fn Rule.lay_out(
+  self,
+  index: Size,
+  item_count: Size,
+) -> (Layout, List<List<Size>>, List<SetApart>) {
   claim every a: Size, b: Size {
     if a != b { result.0.overlaps(a, b) == @produces(a, b) }
   }
@@ -123,13 +129,22 @@ internal fn Rule.lay_out(self, item_count: Size) -> (Layout, List<List<Size>>) {
   claim result.0.spans.size == item_count
   claim every group in result.1 { @is_too_large(group) }
   claim every group: List<Size> { result.1.has(group) == @skips(group) }
+  claim every entry in result.2 { entry.rule == index and @is_listed_in(entry) }
+  claim are_in_order(result.2)
+  claim every depth: Size, item: Size {
+    if @sets_apart(depth, item) { is_set_apart(result.2, index, depth, item) }
+  }
 
   match @kind {
-    :same_key(rule) => lay_out_groups(rule.groups(), rule.max_group, item_count)
+    :same_key(rule) => {
+      (groups, set_apart) = rule.groups(index)
+      (layout, oversized) = lay_out_groups(groups, rule.max_group, item_count)
+      (layout, oversized, set_apart)
+    }
     :window(order, size) => {
       var layout = Layout.new(item_count)
       layout.add(order.sorted, size)
-      (layout, [])
+      (layout, [], [])
     }
   }
 }
@@ -161,28 +176,38 @@ fn lay_out_groups(
   (layout, oversized)
 }
 
-// Returns the groups of two or more items that are left once the large ones are subdivided.
-fn KeyRule.groups(self) -> List<List<Size>> {
+// Returns the groups of two or more items that are left once the large ones are subdivided, and
+// what that set apart.
+fn KeyRule.groups(self, index: Size) -> (List<List<Size>>, List<SetApart>) {
   claim every a: Size, b: Size {
-    if a != b and together(result, a, b) { @key.matches(a, b) }
+    if a != b and together(result.0, a, b) { @key.matches(a, b) }
   }
 
   claim every a: Size, b: Size {
-    if a != b and @shares_every_key(a, b) { together(result, a, b) }
+    if a != b and @shares_every_key(a, b) { together(result.0, a, b) }
   }
 
   claim every a: Size, b: Size {
-    if a != b { fit_together(result, @max_group, a, b) == @produces(a, b) }
+    if a != b { fit_together(result.0, @max_group, a, b) == @produces(a, b) }
   }
 
   claim every group: List<Size> {
-    (result.has(group) and group.size > @max_group) == @skips(group)
+    (result.0.has(group) and group.size > @max_group) == @skips(group)
   }
 
-  var groups = @key.divide(@key.items_with_key())
+  claim @is_reported_to(@split_by.size, index, result.1)
+
+  var groups = @key.divide(@key.items_with_key()), set_apart = List<SetApart>()
   for depth, key in @split_by {
     // Each group shares the keys so far, or else fitted before it came to them.
     invariant @is_divided_to(depth, groups)
+    invariant @is_reported_to(depth, index, set_apart)
+
+    items = set_apart_by(groups, key, @max_group)
+    proof finds_what_is_set_apart(self, depth, groups)
+    if not items.is_empty() {
+      set_apart.push(SetApart { rule: index, further_key: depth, items })
+    }
 
     spec before = groups
     groups = subdivided(groups, key, @max_group)
@@ -196,7 +221,41 @@ fn KeyRule.groups(self) -> List<List<Size>> {
     keeps_what_is_skipped(self, groups, group)
   }
 
-  groups
+  (groups, set_apart)
+}
+
+// Returns the items that lack the key, from each group that's too large and has an item with it.
+fn set_apart_by(groups: [List<Size>], key: Grouping, max_group: Int) -> List<Size> {
+  claim ascends(result)
+  claim every item: Size {
+    result.has(item) == is_apart_in(groups, key, max_group, item)
+  }
+
+  var is_apart = List.filled(key.item_count(), false)
+  for at, group in groups {
+    invariant every item: Size {
+      (item < is_apart.size and is_apart[item]) == is_apart_in(groups[..at], key, max_group, item)
+    }
+
+    if group.size <= max_group or group.all(item => key.is_blank(item)) { continue }
+    spec before = is_apart
+    for done, item in group {
+      invariant every each in 0..is_apart.size {
+        is_apart[each] == (before[each] or (group[..done].has(each) and not key.has_key(each)))
+      }
+
+      invariant every each in group[..done] { each < is_apart.size }
+
+      if key.is_blank(item) { is_apart[item] = true }
+    }
+  }
+
+  var items = List<Size>()
+  for item in 0..is_apart.size {
+    if is_apart[item] { items.push(item) }
+  }
+
+  items
 }
 
 fn subdivided(take groups: List<List<Size>>, key: Grouping, max_group: Int) -> List<List<Size>> {
@@ -325,11 +384,29 @@ pub spec fn is_reported(skipped: [OversizedGroup], rule: Int, a: Size, b: Size) 
   }
 }
 
+internal spec fn Rule.is_listed_in(self, entry: SetApart) -> Bool {
+  @kind is :same_key(rule) and rule.is_listed_in(entry)
+}
+
 // Whether the entry has some items, in ascending order, and they're just those that its further key
 // sets apart under this rule.
-internal spec fn Rule.is_listed_in(self, entry: SetApart) -> Bool {
+spec fn KeyRule.is_listed_in(self, entry: SetApart) -> Bool {
   entry.items.size > 0 and ascends(entry.items) and every item: Size {
     entry.items.has(item) == @sets_apart(entry.further_key, item)
+  }
+}
+
+pub spec fn are_in_order(entries: [SetApart]) -> Bool {
+  every i, later in entries {
+    every earlier in entries[..i] {
+      (earlier.rule, earlier.further_key) < (later.rule, later.further_key)
+    }
+  }
+}
+
+pub spec fn is_set_apart(entries: [SetApart], rule: Int, further_key: Int, item: Size) -> Bool {
+  any entry in entries {
+    entry.rule == rule and entry.further_key == further_key and entry.items.has(item)
   }
 }
 

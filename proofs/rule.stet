@@ -45,6 +45,49 @@ spec fn KeyRule.is_divided_to(self, depth: Int, groups: [List<Size>]) -> Bool {
     }
 }
 
+// Whether the entries have just what the first `depth` further keys set apart, in order.
+spec fn KeyRule.is_reported_to(self, depth: Int, index: Int, entries: [SetApart]) -> Bool {
+  (every entry in entries {
+    entry.rule == index and entry.further_key < depth and @is_listed_in(entry)
+  })
+    and are_in_order(entries)
+    and every earlier in 0..depth {
+      every item: Size {
+        if @sets_apart(earlier, item) { is_set_apart(entries, index, earlier, item) }
+      }
+    }
+}
+
+// Whether the item lacks the key, in a group that's too large and has an item with it.
+spec fn is_apart_in(groups: [List<Size>], key: Grouping, max_group: Int, item: Size) -> Bool {
+  not key.has_key(item) and any group in groups {
+    group.size > max_group and group.has(item) and any other in group { key.has_key(other) }
+  }
+}
+
+proof fn finds_what_is_set_apart(rule: KeyRule, depth: Int, groups: [List<Size>]) {
+  require 0 <= depth < rule.split_by.size, rule.is_divided_to(depth, groups)
+  claim every item: Size {
+    is_apart_in(groups, rule.split_by[depth], rule.max_group, item) == rule.sets_apart(depth, item)
+  }
+
+  sizes_are_right(rule, depth, groups)
+  prove every item: Size, other: Size {
+    if rule.meets_blank(depth, item, other) and rule.group_size(depth, item) > rule.max_group {
+      is_apart_in(groups, rule.split_by[depth], rule.max_group, item)
+    }
+  } by {
+    prove together(groups, item, other)
+    prove every group in groups {
+      if group.has(item) and group.has(other) { group.size > rule.max_group }
+    } by {
+      prove every earlier in 0..=depth {
+        rule.group_size(depth, item) <= rule.group_size(earlier, item)
+      }
+    }
+  }
+}
+
 proof fn divides_further(rule: KeyRule, depth: Int, groups: [List<Size>], parts: [List<Size>]) {
   require 0 <= depth < rule.split_by.size, rule.is_divided_to(depth, groups)
   require is_subdivision(groups, rule.split_by[depth], rule.max_group, parts)
