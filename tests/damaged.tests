@@ -1,0 +1,85 @@
+// A saved piece that's been changed can't be read, is refused, or yields what it did before.
+import bytes
+import json
+import pairs { Grouping, Pair, Piece, Plan, Rule, WrongPlan }
+
+// Five items with one key.
+fn plan_of_five() -> Plan {
+  Plan.new(5, [Rule.same_key(Grouping.by([0; 5], key => key))])
+}
+
+fn listed(found: [Pair]) -> Text { found.map(pair => "{pair.first}-{pair.second}").join(" ") }
+
+// What a piece yields, or none if it wasn't read or is refused.
+fn yield_of(plan: Plan, piece: Piece?) -> List<Pair>? {
+  run = plan.run(try piece) catch WrongPlan {} { return none }
+  run.list()
+}
+
+fn with_bit_flipped(saved: [u8], bit: Size) -> List<u8> {
+  var changed = copy saved
+  changed[bit / 8] ^= u8(1) << (bit % 8)
+  changed
+}
+
+// The one-bit changes to a piece's bytes that make it yield other pairs.
+fn harmful_bits(plan: Plan, piece: Piece) -> List<Size> {
+  (saved, expected) = (bytes.encode(piece), plan.run(piece).list())
+  List<Size>.filled_by(saved.size * 8, bit => bit).filter(bit => {
+    changed = bytes.try_decode<Piece>(with_bit_flipped(saved, bit))
+    yield_of(plan, changed) is some(found) and found != expected
+  })
+}
+
+test "a piece whose end has moved up a row doesn't run" {
+  plan = plan_of_five()
+  saved = json.encode(plan.pieces(2)[0])
+  expect listed(plan.run(json.decode<Piece>(saved)).list()) == "0-1 0-2 0-3 0-4 1-2"
+
+  changed = saved.replace(`"to":{"rule":0,"row":1,`, `"to":{"rule":0,"row":0,`)
+  expect changed != saved
+  expect yield_of(plan, json.try_decode<Piece>(changed)) is none
+}
+
+test "no one-bit change to a piece's bytes makes it yield other pairs" {
+  plan = plan_of_five()
+  piece = plan.pieces(2)[each(0..2)]
+  expect plan.run(piece).count() == 5
+  expect harmful_bits(plan, piece) == []
+}
+
+test "no change of one digit in a piece's JSON makes it yield other pairs" {
+  plan = plan_of_five()
+  piece = plan.pieces(2)[each(0..2)]
+  (saved, expected) = (json.encode(piece), plan.run(piece).list())
+  for at, byte in saved.bytes {
+    if not byte.is_digit() { continue }
+    for digit in 0..10 {
+      changed = "{saved[..at]}{digit}{saved[at + 1..]}"
+      if yield_of(plan, json.try_decode<Piece>(changed)) is some(found) { expect found == expected }
+    }
+  }
+}
+
+test "the rest of a stopped run resumes, and no one-bit change makes it yield other pairs" {
+  plan = plan_of_five()
+  var run = plan.run(plan.pieces(2)[0])
+  expect listed([try run.next(), try run.next()]) == "0-1 0-2"
+
+  again = plan_of_five()
+  rest = try bytes.try_decode<Piece>(bytes.encode(run.rest))
+  expect listed(again.run(rest).list()) == "0-3 0-4 1-2"
+  expect harmful_bits(again, run.rest) == []
+}
+
+test "a piece's JSON can be spaced, reordered or escaped" {
+  piece = plan_of_five().pieces(2)[0]
+  saved = json.encode(piece)
+  changed = each(
+    json.pretty(saved),
+    saved.replace(`"rule":0,"row":1`, `"row":1,"rule":0`),
+    saved.replace("row", `r\u006fw`),
+  )
+
+  expect changed != saved and json.decode<Piece>(changed) == piece
+}
