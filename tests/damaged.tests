@@ -2,6 +2,7 @@
 import bytes
 import json
 import pairs { Grouping, Pair, Piece, Plan, Rule, WrongPlan }
+import ./model { Items, ModelRules }
 
 // Five items with one key.
 fn plan_of_five() -> Plan {
@@ -82,4 +83,78 @@ test "a piece's JSON can be spaced, reordered or escaped" {
   )
 
   expect changed != saved and json.decode<Piece>(changed) == piece
+}
+
+type Format = as_json | as_bytes
+
+fn Format.save(self, piece: Piece) -> List<u8> {
+  match self {
+    :as_json => json.encode(piece).into_bytes()
+    :as_bytes => bytes.encode(piece)
+  }
+}
+
+fn Format.read(self, saved: [u8]) -> Piece? {
+  match self {
+    :as_json => json.try_decode<Piece>(try saved.utf8())
+    :as_bytes => bytes.try_decode<Piece>(saved)
+  }
+}
+
+type Damage = flip(u8) | add(u8) | drop | repeat | swap_with(u8) | cut_off
+
+fn Damage.applied(self, saved: [u8], at: Size) -> List<u8> {
+  var changed = copy saved
+  match self {
+    :flip(bits) => changed[at] ^= bits
+    :add(amount) => changed[at] = changed[at] +% amount
+    :drop => _ = changed.remove(at)
+    :repeat => changed.insert(at, saved[at])
+    :swap_with(distance) => changed.swap(at, (at + Int(distance)) % saved.size)
+    :cut_off => changed.truncate(at)
+  }
+
+  changed
+}
+
+type Count = Int where 1 <= it <= 4
+type Steps = Int where 0 <= it <= 5
+
+// One of a plan's pieces, and what's left of it after a few pairs.
+data Job { items: Items, rules: ModelRules, count: Count, index: u8, steps: Steps }
+
+fn Job.started(self) -> (Plan, Piece, Piece) {
+  (plan, _) = Plan.skipping_oversized(@items.size, model.real_rules(@items, @rules))
+  piece = plan.pieces(@count)[Int(@index) % @count]
+  var run = plan.run(piece)
+  for _ in 0..@steps { _ = run.next() }
+  rest = run.rest
+  (plan, piece, rest)
+}
+
+test "a piece that's damaged anywhere yields its own pairs or doesn't run" (
+  job: Job,
+  format: Format,
+  damage: Damage,
+) {
+  (plan, _, rest) = job.started()
+  (saved, expected) = (format.save(rest), plan.run(rest).list())
+  expect yield_of(plan, format.read(saved)) == expected
+  for at in 0..saved.size {
+    changed = format.read(damage.applied(saved, at))
+    if yield_of(plan, changed) is some(found) { expect found == expected }
+  }
+}
+
+test "a rest that's half written over its piece yields the pairs of one of them or doesn't run" (
+  job: Job,
+  format: Format,
+) {
+  (plan, piece, rest) = job.started()
+  (before, after) = (format.save(piece), format.save(rest))
+  for at in 0..min(before.size, after.size) {
+    if yield_of(plan, format.read(after[..at] + before[at..])) is some(found) {
+      expect found == plan.run(piece).list() or found == plan.run(rest).list()
+    }
+  }
 }
