@@ -86,6 +86,8 @@ scores = parallel.map(plan.pieces(64), piece => plan.run(piece).map(pair => scor
 
 A piece is a few numbers, which `json.encode` or `bytes.encode` can save or send. Another process can run it once it has made the plan from the same items, in the same order, by the same rules. `WrongPlan` only notices a change that alters the pairs of indexes, so if your items can change, save their version with the piece, and check it yourself.
 
+A piece is saved with a checksum, so one that's been changed by accident can't be read: `json.decode` fails, and `try_decode` returns none. **Don't take that none for a finished piece.** Cut the plan again, into the same number of pieces, and run that one from its start. Spacing its JSON or reordering its fields does no harm. A piece from a version of this package that saved no checksum can't be read either.
+
 To stop partway, take pairs with `run.next()`, and save `run.rest` in the same write as their results. Whatever was yielded after the last save is yielded again when you resume from it.
 
 ## Cost
@@ -102,7 +104,8 @@ test/scale.stet times three rules. On four cores, ten million records took 5.5 s
 - So if two items share a rule's key, and the first further key that they differ in is one that one of them lacks, they're yielded under that rule or an earlier one, or else that one is reported as set apart by that key.
 - A single run ends, and yields each of a plan's pairs exactly once. So do its pieces together, in any order. Both can be stopped and resumed anywhere, and still finish.
 - `count` is the number of pairs in a single run, and the numbers that any two pieces yield differ by at most one.
-- Taking a run's next pair always ends, and never panics or allocates memory, even if its piece was damaged.
+- Taking a run's next pair always ends, and never panics or allocates memory, even if its piece was forged.
+- A piece that's saved as JSON or bytes, and isn't changed, reads back as the same piece.
 - `Grouping.by` matches equal keys, and `Order.by` sorts by key and keeps ties in the list's order.
 
 The laws that take several calls are in proved.stet, and the longer lemmas are in proofs/.
@@ -111,10 +114,12 @@ The laws that take several calls are in proved.stet, and the longer lemmas are i
 
 **Only tested:**
 - No group is reported twice. This, the pairs and both reports are also compared with a slow model that looks at every two items.
-- A saved piece reads back, keeps its saved form, and runs on a plan that's made again. A plan for which it would yield other pairs refuses it.
+- A saved piece keeps its saved form, and runs on a plan that's made again. A plan for which it would yield other pairs refuses it.
+- A damaged piece can't be read, is refused, or yields just the pairs that it was saved with. Tests change, drop, repeat and swap its bytes, cut it short, and write half of it, in both formats.
 - Planning, counting and cutting don't take memory for each pair. A test does the whole job on a million pairs in under a megabyte. The figures under Cost were measured by hand.
 
 **Checked on every call:**
 - Making a plan panics if a key, a further key or an order was made from a list of another size. It's proved that no plan is made then, and a test tries each.
 - It also panics if a bug puts an item in two groups of one rule.
-- A piece is matched to its plan by a 64-bit checksum of the plan's pairs. That catches accidents, but not forgery, damage to the piece's bounds, or a change to the items that leaves the pairs as they were.
+- A piece is matched to its plan by a 64-bit checksum of the plan's pairs. That catches accidents, but not forgery, or a change to the items that leaves the pairs as they were.
+- A piece that's read has to match a 64-bit checksum of all that it holds. That too catches accidents, but not forgery.

@@ -1,6 +1,8 @@
-// A checksum of a plan, so that a saved piece isn't run on a plan whose pairs are different.
+// Checksums, so that a saved piece isn't run on a plan whose pairs are different, or once it's been
+// damaged.
 import xxh { Xxh64 }
 import ./layout { Layout }
+import ./walk { Position }
 
 // As bytes, it's a string in JSON, where a 64-bit number might be rounded on its way to a worker.
 pub type Fingerprint = [u8; 8]
@@ -25,4 +27,14 @@ pub fn of(layouts: [Layout]) -> Fingerprint {
 
   hash.add(buffer)
   hash.digest().be_bytes()
+}
+
+// Covers all that a piece holds. Saved pieces hold this value too.
+pub fn of_piece(plan: Fingerprint, from: Position, to: Position) -> Fingerprint {
+  var buffer = copy plan[..]
+  for number in [from.rule, from.row, from.column, to.rule, to.row, to.column] {
+    buffer.put_le64(u64(number))
+  }
+
+  xxh.xxh64(buffer).be_bytes()
 }

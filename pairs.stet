@@ -104,10 +104,29 @@ pub fn Plan.count(self) -> Int {
 }
 
 // A stretch of a plan's pairs. It can be saved or sent, and then run on any plan that was made from
-// the same items, in the same order, by the same rules.
+// the same items, in the same order, by the same rules. If it's damaged on the way, it can't be
+// read.
 pub type Piece { plan: Fingerprint, from: Position, to: Position }
 Piece is Equal
 pub Piece is Json, Bytes
+
+// What every format writes for a piece. The checksum is only worked out as a piece is saved or
+// read, so a run doesn't have to keep it up to date.
+data SavedPiece { plan: Fingerprint, from: Position, to: Position, checksum: Fingerprint }
+
+pub Piece is StandIn {
+  rejection = "must match its checksum"
+
+  fn stand_in(self) -> SavedPiece {
+    checksum = fingerprint.of_piece(@plan, @from, @to)
+    SavedPiece { plan: @plan, from: @from, to: @to, checksum }
+  }
+
+  fn from_stand_in(take saved: SavedPiece) -> Piece? {
+    piece = Piece { plan: saved.plan, from: saved.from, to: saved.to }
+    if piece.stand_in() == saved { piece } else { none }
+  }
+}
 
 // The piece was cut from a plan with other pairs, so running it here would repeat or miss some.
 pub data WrongPlan {}
@@ -175,7 +194,7 @@ pub unique type Run { layouts: [Layout], pub readonly rest: Piece }
 
 pub Run is Iterator {
   fn next(edit self) -> Pair? {
-    // These hold for any piece, even a damaged one.
+    // These hold for any piece, even a forged one.
     claim never panics
     claim terminates
 

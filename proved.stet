@@ -1,5 +1,7 @@
 // The laws that take several calls to state. This file is only here for its proofs, and the
 // package's users can't import it.
+import bytes
+import json
 import ./grouping { ascends }
 import ./pairs { Grouping, Order, OversizedGroup, Pair, Piece, PieceCount, Plan, Rule, Run }
 import ./rule { is_reported, is_set_apart }
@@ -51,6 +53,12 @@ fn one_pair_at_a_time(plan: Plan, piece: Piece) -> List<Pair> {
     found.push(run.next() else return found)
     rest = run.rest
   }
+}
+
+// The checksum never turns away a piece that's intact.
+pub proof fn saved_piece_reads_back(piece: Piece) {
+  claim bytes.try_decode<Piece>(bytes.encode(piece)) == piece
+  claim json.try_decode<Piece>(json.encode(piece)) == piece
 }
 
 // Two items come up once at most, whichever way round and under whichever rule, and never as one.

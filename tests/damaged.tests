@@ -40,6 +40,7 @@ test "a piece whose end has moved up a row doesn't run" {
   changed = saved.replace(`"to":{"rule":0,"row":1,`, `"to":{"rule":0,"row":0,`)
   expect changed != saved
   expect yield_of(plan, json.try_decode<Piece>(changed)) is none
+  expect json.decode<Piece>(changed) fails e and "{e}".contains("must match its checksum")
 }
 
 test "no one-bit change to a piece's bytes makes it yield other pairs" {

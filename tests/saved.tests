@@ -1,4 +1,5 @@
 import bytes
+import codec
 import json
 import pairs { Grouping, Order, Piece, Plan, Rule, WrongPlan }
 import ./model { Items, ModelRules }
@@ -36,10 +37,18 @@ test "a single run can be saved after every pair, and resumed" (items: Items, ru
 test "a piece's saved form stays the same" {
   plan = plan_of(fruit)
   saved = `{"plan":"9dGUT8BbrSo=","from":{"rule":0,"row":3,"column":0},`
-    + `"to":{"rule":2,"row":0,"column":0}}`
+    + `"to":{"rule":2,"row":0,"column":0},"checksum":"aucoeQnG0nQ="}`
   expect json.encode(plan.pieces(2)[1]) == saved
   expect plan.run(json.decode<Piece>(saved)).map(pair => (pair.first, pair.second))
     == [(2, 4), (0, 4), (2, 3)]
+}
+
+test "a piece that was saved without a checksum isn't read" {
+  as_json = `{"plan":"9dGUT8BbrSo=","from":{"rule":0,"row":3,"column":0},`
+    + `"to":{"rule":2,"row":0,"column":0}}`
+  as_bytes = "83610ab815d97083df277559fdbc00000283df277559fdbc00030048f5d1944fc05bad2a"
+  expect json.try_decode<Piece>(as_json) is none
+  expect bytes.try_decode<Piece>(try codec.from_hex(as_bytes)) is none
 }
 
 test "a piece is refused once the items or the rules have changed" {
@@ -81,20 +90,8 @@ test "a change is noticed in any rule of a large plan, and at either end" {
 
 test "a saved piece that has lost a field isn't read" {
   saved = json.encode(plan_of(fruit).pieces(2)[1])
-  field = each("plan", "from", "to", "rule", "row", "column")
+  field = each("plan", "from", "to", "rule", "row", "column", "checksum")
   expect json.try_decode<Piece>(saved.replace(field, "other")) is none
-}
-
-type Bound { rule: Size, row: Size, column: Size }
-
-fn Bound.written(self) -> Text { `{"rule":` + "{@rule},\"row\":{@row},\"column\":{@column}}" }
-
-test "a piece with any bounds yields only the plan's pairs, each once" (from: Bound, to: Bound) {
-  plan = plan_of(fruit)
-  fingerprint = json.parse(json.encode(plan.pieces(1)[0])).at("plan").text()
-  saved = "\{\"plan\":\"{fingerprint}\",\"from\":{from.written()},\"to\":{to.written()}}"
-  found = plan.run(json.decode<Piece>(saved)).list()
-  expect Set.of(found).size == found.size and Set.of(plan.pairs().list()).has_all(Set.of(found))
 }
 
 // Every plan of three items, under two rules. Many differ only in an item, a reach or a rule's
