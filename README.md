@@ -45,6 +45,8 @@ A pair has the indexes of two items, the lower first, and the index of its rule.
 | `Rule.same_key_up_to(key, max_group, split_by: […])` | The same, in groups of up to `max_group` items. A larger group is subdivided by each further key in turn, until its parts fit. A part that never fits is *oversized*. |
 | `Rule.window(order, size)` | Each item with the `size - 1` after it in the order. |
 
+A rule produces only the pairs that it would yield alone, so a later rule may yield a pair that an earlier one skipped or parted.
+
 `Grouping.by` and `Order.by` take a key of any type that can be hashed or sorted, such as a tuple. **Return none for a blank key,** and the rule leaves that item out. Otherwise all the blanks match each other. A tuple is a key even if a part of it is none, so return none for the whole tuple.
 
 **Keep NaN out of a sort key.** A key with a NaN anywhere in it sorts last, so `("Ann", NaN)` isn't near the other Anns. Put infinity in its place.

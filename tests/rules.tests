@@ -166,7 +166,7 @@ test "NaNs tie with each other, even inside a tuple, and so do the two zeros" {
   expect listed(Plan.new(6, [Rule.window(in_tuple, 2)])) == "1-3/0 3-4/0 0-4/0 0-2/0 2-5/0"
 }
 
-// This is what `sort_by` does. NOTES.md asks the owner whether it should stay so.
+// This is what `sort_by` does.
 test "a tuple with a NaN in it sorts last, whatever its other parts are" {
   nan = 0.0 / 0.0
   order = Order.by([("Cy", nan), ("Ann", 60.0), ("Ann", nan), ("Bo", 70.0)], person => person)
