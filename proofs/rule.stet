@@ -77,7 +77,6 @@ proof fn finds_what_is_set_apart(rule: KeyRule, depth: Int, groups: [List<Size>]
       is_apart_in(groups, rule.split_by[depth], rule.max_group, item)
     }
   } by {
-    prove together(groups, item, other)
     prove every group in groups {
       if group.has(item) and group.has(other) { group.size > rule.max_group }
     } by {
