@@ -88,7 +88,7 @@ scores = parallel.map(plan.pieces(64), piece => plan.run(piece).map(pair => scor
 
 A piece is a few numbers, which `json.encode` or `bytes.encode` can save or send. Another process can run it once it has made the plan from the same items, in the same order, by the same rules. `WrongPlan` only notices a change that alters the pairs of indexes, so if your items can change, save their version with the piece, and check it yourself.
 
-A piece is saved with a checksum, so one that's been changed by accident can't be read: `json.decode` fails, and `try_decode` returns none. **Don't take that none for a finished piece.** Cut the plan again, into the same number of pieces, and run that one from its start. Spacing its JSON or reordering its fields does no harm. A piece from a version of this package that saved no checksum can't be read either.
+A piece is saved with a checksum, so one that's been changed by accident can't be read: `json.decode` fails, and `try_decode` returns none. **Don't take that none for a finished piece.** Cut the plan again, into the same number of pieces, and run that one from its start, which repeats any pairs that it had already yielded. Spacing its JSON or reordering its fields does no harm. A piece from a version of this package that saved no checksum can't be read either.
 
 To stop partway, take pairs with `run.next()`, and save `run.rest` in the same write as their results. Whatever was yielded after the last save is yielded again when you resume from it.
 
