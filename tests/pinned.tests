@@ -1,0 +1,41 @@
+// Users keep pieces from one version of the package to the next. If one of these tests fails, those
+// pieces may no longer run.
+import json
+import pairs { Grouping, Order, Plan, Rule }
+import random
+import xxh
+
+const item_count = 60
+
+// All that a caller can see of a plan, in its order.
+fn described(rules: [Rule]) -> Text {
+  (plan, skipped) = Plan.skipping_oversized(item_count, rules)
+  "{plan.pairs().list()} {skipped} {plan.set_apart} {json.encode(plan.pieces(5))}"
+}
+
+// Describes a hundred plans, each with every kind of rule, and returns a checksum of it all.
+fn checksum(grouping: fn(edit random.Rng) -> Grouping, order: fn(edit random.Rng) -> Order) -> u64 {
+  var rng = random.new(1), all = ""
+  for _ in 0..100 {
+    further = [grouping(edit rng), grouping(edit rng)]
+    all.add(described([
+      Rule.same_key_up_to(grouping(edit rng), 1 + rng.below(6), further),
+      Rule.window(order(edit rng), 2 + rng.below(4)),
+      Rule.same_key(grouping(edit rng)),
+    ]))
+  }
+
+  xxh.xxh64(all)
+}
+
+fn single_values(edit rng: random.Rng) -> List<Int?> {
+  kinds = 1 + rng.below(8)
+  List.filled_by(item_count, _ => if rng.below(5) == 0 { none } else { rng.below(kinds) })
+}
+
+test "plans of single values keep their pairs, order, reports and pieces" {
+  expect checksum(
+    (edit rng) => Grouping.by(single_values(edit rng), value => value),
+    (edit rng) => Order.by(single_values(edit rng), value => value),
+  ) == 3596409396134655058
+}
