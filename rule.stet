@@ -126,7 +126,7 @@ internal fn Rule.lay_out(
     if a != b and @must_pair(a, b) { result.0.overlaps(a, b) or together(result.1, a, b) }
   }
 
-  claim result.0.spans.size == item_count
+  claim result.0.spans.item_count() == item_count
   claim every group in result.1 { @is_too_large(group) }
   claim every group: List<Size> { result.1.has(group) == @skips(group) }
   claim every entry in result.2 { entry.rule == index and @is_listed_in(entry) }
@@ -166,7 +166,7 @@ fn lay_out_groups(
     result.1.has(group) == ((old groups).has(group) and group.size > max_group)
   }
 
-  claim result.0.spans.size == item_count
+  claim result.0.spans.item_count() == item_count
 
   var layout = Layout.new(item_count), oversized = List<List<Size>>()
   for group in take groups {

@@ -1,4 +1,5 @@
-// Walks the layouts' pairs in a fixed order, and passes over those that an earlier layout has.
+// Walks the layouts' pairs in a fixed order. It finds each where its two items first meet, and
+// passes over those that an earlier layout has.
 part proofs/walk
 
 import parallel
@@ -60,11 +61,11 @@ pub inline fn next_pair(layouts: [Layout], edit at: Position, stop: Position) ->
     end = if at.rule == stop.rule and at.row == stop.row { min(reach, stop.column) } else { reach }
     for column in max(at.column, at.row + 1)..end {
       invariant every passed in max(at.column, at.row + 1)..column {
-        is_taken(layouts, at.rule, a, layout.line[passed])
+        not has_pair_at(layouts, at.rule, at.row, passed)
       }
 
       b = layout.line[column]
-      if is_new(layouts[..at.rule], a, b) {
+      if layout.is_first_meeting(at.row, column) and is_new(layouts[..at.rule], a, b) {
         proof finds_pair(layouts, at, column)
         at.column = column + 1
         return Pair { first: min(a, b), second: max(a, b), rule: at.rule }
@@ -89,8 +90,15 @@ pub fn row_sizes(layouts: [Layout], rule: Size) -> List<Int> {
   earlier = layouts[..rule]
   parallel.filled_by(layout.line.size, row => {
     a = layout.line[row]
-    partners = layout.line[row + 1..layout.reach(row)]
-    if earlier.is_empty() { partners.size } else { partners.count(b => is_new(earlier, a, b)) }
+    reach = layout.reach(row)
+    if earlier.is_empty() and layout.has_no_repeats() { return reach - row - 1 }
+
+    var size = 0
+    for column in row + 1..reach {
+      size += Int(layout.is_first_meeting(row, column) and is_new(earlier, a, layout.line[column]))
+    }
+
+    size
   })
 }
 
@@ -114,8 +122,8 @@ pub spec fn is_candidate(layouts: [Layout], pair: Pair) -> Bool {
 // Whether the pair is a candidate whose position is at or after `from`, and before `to`.
 pub spec fn lies_between(layouts: [Layout], from: Position, to: Position, pair: Pair) -> Bool {
   if not is_candidate(layouts, pair) { return false }
-  a = layouts[pair.rule].spans[pair.first].start
-  b = layouts[pair.rule].spans[pair.second].start
+  a = layouts[pair.rule].first_place(pair.first, pair.second)
+  b = layouts[pair.rule].first_place(pair.second, pair.first)
   position = Position { rule: pair.rule, row: min(a, b), column: max(a, b) }
   from <= position < to
 }
@@ -152,9 +160,15 @@ pub spec fn count_in_row(layouts: [Layout], rule: Int, row: Int, end: Int) -> In
   claim result >= 0
 
   if not (0 <= row < row_count(layouts, rule)) { return 0 }
-  line = layouts[rule].line
-  reach = layouts[rule].spans[line[row]].end
-  line[row + 1..max(row + 1, min(end, reach))].count(b => not is_taken(layouts, rule, line[row], b))
+  range_list(row + 1, min(end, layouts[rule].reach(row)))
+    .count(column => has_pair_at(layouts, rule, row, column))
+}
+
+// Whether two items first meet at these places, and no earlier rule pairs them.
+pub spec fn has_pair_at(layouts: [Layout], rule: Int, row: Int, column: Int) -> Bool {
+  0 <= rule < layouts.size
+    and layouts[rule].meets_first(row, column)
+    and not is_taken(layouts, rule, layouts[rule].line[row], layouts[rule].line[column])
 }
 
 pub spec fn row_count(layouts: [Layout], rule: Int) -> Int {

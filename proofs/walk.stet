@@ -34,38 +34,31 @@ pub proof fn adds_rule(layouts: [Layout], rule: Size) {
     == count_in_rules(layouts, rule) + count_in_rows(layouts, rule, row_count(layouts, rule))
 }
 
-// Whether earlier rules have all of the row's pairs, from this position up to the column `end`.
-spec fn is_taken_until(layouts: [Layout], at: Position, end: Int) -> Bool {
+// Whether the row has no pair from this position up to the column `end`.
+spec fn is_empty_until(layouts: [Layout], at: Position, end: Int) -> Bool {
   at.row < row_count(layouts, at.rule)
-    and end <= layouts[at.rule].spans[layouts[at.rule].line[at.row]].end
+    and end <= layouts[at.rule].reach(at.row)
     and every column in max(at.column, at.row + 1)..end {
-      is_taken(layouts, at.rule, layouts[at.rule].line[at.row], layouts[at.rule].line[column])
+      not has_pair_at(layouts, at.rule, at.row, column)
     }
 }
 
 proof fn passes_columns(layouts: [Layout], at: Position, end: Int) {
-  require is_taken_until(layouts, at, end)
+  require is_empty_until(layouts, at, end)
   claim count_in_row(layouts, at.rule, at.row, max(at.column, end))
     == count_in_row(layouts, at.rule, at.row, at.column)
 }
 
 proof fn finds_pair(layouts: [Layout], at: Position, column: Size) {
-  require is_taken_until(layouts, at, column)
-  require max(at.column, at.row + 1)
-    <= column
-    < layouts[at.rule].spans[layouts[at.rule].line[at.row]].end
-  require not is_taken(
-    layouts,
-    at.rule,
-    layouts[at.rule].line[at.row],
-    layouts[at.rule].line[column],
-  )
+  require is_empty_until(layouts, at, column)
+  require max(at.column, at.row + 1) <= column < layouts[at.rule].reach(at.row)
+  require has_pair_at(layouts, at.rule, at.row, column)
   claim rank(layouts, Position { ..at, column: column + 1 }) == rank(layouts, at) + 1
 }
 
 proof fn passes_row(layouts: [Layout], at: Position, stop: Position, end: Int) {
-  require at < stop, is_taken_until(layouts, at, end)
-  require end == layouts[at.rule].spans[layouts[at.rule].line[at.row]].end
+  require at < stop, is_empty_until(layouts, at, end)
+  require end == layouts[at.rule].reach(at.row)
     or (at.rule == stop.rule and at.row == stop.row and end == stop.column)
   claim rank(layouts, min(Position { rule: at.rule, row: at.row + 1, column: 0 }, stop))
     == rank(layouts, at)

@@ -1,0 +1,85 @@
+// Where each item stands in a layout's line, and which later places it's paired with.
+
+import hint
+
+// A span starts at an item's own place, and covers the later places that it's paired with.
+pub data Span { start: Size = 0, end: Size = 0 }
+
+// Each item's spans, in the order of the line. While no item has two, they're kept in one list,
+// which is smaller and faster. There, an item that has none has an empty span at 0, which overlaps
+// nothing.
+pub type Spans = one_each(List<Span>) | several(List<List<Span>>)
+
+pub fn Spans.new(item_count: Size) -> Spans { :one_each(List.filled(item_count, Span {})) }
+
+pub fn Spans.item_count(self) -> Size {
+  match self {
+    :one_each(spans) => spans.size
+    :several(lists) => lists.size
+  }
+}
+
+pub fn Spans.of(self, item: Size) -> [Span] {
+  match self {
+    :one_each(spans) => spans[item..item + Int(spans[item].end != 0)]
+    :several(lists) => lists[item]
+  }
+}
+
+// Gives an item one more span, after those that it has.
+pub fn Spans.push(edit self, item: Size, span: Span) {
+  require span.end != 0
+  claim @item_count() == (old self).item_count()
+  claim every each in 0..@item_count() {
+    @of(each) == if each == item { (old self).of(each) + [span] } else { (old self).of(each) }
+  }
+
+  if self is :one_each(_) and not @of(item).is_empty() {
+    self = :several(List.filled_by(@item_count(), each => copy @of(each)))
+  }
+
+  match edit self {
+    :one_each(spans) => spans[item] = span
+    :several(lists) => lists[item].push(span)
+  }
+}
+
+// Returns the spans that start at or before this place.
+pub fn up_to(spans: [Span], place: Int) -> [Span] {
+  spans[..spans.partition_point(span => span.start <= place)]
+}
+
+// Whether a span of one list overlaps a span of the other. It takes time for each span of the
+// shorter list, so an item with very many doesn't slow down all its pairs.
+pub fn any_overlap(a: [Span], b: [Span]) -> Bool {
+  proved require are_in_order(a) and are_in_order(b)
+  claim result == overlap(a, b)
+
+  hint.no_inline()
+  (few, many) = if a.size <= b.size { (a, b) } else { (b, a) }
+
+  // Going backward, a search for two items' earlier meetings stops at the last one. So the searches
+  // from all their meetings add up to about one pass.
+  for span in reverse few {
+    if up_to(many, span.end - 1).last() is some(other) and span.start < other.end { return true }
+  }
+
+  false
+}
+
+pub spec fn Span.overlaps(self, other: Span) -> Bool { @start < other.end and other.start < @end }
+
+pub spec fn overlap(a: [Span], b: [Span]) -> Bool {
+  any x in a {
+    any y in b { x.overlaps(y) }
+  }
+}
+
+// Whether each span starts after the ones before it, and ends no sooner.
+pub spec fn are_in_order(spans: [Span]) -> Bool {
+  every j in 0..spans.size {
+    every i in 0..j {
+      spans[i].start < spans[j].start and spans[i].end <= spans[j].end
+    }
+  }
+}

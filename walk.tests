@@ -1,0 +1,58 @@
+// These tests walk layouts in which an item has any number of places.
+
+const item_count = 5
+
+type Item = Int where 0 <= it < item_count
+type Items = List<Item> where it.size <= 12
+type Width = Int where 1 <= it <= 12
+
+// Some items that are added to a layout together, as a group or an order is.
+data Stretch { items: Items, window: Width }
+type Stretches = List<Stretch> where it.size <= 4
+type Rules = List<Stretches> where it.size <= 3
+
+fn laid_out(stretches: [Stretch]) -> Layout {
+  var layout = Layout.new(item_count)
+  for stretch in stretches {
+    layout.add(stretch.items.map(item => Size(item)), stretch.window)
+  }
+
+  layout
+}
+
+fn walked(layouts: [Layout]) -> List<Pair> {
+  var at = start, found = List<Pair>()
+  while next_pair(layouts, edit at, end_of(layouts)) is some(pair) { found.push(pair) }
+  found
+}
+
+// Looks in every window, and remembers the pairs that it has seen.
+fn remembered(rules: [Stretches]) -> List<Pair> {
+  var seen = Set<(Int, Int)>(), found = List<Pair>()
+  for rule, stretches in rules {
+    for stretch in stretches {
+      for at, a in stretch.items {
+        for b in stretch.items[at..].first_items(stretch.window) {
+          (first, second) = (min(a, b), max(a, b))
+          if a != b and seen.add((first, second)) { found.push(Pair { first, second, rule }) }
+        }
+      }
+    }
+  }
+
+  found
+}
+
+test "the walk finds each pair just where its items first meet" (rules: Rules) {
+  layouts = rules.map(stretches => laid_out(stretches))
+  expected = remembered(rules)
+  expect walked(layouts) == expected
+  for rule in 0..rules.size {
+    expect row_sizes(layouts, rule).sum() == expected.count(pair => pair.rule == rule)
+  }
+}
+
+test "an item that meets itself isn't a pair" {
+  layout = laid_out([Stretch { items: [0, 0, 1, 0, 1], window: 3 }])
+  expect walked([layout]) == [Pair { first: 0, second: 1, rule: 0 }]
+}
