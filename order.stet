@@ -1,7 +1,8 @@
 // The items' sorted order, reduced to indexes so that the rest of the package needn't know the type
 // of the key.
 
-// Says where items fall in a sort. `sorted` has the index of each item that has a key.
+// Says where items fall in a sort. `sorted` has the index of the item at each place, so an item is
+// there once for each of its values.
 pub type Order { internal readonly item_count: Size, internal readonly sorted: List<Size> }
 
 // Sorts the items by a key, which is computed once for each. Items that tie stay in the order of
@@ -40,5 +41,32 @@ pub fn Order.by<T, K: Ordered + Copy, E>(items: [T], key: fn(T) -> K? fails E) -
   }
 
   keyed.sort_by(entry => entry.0)
+  Order { item_count: items.size, sorted: keyed.map(entry => entry.1) }
+}
+
+// Sorts the items by a key that has a list of values, which is computed once for each. An item
+// stands in the order once for each of its different values, so an empty list leaves it out. Items
+// that tie stay in the order of the list. An item's values that have a NaN count as one, which
+// sorts last.
+pub fn Order.by_each<T, K: Ordered + Copy, E>(items: [T], values: fn(T) -> List<K> fails E) -> Order
+    fails E {
+  claim if succeeds { result.item_count == items.size }
+
+  var keyed = List<(K, Size)>()
+  for index, item in items {
+    var has_nan = false
+    for value in values(item) {
+      // Only a value with a NaN in it differs from itself, so `dedup` would keep its repeats.
+      if value != value {
+        if has_nan { continue }
+        has_nan = true
+      }
+
+      keyed.push((value, index))
+    }
+  }
+
+  keyed.sort_by(entry => entry.0)
+  keyed.dedup()
   Order { item_count: items.size, sorted: keyed.map(entry => entry.1) }
 }

@@ -5,7 +5,7 @@ import ./grouping { Grouping, ascends, together }
 import ./layout { Layout, share_window }
 import ./order { Order }
 
-// A window of one item would pair nothing.
+// A window of one place would pair nothing.
 pub type WindowSize = Int where it >= 2
 
 pub type GroupSize = Int where it >= 1
@@ -82,8 +82,9 @@ pub fn Rule.same_key_up_to(
   Rule { kind: :same_key(KeyRule { key, max_group, split_by }) }
 }
 
-// Slides a window of `size` items along the order, and pairs every two that it ever holds together.
-// So each item is paired with the `size - 1` after it.
+// Slides a window of `size` places along the order, and pairs every two different items that it
+// ever holds together. So an item is paired with those in the `size - 1` places after each of its
+// own.
 pub fn Rule.window(take order: Order, size: WindowSize) -> Rule {
   claim every a: Size, b: Size {
     result.may_pair(a, b) == share_window((old order).sorted, size, a, b)

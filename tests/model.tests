@@ -5,13 +5,18 @@ import pairs { Grouping, Order, OversizedGroup, Pair, Rule, SetApart }
 // With so few values, generated items often share one.
 pub type Value = Int where 0 <= it <= 2
 pub type Field = Int where 0 <= it <= 2
-pub data Item { fields: [Value?; 3] }
+pub type ListedValue = Int where 0 <= it <= 5
+pub type Values = List<ListedValue> where it.size <= 4
+
+// Keys 0 to 2 are an item's `fields`, and keys 3 to 5 are its `lists`.
+pub type AnyKey = Int where 0 <= it <= 5
+pub data Item { fields: [Value?; 3], lists: [Values; 3] = [[], [], []] }
 pub type Items = List<Item> where it.size <= 24
 
 pub type Width = Int where 2 <= it <= 6
 pub type Limit = Int where 1 <= it <= 5
 pub type Fields = List<Field> where it.size <= 3
-pub type ModelRule = same_key(Field) | limited(Field, Limit, Fields) | window(Field, Width)
+pub type ModelRule = same_key(Field) | limited(Field, Limit, Fields) | window(AnyKey, Width)
 pub type ModelRules = List<ModelRule> where it.size <= 5
 
 pub fn real_rules(items: [Item], rules: [ModelRule]) -> List<Rule> {
@@ -19,12 +24,22 @@ pub fn real_rules(items: [Item], rules: [ModelRule]) -> List<Rule> {
     :same_key(field) => Rule.same_key(grouping(items, field))
     :limited(field, limit, further) =>
       Rule.same_key_up_to(grouping(items, field), limit, further.map(next => grouping(items, next)))
-    :window(field, size) => Rule.window(Order.by(items, item => item.fields[field]), size)
+    :window(field, size) => Rule.window(order(items, field), size)
   })
 }
 
 fn grouping(items: [Item], field: Field) -> Grouping {
   Grouping.by(items, item => item.fields[field])
+}
+
+fn order(items: [Item], key: AnyKey) -> Order {
+  if key < 3 { return Order.by(items, item => item.fields[key]) }
+  Order.by_each(items, item => item.lists[key - 3])
+}
+
+pub fn Item.values(self, key: AnyKey) -> Set<Int> {
+  if key >= 3 { return Set.of(@lists[key - 3].map(value => Int(value))) }
+  if @fields[key] is some(value) { Set.of([Int(value)]) } else { Set() }
 }
 
 pub fn expected_pairs(items: [Item], rules: [ModelRule]) -> List<Pair> {
@@ -48,7 +63,7 @@ fn produces(items: [Item], rule: ModelRule, a: Int, b: Int) -> Bool {
       group.size <= limit and group.has(b)
     }
     :window(field, size) =>
-      rank(items, field, a) is some(x) and rank(items, field, b) is some(y) and (x - y).abs() < size
+      places(items, field, a).any(x => places(items, field, b).any(y => (x - y).abs() < size))
   }
 }
 
@@ -103,15 +118,16 @@ fn group_of(items: [Item], field: Field, limit: Int, further: [Field], item: Int
   group
 }
 
-// How many items sort before this one, if it has the field.
-fn rank(items: [Item], field: Field, item: Int) -> Int? {
-  key = try items[item].fields[field]
-  var before = 0
-  for other in 0..items.size {
-    if items[other].fields[field] is some(value) and (value, other) < (key, item) { before += 1 }
-  }
+// How many places sort before each of this item's.
+fn places(items: [Item], key: AnyKey, item: Int) -> List<Int> {
+  items[item].values(key).map(own => {
+    var before = 0
+    for index, other in items {
+      before += other.values(key).count(value => (value, index) < (own, item))
+    }
 
-  before
+    before
+  })
 }
 
 pub fn in_order(found: [Pair]) -> List<Pair> { found.sorted_by(pair => (pair.first, pair.second)) }
