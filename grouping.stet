@@ -1,7 +1,12 @@
 // The items' keys, reduced to numbers so that the rest of the package needn't know their type.
 
-// Says which items share a key. Equal keys have equal numbers, and a missing key has none.
-pub type Grouping { numbers: List<Size?> }
+// Says which items share a key's values. Equal values have equal numbers, and a blank has none.
+pub type Grouping { numbers: Numbers }
+
+type Numbers = one_each(List<Size?>) | several(List<List<Size>>)
+
+// Stands for the number of the part that blanks go in, which comes before the others.
+const blank = -1
 
 // Groups the items by a key, which is computed once for each. Return none for an item that has no
 // key, or all the blank ones will match each other.
@@ -36,78 +41,129 @@ pub fn Grouping.by<T, K: Key + Copy, E>(items: [T], key: fn(T) -> K? fails E) ->
     }
   }
 
-  Grouping { numbers }
+  Grouping { numbers: :one_each(numbers) }
 }
 
-internal fn Grouping.item_count(self) -> Size { @numbers.size }
+// Groups the items by a key that has a list of values, which is computed once for each. An item is
+// in a group for each of its different values, whatever their order. An empty list is a blank.
+pub fn Grouping.by_each<T, K: Key + Copy, E>(
+  items: [T],
+  values: fn(T) -> List<K> fails E,
+) -> Grouping fails E {
+  var known = Map<K, Size>(), groups = List<List<Size>>()
+  for at, item in items {
+    for value in values(item) {
+      number = known.get_or_insert(value, groups.size)
+      if number == groups.size { groups.push([]) }
+      if groups[number].last() != at { groups[number].push(at) }
+    }
+  }
 
-internal fn Grouping.is_blank(self, item: Size) -> Bool { @numbers[item] is none }
+  // The numbers decide the order of the pairs, so they can't go by the order in which the values
+  // came. They go by which items have them, and values that the same items have share one.
+  groups.sort()
+  groups.dedup()
+
+  var lists = List.filled(items.size, List<Size>())
+  for number, group in groups {
+    for item in group { lists[item].push(number) }
+  }
+
+  Grouping { numbers: :several(lists) }
+}
+
+internal fn Grouping.item_count(self) -> Size {
+  match @numbers {
+    :one_each(numbers) => numbers.size
+    :several(lists) => lists.size
+  }
+}
+
+internal fn Grouping.is_blank(self, item: Size) -> Bool {
+  match @numbers {
+    :one_each(numbers) => numbers[item] is none
+    :several(lists) => lists[item].is_empty()
+  }
+}
 
 internal fn Grouping.items_with_key(self) -> List<Size> {
   claim every item: Size { result.has(item) == @has_key(item) }
   claim ascends(result)
 
   var items = List<Size>()
-  for item, number in @numbers {
-    if number is not none { items.push(item) }
+  for item in 0..@item_count() {
+    if not @is_blank(item) { items.push(item) }
   }
 
   items
 }
 
-// Returns the groups of two or more of these items that have the same key, or that all lack one.
+// Returns the groups of two or more of these items that have the same value, or that all lack one.
 // Each group keeps its items in the order given.
-internal fn Grouping.divide(self, take items: List<Size>) -> List<List<Size>> {
+internal fn Grouping.divide(self, items: [Size]) -> List<List<Size>> {
   claim every a: Size, b: Size {
     if a != b {
-      together(result, a, b) == ((old items).has(a) and (old items).has(b) and @agree(a, b))
+      together(result, a, b) == (items.has(a) and items.has(b) and @agree(a, b))
     }
   }
 
-  claim if ascends(old items) {
-    every group in result { @is_part_of(old items, group) }
+  claim if ascends(items) {
+    every group in result { @is_part_of(items, group) }
   }
 
-  items.sort_by_int(item => @numbers[item] else -1)
+  var places = @places(items)
+  places.sort_by_int(place => place.number)
 
   var groups = List<List<Size>>(), start = 0
-  for at, item in items {
-    invariant 0 <= start <= at
-      and (start < items.size or at == items.size)
-      and (at < items.size or start == at)
-    invariant every i in start..min(at + 1, items.size) { @agree(items[i], items[start]) }
-    invariant every i in 0..start {
-      every j in start..items.size { not @agree(items[i], items[j]) }
-    }
-
-    invariant every a: Size, b: Size {
-      if a != b {
-        together(groups, a, b) == (items[..start].has(a) and items[..start].has(b) and @agree(a, b))
-      }
-    }
-
+  for at, place in places {
     end = at + 1
-    if end < items.size and @numbers[items[end]] == @numbers[item] { continue }
-    prove every b: Size {
-      items[start..end].has(b) == (items.has(b) and @agree(items[start], b))
-    }
-
-    prove if ascends(old items) { @is_part_of(old items, items[start..end]) }
-    if end - start > 1 { groups.push(copy items[start..end]) }
+    if end < places.size and places[end].number == place.number { continue }
+    if end - start > 1 { groups.push(places[start..end].map(each => each.item)) }
     start = end
   }
 
   groups
 }
 
-pub spec fn Grouping.has_key(self, item: Int) -> Bool {
-  0 <= item < @numbers.size and @numbers[item] is not none
+// An item's place in the part that has this number.
+data Place { number: Int, item: Size }
+
+fn Grouping.places(self, items: [Size]) -> List<Place> {
+  match @numbers {
+    :one_each(numbers) => items.map(item => Place { number: numbers[item] else blank, item })
+    :several(lists) => {
+      var places = List<Place>()
+      for item in items {
+        if lists[item].is_empty() { places.push(Place { number: blank, item }) }
+        for number in lists[item] { places.push(Place { number, item }) }
+      }
+
+      places
+    }
+  }
 }
 
-// Whether two items have the same key, or both lack one.
-pub spec fn Grouping.agree(self, a: Int, b: Int) -> Bool { @numbers.get(a) == @numbers.get(b) }
+// Whether the item has the value with this number.
+pub spec fn Grouping.has_value(self, item: Int, number: Int) -> Bool {
+  0 <= item < @item_count() and match @numbers {
+    :one_each(numbers) => numbers[item] is some(own) and own == number
+    :several(lists) => any own in lists[item] { own == number }
+  }
+}
 
-pub spec fn Grouping.matches(self, a: Int, b: Int) -> Bool { @has_key(a) and @agree(a, b) }
+pub spec fn Grouping.has_key(self, item: Int) -> Bool {
+  any number: Int { @has_value(item, number) }
+}
+
+// Whether two items have a value in common.
+pub spec fn Grouping.matches(self, a: Int, b: Int) -> Bool {
+  any number: Int { @has_value(a, number) and @has_value(b, number) }
+}
+
+// Whether two items have a value in common, or both lack one.
+pub spec fn Grouping.agree(self, a: Int, b: Int) -> Bool {
+  @matches(a, b) or not (@has_key(a) or @has_key(b))
+}
 
 // How many items have this one's key, including itself.
 pub spec fn Grouping.group_size(self, item: Int) -> Int {

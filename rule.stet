@@ -24,7 +24,7 @@ pub type Rule { kind: Kind }
 type Kind = same_key(KeyRule) | window(Order, WindowSize)
 type KeyRule { key: Grouping, max_group: GroupSize, split_by: List<Grouping> }
 
-// Pairs every two items that have the same key, however many do.
+// Pairs every two items that have a value of the key in common, however many do.
 pub fn Rule.same_key(take key: Grouping) -> Rule {
   claim every a: Size, b: Size {
     result.may_pair(a, b) == (old key).matches(a, b)
@@ -39,11 +39,11 @@ pub fn Rule.same_key(take key: Grouping) -> Rule {
   Rule.same_key_up_to(key, Int.max_value())
 }
 
-// Pairs every two items that have the same key, in groups of up to `max_group` items. A larger
-// group is subdivided by the first key in `split_by`, any part that's still too large by the next,
-// and so on. The items that lack such a key make one part, and are in the plan's `set_apart` if
-// another in their group has it. What's too large after the last key is reported when the plan is
-// made.
+// Pairs every two items that have a value of the key in common, in groups of up to `max_group`
+// items. A larger group is subdivided by the first key in `split_by`, any part that's still too
+// large by the next, and so on. An item goes in the part for each of its values. The items that
+// lack such a key make one part, and are in the plan's `set_apart` if another in their group has
+// it. What's too large after the last key is reported when the plan is made.
 pub fn Rule.same_key_up_to(
   take key: Grouping,
   max_group: GroupSize,
@@ -169,12 +169,13 @@ fn lay_out_groups(
 
   claim result.0.spans.item_count() == item_count
 
-  var layout = Layout.new(item_count), oversized = List<List<Size>>()
+  // Different values may leave the same items in a part, and it's only reported once.
+  var layout = Layout.new(item_count), oversized = Set<List<Size>>()
   for group in take groups {
-    if group.size <= max_group { layout.add(group, group.size) } else { oversized.push(group) }
+    if group.size <= max_group { layout.add(group, group.size) } else { oversized.add(group) }
   }
 
-  (layout, oversized)
+  (layout, oversized.keys())
 }
 
 // Returns the groups of two or more items that are left once the large ones are subdivided, and
@@ -270,9 +271,14 @@ fn subdivided(take groups: List<List<Size>>, key: Grouping, max_group: Int) -> L
 
   claim is_subdivision(old groups, key, max_group, result)
 
-  var parts = List<List<Size>>()
+  // Groups with the same items are only divided once, or their copies would multiply at each key.
+  var parts = List<List<Size>>(), divided = Set<List<Size>>()
   for group in take groups {
-    if group.size <= max_group { parts.push(group) } else { parts.append(key.divide(group)) }
+    if group.size <= max_group {
+      parts.push(group)
+    } else if divided.add(group) {
+      parts.append(key.divide(group))
+    }
   }
 
   parts

@@ -2,21 +2,22 @@
 // package.
 import pairs { Grouping, Order, OversizedGroup, Pair, Rule, SetApart }
 
+const value_count = 6
+
 // With so few values, generated items often share one.
 pub type Value = Int where 0 <= it <= 2
-pub type Field = Int where 0 <= it <= 2
-pub type ListedValue = Int where 0 <= it <= 5
+pub type ListedValue = Int where 0 <= it < value_count
 pub type Values = List<ListedValue> where it.size <= 4
 
-// Keys 0 to 2 are an item's `fields`, and keys 3 to 5 are its `lists`.
-pub type AnyKey = Int where 0 <= it <= 5
+// Fields 0 to 2 have one value or none, and 3 to 5 are the item's `lists`.
+pub type Field = Int where 0 <= it <= 5
 pub data Item { fields: [Value?; 3], lists: [Values; 3] = [[], [], []] }
 pub type Items = List<Item> where it.size <= 24
 
 pub type Width = Int where 2 <= it <= 6
 pub type Limit = Int where 1 <= it <= 5
 pub type Fields = List<Field> where it.size <= 3
-pub type ModelRule = same_key(Field) | limited(Field, Limit, Fields) | window(AnyKey, Width)
+pub type ModelRule = same_key(Field) | limited(Field, Limit, Fields) | window(Field, Width)
 pub type ModelRules = List<ModelRule> where it.size <= 5
 
 pub fn real_rules(items: [Item], rules: [ModelRule]) -> List<Rule> {
@@ -29,24 +30,26 @@ pub fn real_rules(items: [Item], rules: [ModelRule]) -> List<Rule> {
 }
 
 fn grouping(items: [Item], field: Field) -> Grouping {
-  Grouping.by(items, item => item.fields[field])
+  if field < 3 { return Grouping.by(items, item => item.fields[field]) }
+  Grouping.by_each(items, item => item.lists[field - 3])
 }
 
-fn order(items: [Item], key: AnyKey) -> Order {
-  if key < 3 { return Order.by(items, item => item.fields[key]) }
-  Order.by_each(items, item => item.lists[key - 3])
+fn order(items: [Item], field: Field) -> Order {
+  if field < 3 { return Order.by(items, item => item.fields[field]) }
+  Order.by_each(items, item => item.lists[field - 3])
 }
 
-pub fn Item.values(self, key: AnyKey) -> Set<Int> {
-  if key >= 3 { return Set.of(@lists[key - 3].map(value => Int(value))) }
-  if @fields[key] is some(value) { Set.of([Int(value)]) } else { Set() }
+pub fn Item.values(self, field: Field) -> Set<Int> {
+  if field >= 3 { return Set.of(@lists[field - 3].map(value => Int(value))) }
+  if @fields[field] is some(value) { Set.of([Int(value)]) } else { Set() }
 }
 
 pub fn expected_pairs(items: [Item], rules: [ModelRule]) -> List<Pair> {
+  produced = rules.map(rule => produced_by(items, rule))
   var found = List<Pair>()
   for first in 0..items.size {
     for second in first + 1..items.size {
-      if rules.find_where(each => produces(items, each, first, second)) is some(rule) {
+      if produced.find_where(each => each.has((first, second))) is some(rule) {
         found.push(Pair { first, second, rule })
       }
     }
@@ -55,25 +58,42 @@ pub fn expected_pairs(items: [Item], rules: [ModelRule]) -> List<Pair> {
   found
 }
 
-fn produces(items: [Item], rule: ModelRule, a: Int, b: Int) -> Bool {
+// Every two items that the rule puts together, both ways round.
+fn produced_by(items: [Item], rule: ModelRule) -> Set<(Int, Int)> {
   match rule {
-    :same_key(field) => items[a].fields[field] is some(key) and items[b].fields[field] == key
+    :same_key(field) =>
+      every_two(items, (a, b) => items[a].values(field).has_any(items[b].values(field)))
     :limited(field, limit, further) => {
-      group = group_of(items, field, limit, further, a)
-      group.size <= limit and group.has(b)
+      groups = groups_of(items, field, limit, further)
+      every_two(
+        items,
+        (a, b) => groups.any(group => group.size <= limit and group.has(a) and group.has(b)),
+      )
     }
-    :window(field, size) =>
-      places(items, field, a).any(x => places(items, field, b).any(y => (x - y).abs() < size))
+    :window(field, size) => {
+      own = List.filled_by(items.size, item => places(items, field, item))
+      every_two(items, (a, b) => own[a].any(x => own[b].any(y => (x - y).abs() < size)))
+    }
   }
 }
 
-// The skipped groups, by rule and then by their first item.
+fn every_two(items: [Item], passes: fn(Size, Size) -> Bool) -> Set<(Int, Int)> {
+  var found = Set<(Int, Int)>()
+  for a in 0..items.size {
+    for b in 0..items.size {
+      if passes(a, b) { found.add((a, b)) }
+    }
+  }
+
+  found
+}
+
+// The skipped groups, by rule and then by their items.
 pub fn expected_skipped(items: [Item], rules: [ModelRule]) -> List<OversizedGroup> {
   var skipped = List<OversizedGroup>()
   for index, rule in rules {
     :limited(field, limit, further) = rule else continue
-    for item in 0..items.size {
-      group = group_of(items, field, limit, further, item)
+    for group in groups_of(items, field, limit, further).sorted() {
       if group.size > limit {
         skipped.push_unique(OversizedGroup { rule: index, items: group })
       }
@@ -88,12 +108,13 @@ pub fn expected_set_apart(items: [Item], rules: [ModelRule]) -> List<SetApart> {
   for index, rule in rules {
     :limited(field, limit, further) = rule else continue
     for further_key, next in further {
-      apart = List<Size>.filled_by(items.size, item => item).filter(item => {
-        group = group_of(items, field, limit, further[..further_key], item)
-        group.size > limit
-          and items[item].fields[next] is none
-          and group.any(other => items[other].fields[next] is not none)
-      })
+      groups = groups_of(items, field, limit, further[..further_key])
+      apart = List<Size>.filled_by(items.size, item => item).filter(item => groups.any(group => {
+        group.has(item)
+          and group.size > limit
+          and items[item].values(next).is_empty()
+          and group.any(other => not items[other].values(next).is_empty())
+      }))
 
       if not apart.is_empty() {
         entries.push(SetApart { rule: index, further_key, items: apart })
@@ -104,26 +125,30 @@ pub fn expected_set_apart(items: [Item], rules: [ModelRule]) -> List<SetApart> {
   entries
 }
 
-// The items that end up in a group with this one, including itself.
-fn group_of(items: [Item], field: Field, limit: Int, further: [Field], item: Int) -> List<Size> {
-  key = items[item].fields[field] else return []
-  everything = List<Size>.filled_by(items.size, other => other)
-  var group = everything.filter(other => items[other].fields[field] == key)
+// The groups and parts that are left after these further keys. Some may be empty, or the same.
+fn groups_of(items: [Item], field: Field, limit: Int, further: [Field]) -> List<List<Size>> {
+  var groups = by_value(items, List<Size>.filled_by(items.size, item => item), field)
   for next in further {
-    if group.size > limit {
-      group.retain(other => items[other].fields[next] == items[item].fields[next])
-    }
+    groups = groups.flat_map(group => {
+      if group.size <= limit { return [group] }
+      by_value(items, group, next) + [group.filter(item => items[item].values(next).is_empty())]
+    })
   }
 
-  group
+  groups
+}
+
+// For each value that there could be, the items of the group that have it.
+fn by_value(items: [Item], group: [Size], field: Field) -> List<List<Size>> {
+  List.filled_by(value_count, value => group.filter(item => items[item].values(field).has(value)))
 }
 
 // How many places sort before each of this item's.
-fn places(items: [Item], key: AnyKey, item: Int) -> List<Int> {
-  items[item].values(key).map(own => {
+fn places(items: [Item], field: Field, item: Int) -> List<Int> {
+  items[item].values(field).map(own => {
     var before = 0
     for index, other in items {
-      before += other.values(key).count(value => (value, index) < (own, item))
+      before += other.values(field).count(value => (value, index) < (own, item))
     }
 
     before

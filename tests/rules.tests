@@ -10,7 +10,7 @@ test "a run yields the model's pairs, each once" (items: Items, rules: ModelRule
 test "the model's skipped groups are reported, each once" (items: Items, rules: ModelRules) {
   real = model.real_rules(items, rules)
   (_, groups) = Plan.skipping_oversized(items.size, real)
-  expect groups.sorted_by(group => (group.rule, group.items[0]))
+  expect groups.sorted_by(group => (group.rule, group.items[..]))
     == model.expected_skipped(items, rules)
 
   if groups.is_empty() {
@@ -31,29 +31,32 @@ test "a plan sets apart the model's items, however it's made" (items: Items, rul
 // This doesn't ask the model, or look at any group's size.
 test "two items with a key and no conflicting further key are paired or reported" (
   items: Items,
+  field: model.Field,
   limit: model.Limit,
   further: model.Fields,
 ) {
-  rules = model.real_rules(items, [:limited(0, limit, further)])
+  rules = model.real_rules(items, [:limited(field, limit, further)])
   (plan, skipped) = Plan.skipping_oversized(items.size, rules)
   found = Set.of(plan.pairs().list())
   for second, b in items {
     for first, a in items[..second] {
-      if a.fields[0] is none or a.fields[0] != b.fields[0] { continue }
+      if not a.values(field).has_any(b.values(field)) { continue }
       if found.has(Pair { first, second, rule: 0 }) { continue }
-      key = further.find_where(field => a.fields[field] != b.fields[field]) else {
+      key = further.find_where(next => are_parted(a.values(next), b.values(next))) else {
         expect skipped.any(group => group.items.has(first) and group.items.has(second))
         continue
       }
 
       for item in [first, second] {
-        if items[item].fields[further[key]] is none {
+        if items[item].values(further[key]).is_empty() {
           expect plan.set_apart.any(entry => entry.further_key == key and entry.items.has(item))
         }
       }
     }
   }
 }
+
+fn are_parted(a: Set<Int>, b: Set<Int>) -> Bool { a != b and not a.has_any(b) }
 
 fn random_value(edit rng: random.Rng) -> Value? { Value.of(rng.below(4)) }
 
@@ -73,7 +76,7 @@ test "a longer list agrees with the model under every kind of rule" {
   (plan, skipped) = Plan.skipping_oversized(items.size, model.real_rules(items, rules))
   expect model.in_order(plan.pairs().list()) == model.expected_pairs(items, rules)
   expect not skipped.is_empty()
-  expect skipped.sorted_by(group => (group.rule, group.items[0]))
+  expect skipped.sorted_by(group => (group.rule, group.items[..]))
     == model.expected_skipped(items, rules)
   expect plan.set_apart.size == 4 and plan.set_apart == model.expected_set_apart(items, rules)
 }
