@@ -79,6 +79,8 @@ internal fn Grouping.item_count(self) -> Size {
   }
 }
 
+internal fn Grouping.has_lists(self) -> Bool { @numbers is :several(_) }
+
 internal fn Grouping.is_blank(self, item: Size) -> Bool {
   match @numbers {
     :one_each(numbers) => numbers[item] is none
@@ -100,47 +102,53 @@ internal fn Grouping.items_with_key(self) -> List<Size> {
 
 // Returns the groups of two or more of these items that have the same value, or that all lack one.
 // Each group keeps its items in the order given.
-internal fn Grouping.divide(self, items: [Size]) -> List<List<Size>> {
+internal fn Grouping.divide(self, take items: List<Size>) -> List<List<Size>> {
   claim every a: Size, b: Size {
     if a != b {
-      together(result, a, b) == (items.has(a) and items.has(b) and @agree(a, b))
+      together(result, a, b) == ((old items).has(a) and (old items).has(b) and @agree(a, b))
     }
   }
 
-  claim if ascends(items) {
-    every group in result { @is_part_of(items, group) }
+  claim if ascends(old items) {
+    every group in result { @is_part_of(old items, group) }
   }
 
-  var places = @places(items)
-  places.sort_by_int(place => place.number)
-
-  var groups = List<List<Size>>(), start = 0
-  for at, place in places {
-    end = at + 1
-    if end < places.size and places[end].number == place.number { continue }
-    if end - start > 1 { groups.push(places[start..end].map(each => each.item)) }
-    start = end
+  match @numbers {
+    :one_each(numbers) => gathered(items, item => numbers[item] else blank, item => item)
+    :several(lists) => gathered(places(lists, items), place => place.number, place => place.item)
   }
-
-  groups
 }
 
 // An item's place in the part that has this number.
 data Place { number: Int, item: Size }
 
-fn Grouping.places(self, items: [Size]) -> List<Place> {
-  match @numbers {
-    :one_each(numbers) => items.map(item => Place { number: numbers[item] else blank, item })
-    :several(lists) => {
-      var places = List<Place>()
-      for item in items {
-        if lists[item].is_empty() { places.push(Place { number: blank, item }) }
-        for number in lists[item] { places.push(Place { number, item }) }
-      }
-
-      places
-    }
+fn places(lists: [List<Size>], items: [Size]) -> List<Place> {
+  var found = List<Place>()
+  for item in items {
+    if lists[item].is_empty() { found.push(Place { number: blank, item }) }
+    for number in lists[item] { found.push(Place { number, item }) }
   }
+
+  found
+}
+
+// Returns a group of items for each number that two or more entries have, in order of number.
+fn gathered<T>(
+  take entries: List<T>,
+  number: fn(T) -> Int,
+  item: fn(T) -> Size,
+) -> List<List<Size>> {
+  entries.sort_by_int(number)
+
+  var groups = List<List<Size>>(), start = 0
+  for at, entry in entries {
+    end = at + 1
+    if end < entries.size and number(entries[end]) == number(entry) { continue }
+    if end - start > 1 { groups.push(entries[start..end].map(item)) }
+    start = end
+  }
+
+  groups
 }
 
 // Whether the item has the value with this number.

@@ -40,49 +40,62 @@ pub fn Layout.add(edit self, items: [Size], window: Int) {
   }
 }
 
+// Whether no item has two places, so that every meeting is a first.
+pub fn Layout.is_plain(self) -> Bool { @spans.is_plain() }
+
+// The next three functions run for each pair. A caller that knows that the layout is plain can pass
+// a literal `true`, so that only the quick half of each is compiled into it.
+
 // Whether this layout pairs two different items.
-pub inline fn Layout.joins(self, a: Size, b: Size) -> Bool {
+pub inline fn Layout.joins(self, a: Size, b: Size, known_plain: Bool = false) -> Bool {
+  proved require if known_plain { @is_plain() }
   claim result == @overlaps(a, b)
 
-  match @spans {
-    // Either half alone is a coin toss, so `and` would be a branch that's often mispredicted.
-    :one_each(all) => (all[a].start < all[b].end) & (all[b].start < all[a].end)
-    :several(lists) => any_overlap(lists[a], lists[b])
-  }
+  if not (known_plain or @is_plain()) { return @joins_anywhere(a, b) }
+
+  // Either half alone is a coin toss, so `and` would be a branch that's often mispredicted.
+  all = @spans.one_each
+  (all[a].start < all[b].end) & (all[b].start < all[a].end)
 }
 
 // The place just after the last one that `place` meets.
-pub inline fn Layout.reach(self, place: Size) -> Size {
-  match @spans {
-    :one_each(all) => all[@line[place]].end
-    :several(lists) => end_of_span_at(lists[@line[place]], place)
-  }
-}
+pub inline fn Layout.reach(self, place: Size, known_plain: Bool = false) -> Size {
+  proved require if known_plain { @is_plain() }
 
-fn end_of_span_at(own: [Span], place: Size) -> Size {
-  hint.no_inline()
-  own[up_to(own, place).size - 1].end
+  if known_plain or @is_plain() { return @spans.one_each[@line[place]].end }
+  own = @spans_up_to(place)
+  own[own.size - 1].end
 }
-
-// Whether no item has two places, so that every meeting is a first.
-pub fn Layout.has_no_repeats(self) -> Bool { @spans is :one_each(_) }
 
 // Whether two places that meet have different items, which haven't met earlier in the line.
-pub inline fn Layout.is_first_meeting(self, row: Size, column: Size) -> Bool {
+pub inline fn Layout.is_first_meeting(
+  self,
+  row: Size,
+  column: Size,
+  known_plain: Bool = false,
+) -> Bool {
+  proved require if known_plain { @is_plain() }
   claim result == @meets_first(row, column)
 
-  :several(lists) = @spans else return true
-  (a, b) = (@line[row], @line[column])
-  a != b and not have_met(lists[a], row, lists[b], column)
+  known_plain or @is_plain() or (@line[row] != @line[column] and not @have_met(row, column))
 }
 
-// Whether two items meet before they do at these places.
-fn have_met(a: [Span], a_place: Size, b: [Span], b_place: Size) -> Bool {
+fn Layout.joins_anywhere(self, a: Size, b: Size) -> Bool {
   hint.no_inline()
-  (a_so_far, b_so_far) = (up_to(a, a_place), up_to(b, b_place))
-  any_overlap(a_so_far[..a_so_far.size - 1], b_so_far)
-    or any_overlap(a_so_far, b_so_far[..b_so_far.size - 1])
+  any_overlap(@spans.of(a), @spans.of(b))
 }
+
+// Whether the items at two places have met before they do there.
+fn Layout.have_met(self, row: Size, column: Size) -> Bool {
+  hint.no_inline()
+  (a, b) = (@spans_up_to(row), @spans_up_to(column))
+  any_overlap(a[..a.size - 1], b) or any_overlap(a, b[..b.size - 1])
+}
+
+// Returns the spans of the item at this place, as far as the one that starts here.
+fn Layout.spans_up_to(self, place: Size) -> [Span] { up_to(@spans.of(@line[place]), place) }
+
+pub fn are_plain(layouts: [Layout]) -> Bool { layouts.all(layout => layout.is_plain()) }
 
 pub spec fn Layout.overlaps(self, a: Int, b: Int) -> Bool {
   0 <= a < @spans.item_count()

@@ -8,7 +8,7 @@ import json { Json }
 import ./cuts
 import ./fingerprint { Fingerprint }
 import ./grouping
-import ./layout { Layout, are_same_size }
+import ./layout { Layout, are_plain, are_same_size }
 import ./order
 import ./rule { are_in_order, is_set_apart }
 import ./walk { Position }
@@ -89,6 +89,7 @@ pub fn Plan.pairs(self) -> Run {
 
   Run {
     layouts: @layouts,
+    is_plain: are_plain(@layouts),
     rest: Piece { plan: @fingerprint, from: walk.start, to: walk.end_of(@layouts) },
   }
 }
@@ -184,13 +185,13 @@ pub fn Plan.run(self, piece: Piece) -> Run fails WrongPlan {
   }
 
   if piece.plan != @fingerprint { fail WrongPlan {} }
-  Run { layouts: @layouts, rest: piece }
+  Run { layouts: @layouts, is_plain: are_plain(@layouts), rest: piece }
 }
 
 // An iterator over pairs. `rest` is the piece that it has yet to yield, which a later run can
 // resume. It's unique, since running a copy would leave `rest` behind, and repeat pairs.
-pub unique type Run { layouts: [Layout], pub readonly rest: Piece }
-  claim are_same_size(@layouts)
+pub unique type Run { layouts: [Layout], is_plain: Bool, pub readonly rest: Piece }
+  claim are_same_size(@layouts) and @is_plain == are_plain(@layouts)
 
 pub Run is Iterator {
   fn next(edit self) -> Pair? {
@@ -216,7 +217,14 @@ pub Run is Iterator {
     claim identical(@layouts, old @layouts) and @rest.plan == old @rest.plan
 
     proof walk.rank_ascends(@layouts, @rest.to, @rest.from)
-    pair = walk.next_pair(@layouts, edit @rest.from, @rest.to)
+    pair = if @is_plain {
+      walk.next_pair(@layouts, edit @rest.from, @rest.to, known_plain: true)
+    } else {
+      (found, at) = walk.next_pair_out_of_line(@layouts, @rest.from, @rest.to)
+      @rest.from = at
+      found
+    }
+
     proof walk.rank_ascends(@layouts, @rest.from, @rest.to)
     pair
   }

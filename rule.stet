@@ -169,13 +169,12 @@ fn lay_out_groups(
 
   claim result.0.spans.item_count() == item_count
 
-  // Different values may leave the same items in a part, and it's only reported once.
-  var layout = Layout.new(item_count), oversized = Set<List<Size>>()
+  var layout = Layout.new(item_count), oversized = List<List<Size>>()
   for group in take groups {
-    if group.size <= max_group { layout.add(group, group.size) } else { oversized.add(group) }
+    if group.size <= max_group { layout.add(group, group.size) } else { oversized.push(group) }
   }
 
-  (layout, oversized.keys())
+  (layout, oversized)
 }
 
 // Returns the groups of two or more items that are left once the large ones are subdivided, and
@@ -199,6 +198,7 @@ fn KeyRule.groups(self, index: Size) -> (List<List<Size>>, List<SetApart>) {
 
   claim @is_reported_to(@split_by.size, index, result.1)
 
+  may_overlap = @key.has_lists() or @split_by.any(key => key.has_lists())
   var groups = @key.divide(@key.items_with_key()), set_apart = List<SetApart>()
   for depth, key in @split_by {
     // Each group shares the keys so far, or else fitted before it came to them.
@@ -213,6 +213,10 @@ fn KeyRule.groups(self, index: Size) -> (List<List<Size>>, List<SetApart>) {
 
     spec before = groups
     groups = subdivided(groups, key, @max_group)
+
+    // Different values may leave the same items in a part. Its copies would each be reported, and
+    // would multiply at each further key.
+    if may_overlap { groups = Set.of(groups).keys() }
     proof divides_further(self, depth, before, groups)
   }
 
@@ -271,14 +275,9 @@ fn subdivided(take groups: List<List<Size>>, key: Grouping, max_group: Int) -> L
 
   claim is_subdivision(old groups, key, max_group, result)
 
-  // Groups with the same items are only divided once, or their copies would multiply at each key.
-  var parts = List<List<Size>>(), divided = Set<List<Size>>()
+  var parts = List<List<Size>>()
   for group in take groups {
-    if group.size <= max_group {
-      parts.push(group)
-    } else if divided.add(group) {
-      parts.append(key.divide(group))
-    }
+    if group.size <= max_group { parts.push(group) } else { parts.append(key.divide(group)) }
   }
 
   parts

@@ -1,29 +1,24 @@
 // Where each item stands in a layout's line, and which later places it's paired with.
 
-import hint
-
 // A span starts at an item's own place, and covers the later places that it's paired with.
 pub data Span { start: Size = 0, end: Size = 0 }
 
-// Each item's spans, in the order of the line. While no item has two, they're kept in one list,
-// which is smaller and faster. There, an item that has none has an empty span at 0, which overlaps
-// nothing.
-pub type Spans = one_each(List<Span>) | several(List<List<Span>>)
+// Each item's spans, in the order of the line. They're in `one_each`, which is smaller and faster,
+// until some item has two, and then they all move to `several`. In `one_each`, an item that has
+// none has an empty span at 0, which overlaps nothing.
+pub type Spans { pub readonly one_each: List<Span>, several: List<List<Span>> = [] }
 
-pub fn Spans.new(item_count: Size) -> Spans { :one_each(List.filled(item_count, Span {})) }
+pub fn Spans.new(item_count: Size) -> Spans { Spans { one_each: List.filled(item_count, Span {}) } }
+
+// Whether no item has two spans.
+pub fn Spans.is_plain(self) -> Bool { @several.is_empty() }
 
 pub fn Spans.item_count(self) -> Size {
-  match self {
-    :one_each(spans) => spans.size
-    :several(lists) => lists.size
-  }
+  if @is_plain() { @one_each.size } else { @several.size }
 }
 
 pub fn Spans.of(self, item: Size) -> [Span] {
-  match self {
-    :one_each(spans) => spans[item..item + Int(spans[item].end != 0)]
-    :several(lists) => lists[item]
-  }
+  if @is_plain() { @one_each[item..item + Int(@one_each[item].end != 0)] } else { @several[item] }
 }
 
 // Gives an item one more span, after those that it has.
@@ -34,14 +29,11 @@ pub fn Spans.push(edit self, item: Size, span: Span) {
     @of(each) == if each == item { (old self).of(each) + [span] } else { (old self).of(each) }
   }
 
-  if self is :one_each(_) and not @of(item).is_empty() {
-    self = :several(List.filled_by(@item_count(), each => copy @of(each)))
+  if @is_plain() and not @of(item).is_empty() {
+    self = Spans { one_each: [], several: List.filled_by(@item_count(), each => copy @of(each)) }
   }
 
-  match edit self {
-    :one_each(spans) => spans[item] = span
-    :several(lists) => lists[item].push(span)
-  }
+  if @is_plain() { @one_each[item] = span } else { @several[item].push(span) }
 }
 
 // Returns the spans that start at or before this place.
@@ -55,7 +47,6 @@ pub fn any_overlap(a: [Span], b: [Span]) -> Bool {
   proved require are_in_order(a) and are_in_order(b)
   claim result == overlap(a, b)
 
-  hint.no_inline()
   (few, many) = if a.size <= b.size { (a, b) } else { (b, a) }
 
   // Going backward, a search for two items' earlier meetings stops at the last one. So the searches

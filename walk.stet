@@ -2,8 +2,9 @@
 // passes over those that an earlier layout has.
 part proofs/walk
 
+import hint
 import parallel
-import ./layout { Layout }
+import ./layout { Layout, are_plain }
 
 // Two items, by their indexes in the caller's list, and the index of the first rule that pairs
 // them. `first` is less than `second`.
@@ -21,8 +22,14 @@ pub const start = Position { rule: 0, row: 0, column: 0 }
 pub fn end_of(layouts: [Layout]) -> Position { Position { rule: layouts.size, row: 0, column: 0 } }
 
 // Returns the first pair that's at or after `at` and before `stop`, and moves `at` just past it. If
-// there's none, it moves `at` to `stop`.
-pub inline fn next_pair(layouts: [Layout], edit at: Position, stop: Position) -> Pair? {
+// there's none, it moves `at` to `stop`. `known_plain` only makes it faster.
+pub inline fn next_pair(
+  layouts: [Layout],
+  edit at: Position,
+  stop: Position,
+  known_plain: Bool = false,
+) -> Pair? {
+  proved require if known_plain { are_plain(layouts) }
   claim every pair: Pair {
     lies_between(layouts, old at, stop, pair)
       == (result == pair or lies_between(layouts, at, stop, pair))
@@ -57,7 +64,7 @@ pub inline fn next_pair(layouts: [Layout], edit at: Position, stop: Position) ->
     }
 
     a = layout.line[at.row]
-    reach = layout.reach(at.row)
+    reach = layout.reach(at.row, known_plain)
     end = if at.rule == stop.rule and at.row == stop.row { min(reach, stop.column) } else { reach }
     for column in max(at.column, at.row + 1)..end {
       invariant every passed in max(at.column, at.row + 1)..column {
@@ -65,7 +72,8 @@ pub inline fn next_pair(layouts: [Layout], edit at: Position, stop: Position) ->
       }
 
       b = layout.line[column]
-      if layout.is_first_meeting(at.row, column) and is_new(layouts[..at.rule], a, b) {
+      if layout.is_first_meeting(at.row, column, known_plain)
+          and is_new(layouts[..at.rule], a, b, known_plain) {
         proof finds_pair(layouts, at, column)
         at.column = column + 1
         return Pair { first: min(a, b), second: max(a, b), rule: at.rule }
@@ -80,6 +88,19 @@ pub inline fn next_pair(layouts: [Layout], edit at: Position, stop: Position) ->
   none
 }
 
+// Returns what `next_pair` does, and where it stops. Runs of layouts that aren't plain call this,
+// so that the loop for plain ones stays small, and can keep its position in registers.
+pub fn next_pair_out_of_line(
+  layouts: [Layout],
+  from: Position,
+  stop: Position,
+) -> (Pair?, Position) {
+  hint.no_inline()
+  var at = from
+  pair = next_pair(layouts, edit at, stop)
+  (pair, at)
+}
+
 // Returns how many pairs the walk finds in each row of one rule.
 pub fn row_sizes(layouts: [Layout], rule: Size) -> List<Int> {
   claim rule < layouts.size and result.size == layouts[rule].line.size
@@ -91,7 +112,7 @@ pub fn row_sizes(layouts: [Layout], rule: Size) -> List<Int> {
   parallel.filled_by(layout.line.size, row => {
     a = layout.line[row]
     reach = layout.reach(row)
-    if earlier.is_empty() and layout.has_no_repeats() { return reach - row - 1 }
+    if earlier.is_empty() and layout.is_plain() { return reach - row - 1 }
 
     var size = 0
     for column in row + 1..reach {
@@ -102,8 +123,10 @@ pub fn row_sizes(layouts: [Layout], rule: Size) -> List<Int> {
   })
 }
 
-fn is_new(earlier: [Layout], a: Size, b: Size) -> Bool {
-  not earlier.any(layout => layout.joins(a, b))
+inline fn is_new(earlier: [Layout], a: Size, b: Size, known_plain: Bool = false) -> Bool {
+  proved require if known_plain { are_plain(earlier) }
+
+  not earlier.any(layout => layout.joins(a, b, known_plain))
 }
 
 // Whether a rule before this one pairs the two items.

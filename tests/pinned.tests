@@ -6,6 +6,7 @@ import random
 import xxh
 
 const item_count = 60
+const single_checksum = 3596409396134655058
 
 // All that a caller can see of a plan, in its order.
 fn described(rules: [Rule]) -> Text {
@@ -37,5 +38,28 @@ test "plans of single values keep their pairs, order, reports and pieces" {
   expect checksum(
     (edit rng) => Grouping.by(single_values(edit rng), value => value),
     (edit rng) => Order.by(single_values(edit rng), value => value),
-  ) == 3596409396134655058
+  ) == single_checksum
+}
+
+fn as_list(value: Int?) -> List<Int> {
+  if value is some(number) { [number] } else { [] }
+}
+
+test "lists of one value give the same plans as single values" {
+  expect checksum(
+    (edit rng) => Grouping.by_each(single_values(edit rng), as_list),
+    (edit rng) => Order.by_each(single_values(edit rng), as_list),
+  ) == single_checksum
+}
+
+fn several_values(edit rng: random.Rng) -> List<List<Int>> {
+  kinds = 1 + rng.below(30)
+  List.filled_by(item_count, _ => List.filled_by(rng.below(4), _ => rng.below(kinds)))
+}
+
+test "plans of several values keep their pairs, order, reports and pieces" {
+  expect checksum(
+    (edit rng) => Grouping.by_each(several_values(edit rng), values => values),
+    (edit rng) => Order.by_each(several_values(edit rng), values => values),
+  ) == 7729743203290430439
 }
