@@ -8,11 +8,19 @@ fn fruit_plan() -> Plan {
   ])
 }
 
+fn letters_plan() -> Plan {
+  words = ["fig", "pear", "plum", "yam", "lime"]
+  Plan.new(words.size, [
+    Rule.same_key(Grouping.by_each(words, word => word.char_list())),
+    Rule.window(Order.by_each(words, word => word.char_list()), 2),
+  ])
+}
+
 test "a piece with any bounds yields only the plan's pairs, each once" (
   from: Position,
   to: Position,
 ) {
-  plan = fruit_plan()
+  plan = each(fruit_plan(), letters_plan())
   saved = json.encode(Piece { ..plan.pieces(1)[0], from, to })
   found = plan.run(json.decode<Piece>(saved)).list()
   expect Set.of(found).size == found.size and Set.of(plan.pairs().list()).has_all(Set.of(found))

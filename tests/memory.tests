@@ -36,3 +36,18 @@ test "the same limit stops a caller who keeps the pairs" {
     ..,
   }
 }
+
+// Each item has two of three values, so every two items have one in common, and many have both.
+test "several values take less than a byte for each pair too" {
+  totals = tasks.isolated(limits, () => {
+    numbers = List.filled_by(item_count, index => index)
+    plan = Plan.new(item_count, [
+      Rule.window(Order.by_each(numbers, number => [number, number + 1]), 100),
+      Rule.same_key(Grouping.by_each(numbers, number => [number % 3, (number + 1) % 3])),
+    ])
+
+    (plan.count(), plan.pairs().count(), plan.pieces(7).sum(piece => plan.run(piece).count()))
+  })
+
+  expect totals == (pair_count, pair_count, pair_count)
+}

@@ -1,6 +1,7 @@
 // Shared keys and further keys for which an item has several values.
 import json
 import pairs { Grouping, Order, Oversized, OversizedGroup, Piece, Plan, Rule, SetApart }
+import random
 import ./model
 
 fn listed(plan: Plan) -> Text {
@@ -106,4 +107,24 @@ fn numbers(text: Str) -> List<Int> {
 test "a list's failure reaches the caller" {
   expect Grouping.by_each(["1 2", "3 x"], numbers) fails NotANumber {}
   expect Order.by_each(["1 2", "3 x"], numbers) fails NotANumber {}
+}
+
+const person_count = 2000
+
+// Records 2n and 2n + 1 are one person's. Each has up to three phones, and they have one in common.
+fn phone_lists() -> List<List<Int>> {
+  var rng = random.new(1)
+  List.filled_by(person_count * 2, record => {
+    first = record / 2 * 4
+    var phones = List.filled_by(rng.below(3), _ => first + 1 + rng.below(3)) + [first]
+    rng.shuffle(edit phones)
+    phones
+  })
+}
+
+test "one rule finds each duplicate once, wherever its common phones are listed" {
+  records = phone_lists()
+  plan = Plan.new(records.size, [Rule.same_key(Grouping.by_each(records, phones => phones))])
+  expect plan.pairs().map(pair => (Int(pair.first), Int(pair.second)))
+    == List.filled_by(person_count, person => (person * 2, person * 2 + 1))
 }
