@@ -1,7 +1,11 @@
 // The items' keys, reduced to numbers so that the rest of the package needn't know their type.
+part proofs/grouping
 
 // Says which items share a key's values. Equal values have equal numbers, and a blank has none.
 pub type Grouping { numbers: Numbers }
+  claim if @numbers is :several(lists) {
+    every list in lists { ascends(list) }
+  }
 
 type Numbers = one_each(List<Size?>) | several(List<List<Size>>)
 
@@ -11,7 +15,7 @@ const blank = -1
 // Groups the items by a key, which is computed once for each. Return none for an item that has no
 // key, or all the blank ones will match each other.
 pub fn Grouping.by<T, K: Key + Copy, E>(items: [T], key: fn(T) -> K? fails E) -> Grouping fails E {
-  claim if succeeds { result.item_count() == items.size }
+  claim if succeeds { result.item_count() == items.size and not result.has_lists() }
   claim if succeeds {
     every a in 0..items.size {
       result.has_key(a) == (key(items[a]) is not none)
@@ -50,23 +54,165 @@ pub fn Grouping.by_each<T, K: Key + Copy, E>(
   items: [T],
   values: fn(T) -> List<K> fails E,
 ) -> Grouping fails E {
+  claim if succeeds { result.item_count() == items.size }
+  claim if succeeds {
+    every a in 0..items.size {
+      result.has_key(a) == not values(items[a]).is_empty() and every b in 0..items.size {
+        result.matches(a, b) == any value in values(items[a]) { values(items[b]).has(value) }
+      }
+    }
+  }
+
+  // Each value makes a group of the items that have it, and there are no other groups.
+  claim if succeeds {
+    every group: List<Size> {
+      if group.size > 0 {
+        result.is_group(group) == is_value_group(items, values, group)
+      }
+    }
+  }
+
+  groups = value_groups(items, values)
+  grouping = numbered(groups, items.size)
+  prove every a in 0..items.size {
+    every b in 0..items.size {
+      grouping.matches(a, b) == any value in values(items[a]) { values(items[b]).has(value) }
+    }
+  } by {
+    matches_in_groups(grouping, groups, a, b)
+  }
+
+  prove every a in 0..items.size { grouping.has_key(a) == not values(items[a]).is_empty() } by {
+    prove grouping.has_key(a) == grouping.matches(a, a)
+    prove values(items[a]).is_empty() or values(items[a]).has(values(items[a])[0])
+  }
+
+  proof has_just_these_groups(grouping, groups)
+  prove every group: List<Size> {
+    if is_value_group(items, values, group) { group.size > 0 and groups.has(group) }
+  } by {
+    prove every other in groups {
+      if (every item: Size { group.has(item) == other.has(item) }) { group == other }
+    } by {
+      same_items(group, other)
+    }
+  }
+
+  grouping
+}
+
+// Returns the group for each value. The numbers decide the order of the pairs, so they can't go by
+// the order in which the values came. So the groups are sorted, and values that the same items have
+// share one.
+internal fn value_groups<T, K: Key + Copy, E>(
+  items: [T],
+  values: fn(T) -> List<K> fails E,
+) -> List<List<Size>> fails E {
+  claim if succeeds { result.strictly_sorted((a, b) => a < b) }
+  claim if succeeds {
+    every group in result { is_value_group(items, values, group) }
+  }
+
+  claim if succeeds {
+    every a in 0..items.size {
+      every value in values(items[a]) {
+        any group in result { are_holders(items, values, value, group) }
+      }
+    }
+  }
+
   var known = Map<K, Size>(), groups = List<List<Size>>()
   for at, item in items {
-    for value in values(item) {
+    invariant known.size == groups.size
+    invariant every i, entry in known.entry_list() { entry.value == i }
+    invariant every _, number in known { groups[number].size > 0 and ascends(groups[number]) }
+    invariant every value, number in known {
+      every i: Size {
+        groups[number].has(i) == (i < at and values(items[i]).has(value))
+      }
+    }
+
+    invariant every i in 0..at {
+      every value in values(items[i]) { known.has(value) }
+    }
+
+    own = values(item)
+    for done, value in own {
+      invariant known.size == groups.size
+      invariant every i, entry in known.entry_list() { entry.value == i }
+      invariant every _, number in known { groups[number].size > 0 and ascends(groups[number]) }
+      invariant every each, number in known {
+        every i: Size {
+          groups[number].has(i)
+            == ((i < at and values(items[i]).has(each)) or (i == at and own[..done].has(each)))
+        }
+      }
+
+      invariant every i in 0..at {
+        every each in values(items[i]) { known.has(each) }
+      }
+
+      invariant every each in own[..done] { known.has(each) }
+
       number = known.get_or_insert(value, groups.size)
       if number == groups.size { groups.push([]) }
       if groups[number].last() != at { groups[number].push(at) }
     }
   }
 
-  // The numbers decide the order of the pairs, so they can't go by the order in which the values
-  // came. They go by which items have them, and values that the same items have share one.
-  groups.sort()
-  groups.dedup()
+  prove every value, number in known { are_holders(items, values, value, groups[number]) }
+  prove every group in groups { is_value_group(items, values, group) }
+  prove every a in 0..items.size {
+    every value in values(items[a]) {
+      any group in groups { are_holders(items, values, value, group) }
+    }
+  }
 
-  var lists = List.filled(items.size, List<Size>())
+  sorted_once(groups)
+}
+
+fn sorted_once(take groups: List<List<Size>>) -> List<List<Size>> {
+  claim result.strictly_sorted((a, b) => a < b)
+  claim every group: List<Size> { result.has(group) == (old groups).has(group) }
+
+  groups.sort()
+  proof dedup_leaves_no_ties(groups)
+  groups.dedup()
+  groups
+}
+
+// Gives each item the indexes of the groups that it's in.
+fn numbered(groups: [List<Size>], item_count: Size) -> Grouping {
+  proved require every group in groups { ascends(group) }
+  claim result.item_count() == item_count
+  claim every item: Int, number: Int {
+    result.has_value(item, number)
+      == (0 <= number < groups.size and any each in groups[number] { each == item })
+  }
+
+  var lists = List.filled(item_count, List<Size>())
   for number, group in groups {
-    for item in group { lists[item].push(number) }
+    invariant lists.size == item_count and every list in lists { ascends(list) }
+    invariant every n in 0..number {
+      every each in groups[n] { each < item_count }
+    }
+
+    invariant every each in 0..item_count {
+      every n: Size { lists[each].has(n) == (n < number and groups[n].has(each)) }
+    }
+
+    for done, item in group {
+      invariant lists.size == item_count and every list in lists { ascends(list) }
+      invariant every each in group[..done] { each < item_count }
+      invariant every each in 0..item_count {
+        every n: Size {
+          lists[each].has(n)
+            == ((n < number and groups[n].has(each)) or (n == number and group[..done].has(each)))
+        }
+      }
+
+      lists[item].push(number)
+    }
   }
 
   Grouping { numbers: :several(lists) }
@@ -101,32 +247,72 @@ internal fn Grouping.items_with_key(self) -> List<Size> {
 }
 
 // Returns the groups of two or more of these items that have the same value, or that all lack one.
-// Each group keeps its items in the order given.
 internal fn Grouping.divide(self, take items: List<Size>) -> List<List<Size>> {
-  claim every a: Size, b: Size {
-    if a != b {
-      together(result, a, b) == ((old items).has(a) and (old items).has(b) and @agree(a, b))
-    }
-  }
-
-  claim if ascends(old items) {
-    every group in result { @is_part_of(old items, group) }
+  proved require ascends(items) and every item in items { item < @item_count() }
+  claim every group in result { group.size >= 2 and @is_part_of(old items, group) }
+  claim every group: List<Size> {
+    if group.size >= 2 and @is_part_of(old items, group) { result.has(group) }
   }
 
   match @numbers {
-    :one_each(numbers) => gathered(items, item => numbers[item] else blank, item => item)
-    :several(lists) => gathered(places(lists, items), place => place.number, place => place.item)
+    :one_each(numbers) => {
+      prove every n: Int, part: List<Size> {
+        is_gathering(items, item => number_of(numbers, item), item => item, n, part)
+          == @is_part(items, n, part)
+      }
+
+      gathered(items, item => number_of(numbers, item), item => item)
+    }
+    :several(lists) => {
+      found = places(lists, items)
+      prove every n: Int, item: Size {
+        (items.has(item) and @goes_in(item, n)) == found.has(Place { number: n, item })
+      }
+
+      prove every n: Int, part: List<Size> {
+        is_gathering(found, place => place.number, place => place.item, n, part)
+          == @is_part(items, n, part)
+      }
+
+      gathered(found, place => place.number, place => place.item)
+    }
   }
+}
+
+// A sort's key has to be defined for any item, though `divide` is proved to pass only those in
+// range.
+fn number_of(numbers: [Size?], item: Size) -> Int {
+  if item < numbers.size and numbers[item] is some(number) { number } else { blank }
 }
 
 // An item's place in the part that has this number.
 data Place { number: Int, item: Size }
 
 fn places(lists: [List<Size>], items: [Size]) -> List<Place> {
+  proved require ascends(items) and every list in lists { ascends(list) }
+  claim every item in items { item < lists.size }
+  claim every place: Place {
+    result.has(place) == (items.has(place.item) and is_place_in(lists, place))
+  }
+
+  claim go_by_item(result)
+
   var found = List<Place>()
-  for item in items {
+  for at, item in items {
+    invariant every each in items[..at] { each < lists.size }
+    invariant every place: Place {
+      found.has(place) == (items[..at].has(place.item) and is_place_in(lists, place))
+    }
+
+    invariant go_by_item(found)
+
     if lists[item].is_empty() { found.push(Place { number: blank, item }) }
-    for number in lists[item] { found.push(Place { number, item }) }
+    spec before = found
+    for done, number in lists[item] {
+      invariant found == before + lists[item][..done].map(each => Place { number: each, item })
+
+      found.push(Place { number, item })
+    }
   }
 
   found
@@ -138,17 +324,83 @@ fn gathered<T>(
   number: fn(T) -> Int,
   item: fn(T) -> Size,
 ) -> List<List<Size>> {
+  proved require ties_ascend(entries, number, item)
+  claim every group in result {
+    group.size >= 2 and any n: Int { is_gathering(old entries, number, item, n, group) }
+  }
+
+  claim every n: Int, group: List<Size> {
+    if group.size >= 2 and is_gathering(old entries, number, item, n, group) { result.has(group) }
+  }
+
   entries.sort_by_int(number)
+  proof sorting_keeps_ties(entries, old entries, number, item)
 
   var groups = List<List<Size>>(), start = 0
   for at, entry in entries {
+    invariant 0 <= start <= at
+      and (start < entries.size or at == entries.size)
+      and (at < entries.size or start == at)
+    invariant every i in start..min(at + 1, entries.size) {
+      number(entries[i]) == number(entries[start])
+    }
+
+    invariant every i in 0..start {
+      every j in start..entries.size { number(entries[i]) < number(entries[j]) }
+    }
+
+    invariant every group in groups {
+      group.size >= 2 and any n: Int { is_gathering(old entries, number, item, n, group) }
+    }
+
+    invariant every i in 0..start {
+      every group: List<Size> {
+        if group.size >= 2 and is_gathering(old entries, number, item, number(entries[i]), group) {
+          groups.has(group)
+        }
+      }
+    }
+
     end = at + 1
     if end < entries.size and number(entries[end]) == number(entry) { continue }
+    prove is_gathering(entries, number, item, number(entry), entries[start..end].map(item))
+    prove is_gathering(old entries, number, item, number(entry), entries[start..end].map(item))
+    prove every group: List<Size> {
+      if is_gathering(old entries, number, item, number(entry), group) {
+        group == entries[start..end].map(item)
+      }
+    } by {
+      same_items(group, entries[start..end].map(item))
+    }
+
     if end - start > 1 { groups.push(entries[start..end].map(item)) }
     start = end
   }
 
   groups
+}
+
+// Whether `group` lists, in ascending order, just the items that have this value.
+pub spec fn are_holders<T: Exact, K: Exact>(
+  items: [T],
+  values: fn(T) -> List<K>,
+  value: K,
+  group: [Size],
+) -> Bool {
+  ascends(group) and every i: Size {
+    group.has(i) == (i < items.size and values(items[i]).has(value))
+  }
+}
+
+// Whether `group` is the group for one of the items' values.
+pub spec fn is_value_group<T: Exact, K: Exact>(
+  items: [T],
+  values: fn(T) -> List<K>,
+  group: [Size],
+) -> Bool {
+  any i in 0..items.size {
+    any value in values(items[i]) { are_holders(items, values, value, group) }
+  }
 }
 
 // Whether the item has the value with this number.
@@ -160,7 +412,21 @@ pub spec fn Grouping.has_value(self, item: Int, number: Int) -> Bool {
 }
 
 pub spec fn Grouping.has_key(self, item: Int) -> Bool {
-  any number: Int { @has_value(item, number) }
+  claim every number: Int {
+    if @has_value(item, number) { result }
+  }
+
+  claim if result { @has_value(item, @first_number(item)) }
+
+  @first_number(item) != blank
+}
+
+spec fn Grouping.first_number(self, item: Int) -> Int {
+  if not (0 <= item < @item_count()) { return blank }
+  match @numbers {
+    :one_each(numbers) => numbers[item] else blank
+    :several(lists) => lists[item].first() else blank
+  }
 }
 
 // Whether two items have a value in common.
@@ -173,20 +439,32 @@ pub spec fn Grouping.agree(self, a: Int, b: Int) -> Bool {
   @matches(a, b) or not (@has_key(a) or @has_key(b))
 }
 
-// How many items have this one's key, including itself.
-pub spec fn Grouping.group_size(self, item: Int) -> Int {
-  range_list(0, @item_count()).count(other => @matches(item, other))
+// Whether the item goes in the part with this number.
+pub spec fn Grouping.goes_in(self, item: Int, number: Int) -> Bool {
+  if number == blank { not @has_key(item) } else { @has_value(item, number) }
+}
+
+// Whether `group` lists, in ascending order, just the items that have some one value.
+pub spec fn Grouping.is_group(self, group: [Size]) -> Bool {
+  ascends(group) and any number: Int {
+    every item: Size { group.has(item) == @has_value(item, number) }
+  }
+}
+
+// Whether `part` lists, in ascending order, just those of the items that have some one value, or
+// just those that have none.
+pub spec fn Grouping.is_part_of(self, items: [Size], part: [Size]) -> Bool {
+  any number: Int { @is_part(items, number, part) }
+}
+
+spec fn Grouping.is_part(self, items: [Size], number: Int, part: [Size]) -> Bool {
+  ascends(part) and every item: Size {
+    part.has(item) == (items.has(item) and @goes_in(item, number))
+  }
 }
 
 pub spec fn together(groups: [List<Size>], a: Size, b: Size) -> Bool {
   any group in groups { group.has(a) and group.has(b) }
-}
-
-// Whether `part` lists, in ascending order, just those of the items that agree with its first.
-pub spec fn Grouping.is_part_of(self, items: [Size], part: [Size]) -> Bool {
-  part.size > 0 and ascends(part) and every item: Size {
-    part.has(item) == (items.has(item) and @agree(part[0], item))
-  }
 }
 
 pub spec fn ascends(items: [Size]) -> Bool {

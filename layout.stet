@@ -5,16 +5,18 @@
 // walking the line, and two items are a pair exactly when a span of one overlaps a span of the
 // other. That test is what lets the walk pass over a pair without remembering it, whether an
 // earlier rule has it or the two have already met in this line.
+part proofs/layout
+
 import hint
 import ./spans { Span, Spans, any_overlap, are_in_order, overlap, up_to }
 
 // `line` has the item at each place.
 pub type Layout { pub readonly line: List<Size>, pub readonly spans: Spans }
   claim every place, item in @line {
-    item < @spans.item_count() and any span in @spans.of(item) { span.start == place }
+    item < @spans.item_count() and any span in @spans.listed(item) { span.start == place }
   }
   claim every item in 0..@spans.item_count() {
-    are_in_order(@spans.of(item)) and every span in @spans.of(item) {
+    are_in_order(@spans.listed(item)) and every span in @spans.listed(item) {
       span.start < span.end <= @line.size and @line[span.start] == item
     }
   }
@@ -34,8 +36,18 @@ pub fn Layout.add(edit self, items: [Size], window: Int) {
     @overlaps(a, b) == ((old self).overlaps(a, b) or share_window(items, window, a, b))
   }
 
+  claim @spans.item_count() == (old @spans).item_count()
+
+  spec start = @line.size
+  spec end = start + items.size
   for at, item in items {
-    @spans.push(item, Span { start: @line.size, end: @line.size + min(window, items.size - at) })
+    invariant @line == old @line + items[..at] and @spans.item_count() == (old @spans).item_count()
+    invariant every each: Int { are_in_order(@spans.listed(each)) }
+    invariant is_extended(old @spans, @spans, items[..at], start, window, end)
+
+    spec before = @spans
+    span = Span { start: @line.size, end: @line.size + min(window, items.size - at) }
+    @spans.push(item, span)
     @line.push(item)
   }
 }
@@ -62,6 +74,8 @@ pub inline fn Layout.joins(self, a: Size, b: Size, known_plain: Bool = false) ->
 pub inline fn Layout.reach(self, place: Size, known_plain: Bool = false) -> Size {
   proved require if known_plain { @is_plain() }
 
+  claim place < @line.size and result == @end_at(place)
+
   if known_plain or @is_plain() { return @spans.one_each[@line[place]].end }
   own = @spans_up_to(place)
   own[own.size - 1].end
@@ -75,8 +89,10 @@ pub inline fn Layout.is_first_meeting(
   known_plain: Bool = false,
 ) -> Bool {
   proved require if known_plain { @is_plain() }
+  proved require row < column < @end_at(row)
   claim result == @meets_first(row, column)
 
+  proof meeting_is_overlap(self, row, column)
   known_plain or @is_plain() or (@line[row] != @line[column] and not @have_met(row, column))
 }
 
@@ -87,28 +103,63 @@ fn Layout.joins_anywhere(self, a: Size, b: Size) -> Bool {
 
 // Whether the items at two places have met before they do there.
 fn Layout.have_met(self, row: Size, column: Size) -> Bool {
+  proved require row < column < @end_at(row) and @line[row] != @line[column]
+  claim result == not @meets_first(row, column)
+
   hint.no_inline()
   (a, b) = (@spans_up_to(row), @spans_up_to(column))
   any_overlap(a[..a.size - 1], b) or any_overlap(a, b[..b.size - 1])
 }
 
 // Returns the spans of the item at this place, as far as the one that starts here.
-fn Layout.spans_up_to(self, place: Size) -> [Span] { up_to(@spans.of(@line[place]), place) }
+fn Layout.spans_up_to(self, place: Size) -> [Span] {
+  claim place < @line.size and 1 <= result.size <= @spans.listed(@line[place]).size
+  claim result == @spans.listed(@line[place])[..result.size]
+  claim result[result.size - 1].start == place and result[result.size - 1].end == @end_at(place)
+
+  up_to(@spans.of(@line[place]), place)
+}
 
 pub fn are_plain(layouts: [Layout]) -> Bool { layouts.all(layout => layout.is_plain()) }
 
 pub spec fn Layout.overlaps(self, a: Int, b: Int) -> Bool {
-  0 <= a < @spans.item_count()
-    and 0 <= b < @spans.item_count()
-    and overlap(@spans.of(a), @spans.of(b))
+  overlap(@spans.listed(a), @spans.listed(b))
+}
+
+// Where the span that starts at this place ends.
+pub spec fn Layout.end_at(self, place: Int) -> Int {
+  opaque
+
+  claim 0 <= result <= @line.size
+  claim if 0 <= place < @line.size {
+    place < result
+      and every span in @spans.listed(@line[place]) { span.start != place or span.end == result }
+  }
+
+  if not (0 <= place < @line.size) { return 0 }
+  @spans.listed(@line[place]).first_where(span => span.start == place)?.end else 0
 }
 
 // The first of a's places whose span overlaps one of b's.
-pub spec fn Layout.first_place(self, a: Int, b: Int) -> Int {
-  if not @overlaps(a, b) { return 0 }
-  @spans.of(a).first_where(span => overlap([span], @spans.of(b)))?.start else 0
+pub spec fn Layout.first_place(self, a: Int, b: Int) -> Size {
+  opaque
+
+  claim if @overlaps(a, b) {
+    any x in @spans.listed(a) {
+      x.start == result and any y in @spans.listed(b) { x.overlaps(y) }
+    }
+  }
+
+  claim every x in @spans.listed(a) {
+    every y in @spans.listed(b) {
+      if x.overlaps(y) { result <= x.start }
+    }
+  }
+
+  @spans.listed(a).first_where(x => any y in @spans.listed(b) { x.overlaps(y) })?.start else 0
 }
 
+// Whether two different items meet at these places, and nowhere before them.
 pub spec fn Layout.meets_first(self, row: Int, column: Int) -> Bool {
   0 <= row < column < @line.size
     and @line[row] != @line[column]

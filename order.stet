@@ -51,11 +51,49 @@ pub fn Order.by<T, K: Ordered + Copy, E>(items: [T], key: fn(T) -> K? fails E) -
 pub fn Order.by_each<T, K: Ordered + Copy, E>(items: [T], values: fn(T) -> List<K> fails E) -> Order
     fails E {
   claim if succeeds { result.item_count == items.size }
+  claim if succeeds { result.sorted == places(items, values).map(entry => entry.1) }
+
+  Order { item_count: items.size, sorted: places(items, values).map(entry => entry.1) }
+}
+
+// Returns the value and the item's index for each place in the order.
+internal fn places<T, K: Ordered + Copy, E>(
+  items: [T],
+  values: fn(T) -> List<K> fails E,
+) -> List<(K, Size)> fails E {
+  claim if succeeds { result.strictly_sorted((a, b) => a < b) }
+  claim if succeeds {
+    every entry in result { entry.1 < items.size and values(items[entry.1]).has(entry.0) }
+  }
+
+  claim if succeeds {
+    every index in 0..items.size {
+      every value in values(items[index]) {
+        any entry in result { entry.0 == value and entry.1 == index }
+      }
+    }
+  }
 
   var keyed = List<(K, Size)>()
   for index, item in items {
+    invariant every i, entry in keyed {
+      entry.1 < index
+        and values(items[entry.1]).has(entry.0)
+        and every j in 0..i { keyed[j].1 <= entry.1 }
+    }
+
+    invariant every done in 0..index {
+      every value in values(items[done]) {
+        any entry in keyed { entry.0 == value and entry.1 == done }
+      }
+    }
+
     var has_nan = false
-    for value in values(item) {
+    own = values(item)
+    spec before = keyed
+    for at, value in own {
+      invariant keyed == before + own[..at].map(each => (each, index))
+
       // Only a value with a NaN in it differs from itself, so `dedup` would keep its repeats.
       if value != value {
         if has_nan { continue }
@@ -67,6 +105,7 @@ pub fn Order.by_each<T, K: Ordered + Copy, E>(items: [T], values: fn(T) -> List<
   }
 
   keyed.sort_by(entry => entry.0)
+  prove keyed.sorted((a, b) => a < b)
   keyed.dedup()
-  Order { item_count: items.size, sorted: keyed.map(entry => entry.1) }
+  keyed
 }

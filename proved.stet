@@ -4,7 +4,7 @@ import bytes
 import json
 import ./grouping { ascends }
 import ./pairs { Grouping, Order, OversizedGroup, Pair, Piece, PieceCount, Plan, Rule, Run }
-import ./rule { is_reported, is_set_apart }
+import ./rule { blank_is_paired_or_set_apart, is_reported, is_set_apart, skipped_items_share_keys }
 import ./walk
 
 // A single run ends, and yields each of the plan's pairs once, and nothing else. `count` says how
@@ -159,6 +159,7 @@ pub proof fn no_pair_is_lost_to_a_blank(
   claim is_set_apart(plan.set_apart, pair.rule, further_key, blank)
     or any earlier in 0..=pair.rule { plan.has(Pair { ..pair, rule: earlier }) }
 
+  blank_is_paired_or_set_apart(rules[pair.rule], further_key, blank, other)
   walk.some_rule_is_first(plan.layouts, pair)
 }
 
@@ -183,8 +184,17 @@ pub proof fn reports_are_whole_groups(
   b: Size,
 ) {
   require plan.follows(rules, skipped), skipped.has(group), group.items.has(a)
-  claim group.rule < rules.size and group.items.has(b) == rules[group.rule].must_pair(a, b)
+  claim group.rule < rules.size and rules[group.rule].skips(group.items)
+  claim if group.items.has(b) { rules[group.rule].must_pair(a, b) }
+
+  // With several values, b may be related to a by one that doesn't belong to this group.
+  claim if rules[group.rule].must_pair(a, b) and not rules[group.rule].has_lists() {
+    group.items.has(b)
+  }
+
   claim ascends(group.items)
+
+  skipped_items_share_keys(rules[group.rule], group.items, a, b)
 }
 
 // A generic function's claims are proved for the types that something calls it with.
@@ -206,3 +216,8 @@ pub fn group_by_tuple(people: [Person]) -> Grouping {
 pub fn sort_by_tuple(people: [Person]) -> Order {
   Order.by(people, person => (person.name[..], person.born))
 }
+
+pub fn group_by_numbers(lists: [List<Int>]) -> Grouping { Grouping.by_each(lists, list => list) }
+pub fn group_by_texts(lists: [List<Text>]) -> Grouping { Grouping.by_each(lists, list => list) }
+pub fn sort_by_numbers(lists: [List<Int>]) -> Order { Order.by_each(lists, list => list) }
+pub fn sort_by_texts(lists: [List<Text>]) -> Order { Order.by_each(lists, list => list) }

@@ -1,7 +1,7 @@
 // The rules that a caller can ask for, and how each becomes a layout.
 part proofs/rule
 
-import ./grouping { Grouping, ascends, together }
+import ./grouping { Grouping, ascends, has_groups, has_part, together }
 import ./layout { Layout, share_window }
 import ./order { Order }
 
@@ -36,6 +36,7 @@ pub fn Rule.same_key(take key: Grouping) -> Rule {
   claim every depth: Size, item: Size { not result.sets_apart(depth, item) }
   claim every count: Size { result.is_for(count) == ((old key).item_count() == count) }
 
+  proof has_groups(key)
   Rule.same_key_up_to(key, Int.max_value())
 }
 
@@ -56,8 +57,12 @@ pub fn Rule.same_key_up_to(
   }
 
   // A group that fits is paired whole, whatever the further keys are.
-  claim every a: Size, b: Size {
-    if (old key).matches(a, b) and (old key).group_size(a) <= max_group { result.produces(a, b) }
+  claim every group: List<Size> {
+    if (old key).is_group(group) and group.size <= max_group {
+      every a in group {
+        every b in group { result.produces(a, b) }
+      }
+    }
   }
 
   spec asked = KeyRule { key: old key, max_group, split_by: old split_by }
@@ -72,13 +77,13 @@ pub fn Rule.same_key_up_to(
   }
 
   claim every group: List<Size> { result.is_too_large(group) == (group.size > max_group) }
+  claim result.has_lists() == asked.has_lists()
   claim every count: Size {
     result.is_for(count)
       == ((old key).item_count() == count
         and every next in old split_by { next.item_count() == count })
   }
 
-  prove every a: Size { asked.group_size(0, a) == key.group_size(a) }
   Rule { kind: :same_key(KeyRule { key, max_group, split_by }) }
 }
 
@@ -115,6 +120,7 @@ internal fn Rule.lay_out(
   index: Size,
   item_count: Size,
 ) -> (Layout, List<List<Size>>, List<SetApart>) {
+  proved require @is_for(item_count)
   claim every a: Size, b: Size {
     if a != b { result.0.overlaps(a, b) == @produces(a, b) }
   }
@@ -180,6 +186,7 @@ fn lay_out_groups(
 // Returns the groups of two or more items that are left once the large ones are subdivided, and
 // what that set apart.
 fn KeyRule.groups(self, index: Size) -> (List<List<Size>>, List<SetApart>) {
+  proved require every key in @split_by { key.item_count() == @key.item_count() }
   claim every a: Size, b: Size {
     if a != b and together(result.0, a, b) { @key.matches(a, b) }
   }
@@ -198,7 +205,6 @@ fn KeyRule.groups(self, index: Size) -> (List<List<Size>>, List<SetApart>) {
 
   claim @is_reported_to(@split_by.size, index, result.1)
 
-  may_overlap = @key.has_lists() or @split_by.any(key => key.has_lists())
   var groups = @key.divide(@key.items_with_key()), set_apart = List<SetApart>()
   for depth, key in @split_by {
     // Each group shares the keys so far, or else fitted before it came to them.
@@ -216,17 +222,12 @@ fn KeyRule.groups(self, index: Size) -> (List<List<Size>>, List<SetApart>) {
 
     // Different values may leave the same items in a part. Its copies would each be reported, and
     // would multiply at each further key.
-    if may_overlap { groups = Set.of(groups).keys() }
+    if @has_lists() { groups = without_repeats(groups) }
     proof divides_further(self, depth, before, groups)
   }
 
   proof pairs_what_fits(self, groups)
-  prove every group: List<Size> {
-    if @skips(group) { groups.has(group) }
-  } by {
-    keeps_what_is_skipped(self, groups, group)
-  }
-
+  proof keeps_what_must_pair(self, groups)
   (groups, set_apart)
 }
 
@@ -265,22 +266,28 @@ fn set_apart_by(groups: [List<Size>], key: Grouping, max_group: Int) -> List<Siz
 }
 
 fn subdivided(take groups: List<List<Size>>, key: Grouping, max_group: Int) -> List<List<Size>> {
-  claim every a: Size, b: Size {
-    if a != b and together(result, a, b) { together(old groups, a, b) }
-  }
-
-  claim every a: Size, b: Size {
-    if a != b and together(old groups, a, b) and key.agree(a, b) { together(result, a, b) }
+  proved require every group in groups {
+    ascends(group) and every item in group { item < key.item_count() }
   }
 
   claim is_subdivision(old groups, key, max_group, result)
 
   var parts = List<List<Size>>()
-  for group in take groups {
+  for at, group in take groups {
+    invariant is_subdivision((old groups)[..at], key, max_group, parts)
+
     if group.size <= max_group { parts.push(group) } else { parts.append(key.divide(group)) }
   }
 
   parts
+}
+
+fn KeyRule.has_lists(self) -> Bool { @key.has_lists() or @split_by.any(key => key.has_lists()) }
+
+fn without_repeats(groups: [List<Size>]) -> List<List<Size>> {
+  claim every group: List<Size> { result.has(group) == groups.has(group) }
+
+  Set.of(groups).keys()
 }
 
 // The claims are written in terms of these definitions, which are never compiled.
@@ -297,7 +304,9 @@ pub spec fn Rule.produces(self, a: Size, b: Size) -> Bool {
 // fits.
 spec fn KeyRule.produces(self, a: Size, b: Size) -> Bool {
   any depth in 0..=@split_by.size {
-    @shares_keys(depth, a, b) and @group_size(depth, a) <= @max_group
+    any group: List<Size> {
+      @is_group(depth, group) and group.size <= @max_group and group.has(a) and group.has(b)
+    }
   }
 }
 
@@ -306,7 +315,7 @@ pub spec fn Rule.skips(self, group: [Size]) -> Bool {
   @kind is :same_key(rule) and rule.skips(group)
 }
 
-// A group is skipped if it shares every key, and still doesn't fit.
+// A part is skipped if every further key has been used, and it still doesn't fit.
 spec fn KeyRule.skips(self, group: [Size]) -> Bool {
   @is_group(@split_by.size, group) and group.size > @max_group
 }
@@ -316,9 +325,15 @@ pub spec fn Rule.sets_apart(self, depth: Int, item: Size) -> Bool {
   @kind is :same_key(rule) and rule.sets_apart(depth, item)
 }
 
-// An item is set apart if its group is subdivided by a key that it lacks, and another there has.
+// An item is set apart if a group that it's in is subdivided by a key that it lacks, and another
+// there has.
 spec fn KeyRule.sets_apart(self, depth: Int, item: Size) -> Bool {
-  @group_size(depth, item) > @max_group and any other: Size { @meets_blank(depth, item, other) }
+  0 <= depth < @split_by.size and not @split_by[depth].has_key(item) and any group: List<Size> {
+    @is_group(depth, group)
+      and group.size > @max_group
+      and group.has(item)
+      and any other in group { @split_by[depth].has_key(other) }
+  }
 }
 
 // Whether the first of the rule's keys to tell two items apart is the further key at `depth`, and
@@ -334,21 +349,25 @@ spec fn KeyRule.meets_blank(self, depth: Int, blank: Size, other: Size) -> Bool 
     and @split_by[depth].has_key(other)
 }
 
-// Whether two items share the key, and the first `depth` of the further keys.
+// Whether two items share a value of the key, and agree in the first `depth` of the further keys.
 spec fn KeyRule.shares_keys(self, depth: Int, a: Int, b: Int) -> Bool {
   @key.matches(a, b) and every i in 0..min(depth, @split_by.size) { @split_by[i].agree(a, b) }
 }
 
-// How many items share those keys with this one, including itself.
-spec fn KeyRule.group_size(self, depth: Int, item: Int) -> Int {
-  range_list(0, @key.item_count()).count(other => @shares_keys(depth, item, other))
-}
-
-// Whether `group` lists, in ascending order, just the items that share those keys with its first.
+// Whether `group` is one of the key's groups, at a `depth` of 0, or else a part that the further
+// key at `depth - 1` makes of a group that's too large.
 spec fn KeyRule.is_group(self, depth: Int, group: [Size]) -> Bool {
-  group.size > 0
-    and ascends(group)
-    and every item: Size { group.has(item) == @shares_keys(depth, group[0], item) }
+  decreases depth
+  claim if result {
+    ascends(group) and every item in group { item < @key.item_count() }
+  }
+
+  if depth <= 0 { return depth == 0 and @key.is_group(group) }
+  depth <= @split_by.size and any whole: List<Size> {
+    @is_group(depth - 1, whole)
+      and whole.size > @max_group
+      and @split_by[depth - 1].is_part_of(whole, group)
+  }
 }
 
 // `may_pair` and `must_pair` are bounds on `produces` that don't depend on any group's size.
@@ -415,6 +434,9 @@ pub spec fn is_set_apart(entries: [SetApart], rule: Int, further_key: Int, item:
     entry.rule == rule and entry.further_key == further_key and entry.items.has(item)
   }
 }
+
+// Whether the rule has a key for which an item may have several values.
+pub spec fn Rule.has_lists(self) -> Bool { @kind is :same_key(rule) and rule.has_lists() }
 
 pub spec fn Rule.is_too_large(self, group: [Size]) -> Bool {
   @kind is :same_key(rule) and group.size > rule.max_group

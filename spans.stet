@@ -18,16 +18,17 @@ pub fn Spans.item_count(self) -> Size {
 }
 
 pub fn Spans.of(self, item: Size) -> [Span] {
+  claim result == @listed(item)
+
   if @is_plain() { @one_each[item..item + Int(@one_each[item].end != 0)] } else { @several[item] }
 }
 
 // Gives an item one more span, after those that it has.
 pub fn Spans.push(edit self, item: Size, span: Span) {
   require span.end != 0
-  claim @item_count() == (old self).item_count()
-  claim every each in 0..@item_count() {
-    @of(each) == if each == item { (old self).of(each) + [span] } else { (old self).of(each) }
-  }
+  claim item < @item_count() and @item_count() == (old self).item_count()
+  claim @listed(item) == (old self).listed(item) + [span]
+  claim every other: Int { other == item or @listed(other) == (old self).listed(other) }
 
   if @is_plain() and not @of(item).is_empty() {
     self = Spans { one_each: [], several: List.filled_by(@item_count(), each => copy @of(each)) }
@@ -38,6 +39,10 @@ pub fn Spans.push(edit self, item: Size, span: Span) {
 
 // Returns the spans that start at or before this place.
 pub fn up_to(spans: [Span], place: Int) -> [Span] {
+  proved require are_in_order(spans)
+  claim result.size <= spans.size and result == spans[..result.size]
+  claim every i, span in spans { (i < result.size) == (span.start <= place) }
+
   spans[..spans.partition_point(span => span.start <= place)]
 }
 
@@ -56,6 +61,12 @@ pub fn any_overlap(a: [Span], b: [Span]) -> Bool {
   }
 
   false
+}
+
+pub spec fn Spans.listed(self, item: Int) -> [Span] {
+  if not (0 <= item < @item_count()) { return [] }
+  if not @is_plain() { return @several[item] }
+  if @one_each[item].end == 0 { [] } else { [@one_each[item]] }
 }
 
 pub spec fn Span.overlaps(self, other: Span) -> Bool { @start < other.end and other.start < @end }

@@ -4,7 +4,7 @@ part proofs/walk
 
 import hint
 import parallel
-import ./layout { Layout, are_plain }
+import ./layout { Layout, are_plain, meeting_is_overlap }
 
 // Two items, by their indexes in the caller's list, and the index of the first rule that pairs
 // them. `first` is less than `second`.
@@ -107,20 +107,32 @@ pub fn row_sizes(layouts: [Layout], rule: Size) -> List<Int> {
   claim every row, size in result { size == count_in_row(layouts, rule, row, result.size) }
   claim result.sum() == count_in_rows(layouts, rule, result.size)
 
+  parallel.filled_by(layouts[rule].line.size, row => row_size(layouts, rule, row))
+}
+
+inline fn row_size(layouts: [Layout], rule: Size, row: Size) -> Int {
+  claim result == count_in_row(layouts, rule, row, row_count(layouts, rule))
+
   layout = layouts[rule]
   earlier = layouts[..rule]
-  parallel.filled_by(layout.line.size, row => {
-    a = layout.line[row]
-    reach = layout.reach(row)
-    if earlier.is_empty() and layout.is_plain() { return reach - row - 1 }
-
-    var size = 0
-    for column in row + 1..reach {
-      size += Int(layout.is_first_meeting(row, column) and is_new(earlier, a, layout.line[column]))
+  a = layout.line[row]
+  reach = layout.reach(row)
+  if earlier.is_empty() and layout.is_plain() {
+    prove every column in row + 1..reach { has_pair_at(layouts, rule, row, column) } by {
+      meeting_is_overlap(layout, row, column)
     }
 
-    size
-  })
+    return reach - row - 1
+  }
+
+  var size = 0
+  for column in row + 1..reach {
+    invariant size == count_in_row(layouts, rule, row, column)
+
+    size += Int(layout.is_first_meeting(row, column) and is_new(earlier, a, layout.line[column]))
+  }
+
+  size
 }
 
 inline fn is_new(earlier: [Layout], a: Size, b: Size, known_plain: Bool = false) -> Bool {
@@ -183,7 +195,7 @@ pub spec fn count_in_row(layouts: [Layout], rule: Int, row: Int, end: Int) -> In
   claim result >= 0
 
   if not (0 <= row < row_count(layouts, rule)) { return 0 }
-  range_list(row + 1, min(end, layouts[rule].reach(row)))
+  range_list(row + 1, min(end, layouts[rule].end_at(row)))
     .count(column => has_pair_at(layouts, rule, row, column))
 }
 

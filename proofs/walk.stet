@@ -37,7 +37,7 @@ pub proof fn adds_rule(layouts: [Layout], rule: Size) {
 // Whether the row has no pair from this position up to the column `end`.
 spec fn is_empty_until(layouts: [Layout], at: Position, end: Int) -> Bool {
   at.row < row_count(layouts, at.rule)
-    and end <= layouts[at.rule].reach(at.row)
+    and end <= layouts[at.rule].end_at(at.row)
     and every column in max(at.column, at.row + 1)..end {
       not has_pair_at(layouts, at.rule, at.row, column)
     }
@@ -51,14 +51,14 @@ proof fn passes_columns(layouts: [Layout], at: Position, end: Int) {
 
 proof fn finds_pair(layouts: [Layout], at: Position, column: Size) {
   require is_empty_until(layouts, at, column)
-  require max(at.column, at.row + 1) <= column < layouts[at.rule].reach(at.row)
+  require max(at.column, at.row + 1) <= column < layouts[at.rule].end_at(at.row)
   require has_pair_at(layouts, at.rule, at.row, column)
   claim rank(layouts, Position { ..at, column: column + 1 }) == rank(layouts, at) + 1
 }
 
 proof fn passes_row(layouts: [Layout], at: Position, stop: Position, end: Int) {
   require at < stop, is_empty_until(layouts, at, end)
-  require end == layouts[at.rule].reach(at.row)
+  require end == layouts[at.rule].end_at(at.row)
     or (at.rule == stop.rule and at.row == stop.row and end == stop.column)
   claim rank(layouts, min(Position { rule: at.rule, row: at.row + 1, column: 0 }, stop))
     == rank(layouts, at)

@@ -1,0 +1,179 @@
+// Why sorting by number gathers just the items that share a value.
+part of grouping
+
+spec fn is_place_in(lists: [List<Size>], place: Place) -> Bool {
+  place.item < lists.size
+    and if lists[place.item].is_empty() {
+      place.number == blank
+    } else {
+      any number in lists[place.item] { number == place.number }
+    }
+}
+
+spec fn go_by_item(found: [Place]) -> Bool {
+  every j in 0..found.size {
+    every i in 0..j {
+      found[i].number != found[j].number or found[i].item < found[j].item
+    }
+  }
+}
+
+// Whether the entries that have the same number are in ascending order of item.
+spec fn ties_ascend<T: Exact>(entries: [T], number: fn(T) -> Int, item: fn(T) -> Size) -> Bool {
+  every j in 0..entries.size {
+    every i in 0..j {
+      number(entries[i]) != number(entries[j]) or item(entries[i]) < item(entries[j])
+    }
+  }
+}
+
+// Whether `group` lists, in ascending order, just the items of the entries whose number is `n`.
+spec fn is_gathering<T: Exact>(
+  entries: [T],
+  number: fn(T) -> Int,
+  item: fn(T) -> Size,
+  n: Int,
+  group: [Size],
+) -> Bool {
+  ascends(group) and every each: Size {
+    group.has(each) == any entry in entries { number(entry) == n and item(entry) == each }
+  }
+}
+
+pub proof fn same_items(a: [Size], b: [Size]) {
+  require ascends(a), ascends(b), every item: Size { a.has(item) == b.has(item) }
+  claim a == b
+
+  prove every item in a { b.has(item) }
+  prove every item in b { a.has(item) }
+
+  same_members_sorted(a, b, (x, y) => x < y)
+}
+
+// Two items that agree are in some part together.
+pub proof fn has_part(key: Grouping, items: List<Size>, a: Size, b: Size) {
+  require ascends(items), items.has(a), items.has(b), key.agree(a, b)
+  claim any part: List<Size> { key.is_part_of(items, part) and part.has(a) and part.has(b) }
+
+  prove every number: Int {
+    if key.goes_in(a, number) and key.goes_in(b, number) {
+      any part: List<Size> { key.is_part_of(items, part) and part.has(a) and part.has(b) }
+    }
+  } by {
+    spec found = items.filter(item => key.goes_in(item, number))
+    prove ascends(found)
+    prove every item: Size {
+      found.has(item) == (items.has(item) and key.goes_in(item, number))
+    }
+
+    prove key.is_part_of(items, found) and found.has(a) and found.has(b)
+  }
+
+  prove key.matches(a, b) or (key.goes_in(a, blank) and key.goes_in(b, blank))
+}
+
+// Two items that have a value in common are in some group together.
+pub proof fn has_groups(key: Grouping) {
+  claim every a: Size, b: Size {
+    if key.matches(a, b) {
+      any group: List<Size> { key.is_group(group) and group.has(a) and group.has(b) }
+    }
+  } by {
+    spec all = indexes(key.item_count())
+    prove ascends(all) and all.has(a) and all.has(b)
+    has_part(key, all, a, b)
+    prove every part: List<Size>, number: Int {
+      if key.is_part(all, number, part) and part.has(a) { key.is_group(part) }
+    } by {
+      prove every item: Size { part.has(item) == key.has_value(item, number) }
+    }
+  }
+}
+
+spec fn indexes(count: Size) -> List<Size> {
+  claim result.size == count and every i, index in result { index == i }
+  claim every index: Size { result.has(index) == (index < count) }
+
+  if count == 0 { [] } else { indexes(count - 1) + [Size(count - 1)] }
+}
+
+proof fn dedup_leaves_no_ties(groups: [List<Size>]) {
+  require groups.sorted((a, b) => a < b)
+  decreases groups.size
+  claim groups.deduped().strictly_sorted((a, b) => a < b)
+
+  if groups.size > 0 {
+    dedup_leaves_no_ties(groups[..groups.size - 1])
+    spec kept = groups[..groups.size - 1].deduped()
+    spec last = groups[groups.size - 1]
+    prove groups.deduped() == kept or groups.deduped() == kept + [last]
+    prove every group in kept { not (last < group) }
+    if kept.size > 0 and last != kept[kept.size - 1] {
+      prove kept[kept.size - 1] < last
+      prove every group in kept { group < last } by {
+        is_transitive(group, kept[kept.size - 1], last)
+      }
+    }
+  }
+}
+
+proof fn is_transitive(a: List<Size>, b: List<Size>, c: List<Size>) {
+  claim if a < b and b < c { a < c }
+}
+
+proof fn sorting_keeps_ties<T: Exact>(
+  entries: [T],
+  before: [T],
+  number: fn(T) -> Int,
+  item: fn(T) -> Size,
+) {
+  require ties_ascend(before, number, item),
+    keeps_ties(entries, before, (a, b) => number(a) < number(b))
+  claim every j in 0..entries.size {
+    every i in 0..j {
+      number(entries[i]) != number(entries[j]) or item(entries[i]) < item(entries[j])
+    }
+  } by {
+    tied_items_kept_order(entries, before, i, j, (a, b) => number(a) < number(b))
+  }
+}
+
+proof fn has_just_these_groups(key: Grouping, groups: [List<Size>]) {
+  require every group in groups { ascends(group) }
+  require every item: Int, number: Int {
+    key.has_value(item, number)
+      == (0 <= number < groups.size and any each in groups[number] { each == item })
+  }
+
+  claim every group: List<Size> {
+    if group.size > 0 { key.is_group(group) == groups.has(group) }
+  }
+
+  prove every number, group in groups { key.is_group(group) } by {
+    prove every item: Size { group.has(item) == key.has_value(item, number) }
+  }
+
+  prove every group: List<Size>, number: Int {
+    if group.size > 0
+        and ascends(group)
+        and (every item: Size { group.has(item) == key.has_value(item, number) }) {
+      groups.has(group)
+    }
+  } by {
+    prove key.has_value(group[0], number)
+    same_items(group, groups[number])
+  }
+}
+
+proof fn matches_in_groups(key: Grouping, groups: [List<Size>], a: Size, b: Size) {
+  require every item: Int, number: Int {
+    key.has_value(item, number)
+      == (0 <= number < groups.size and any each in groups[number] { each == item })
+  }
+
+  claim key.matches(a, b) == together(groups, a, b)
+
+  prove every number, group in groups {
+    if group.has(a) and group.has(b) { key.has_value(a, number) and key.has_value(b, number) }
+  }
+}
