@@ -72,6 +72,13 @@ pub fn Grouping.by_each<T, K: Key + Copy, E>(
     }
   }
 
+  // So it depends on nothing but which items have which values.
+  claim if succeeds {
+    any sorted: List<List<Size>> {
+      are_value_groups(items, values, sorted) and result.is_numbering_of(sorted)
+    }
+  }
+
   groups = value_groups(items, values)
   grouping = numbered(groups, items.size)
   prove every a in 0..items.size {
@@ -88,15 +95,6 @@ pub fn Grouping.by_each<T, K: Key + Copy, E>(
   }
 
   proof has_just_these_groups(grouping, groups)
-  prove every group: List<Size> {
-    if is_value_group(items, values, group) { group.size > 0 and groups.has(group) }
-  } by {
-    prove every other in groups {
-      if (every item: Size { group.has(item) == other.has(item) }) { group == other }
-    } by {
-      same_items(group, other)
-    }
-  }
 
   grouping
 }
@@ -104,11 +102,11 @@ pub fn Grouping.by_each<T, K: Key + Copy, E>(
 // Returns the group for each value. The numbers decide the order of the pairs, so they can't go by
 // the order in which the values came. So the groups are sorted, and values that the same items have
 // share one.
-internal fn value_groups<T, K: Key + Copy, E>(
+fn value_groups<T, K: Key + Copy, E>(
   items: [T],
   values: fn(T) -> List<K> fails E,
 ) -> List<List<Size>> fails E {
-  claim if succeeds { result.strictly_sorted((a, b) => a < b) }
+  claim if succeeds { are_value_groups(items, values, result) }
   claim if succeeds {
     every group in result { is_value_group(items, values, group) }
   }
@@ -168,6 +166,16 @@ internal fn value_groups<T, K: Key + Copy, E>(
     }
   }
 
+  prove every group: List<Size> {
+    if is_value_group(items, values, group) { group.size > 0 and groups.has(group) }
+  } by {
+    prove every other in groups {
+      if (every item: Size { group.has(item) == other.has(item) }) { group == other }
+    } by {
+      same_items(group, other)
+    }
+  }
+
   sorted_once(groups)
 }
 
@@ -184,11 +192,7 @@ fn sorted_once(take groups: List<List<Size>>) -> List<List<Size>> {
 // Gives each item the indexes of the groups that it's in.
 fn numbered(groups: [List<Size>], item_count: Size) -> Grouping {
   proved require every group in groups { ascends(group) }
-  claim result.item_count() == item_count
-  claim every item: Int, number: Int {
-    result.has_value(item, number)
-      == (0 <= number < groups.size and any each in groups[number] { each == item })
-  }
+  claim result.item_count() == item_count and result.is_numbering_of(groups)
 
   var lists = List.filled(item_count, List<Size>())
   for number, group in groups {
@@ -400,6 +404,24 @@ pub spec fn is_value_group<T: Exact, K: Exact>(
 ) -> Bool {
   any i in 0..items.size {
     any value in values(items[i]) { are_holders(items, values, value, group) }
+  }
+}
+
+// Whether these are the groups for all the items' values, sorted, and each once.
+pub spec fn are_value_groups<T: Exact, K: Exact>(
+  items: [T],
+  values: fn(T) -> List<K>,
+  groups: [List<Size>],
+) -> Bool {
+  groups.strictly_sorted((a, b) => a < b)
+    and every group: List<Size> { groups.has(group) == is_value_group(items, values, group) }
+}
+
+// Whether each item has a list of just the indexes of the groups that it's in.
+pub spec fn Grouping.is_numbering_of(self, groups: [List<Size>]) -> Bool {
+  @has_lists() and every item: Int, number: Int {
+    @has_value(item, number)
+      == (0 <= number < groups.size and any each in groups[number] { each == item })
   }
 }
 

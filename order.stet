@@ -51,28 +51,19 @@ pub fn Order.by<T, K: Ordered + Copy, E>(items: [T], key: fn(T) -> K? fails E) -
 pub fn Order.by_each<T, K: Ordered + Copy, E>(items: [T], values: fn(T) -> List<K> fails E) -> Order
     fails E {
   claim if succeeds { result.item_count == items.size }
-  claim if succeeds { result.sorted == places(items, values).map(entry => entry.1) }
+  claim if succeeds {
+    any entries: List<(K, Size)> {
+      are_places(items, values, entries) and result.sorted == entries.map(entry => entry.1)
+    }
+  }
 
   Order { item_count: items.size, sorted: places(items, values).map(entry => entry.1) }
 }
 
 // Returns the value and the item's index for each place in the order.
-internal fn places<T, K: Ordered + Copy, E>(
-  items: [T],
-  values: fn(T) -> List<K> fails E,
-) -> List<(K, Size)> fails E {
-  claim if succeeds { result.strictly_sorted((a, b) => a < b) }
-  claim if succeeds {
-    every entry in result { entry.1 < items.size and values(items[entry.1]).has(entry.0) }
-  }
-
-  claim if succeeds {
-    every index in 0..items.size {
-      every value in values(items[index]) {
-        any entry in result { entry.0 == value and entry.1 == index }
-      }
-    }
-  }
+fn places<T, K: Ordered + Copy, E>(items: [T], values: fn(T) -> List<K> fails E) -> List<(K, Size)>
+    fails E {
+  claim if succeeds { are_places(items, values, result) }
 
   var keyed = List<(K, Size)>()
   for index, item in items {
@@ -108,4 +99,20 @@ internal fn places<T, K: Ordered + Copy, E>(
   prove keyed.sorted((a, b) => a < b)
   keyed.dedup()
   keyed
+}
+
+// Whether there's just one entry for each item's index and each of its different values, in order
+// of value and then of index.
+pub spec fn are_places<T: Exact, K: Exact + Ordered>(
+  items: [T],
+  values: fn(T) -> List<K>,
+  entries: [(K, Size)],
+) -> Bool {
+  entries.strictly_sorted((a, b) => a < b)
+    and (every entry in entries { entry.1 < items.size and values(items[entry.1]).has(entry.0) })
+    and every index in 0..items.size {
+      every value in values(items[index]) {
+        any entry in entries { entry.0 == value and entry.1 == index }
+      }
+    }
 }

@@ -2,7 +2,8 @@
 // package's users can't import it.
 import bytes
 import json
-import ./grouping { ascends }
+import ./grouping { are_holders, are_value_groups, ascends, is_value_group, same_numbering }
+import ./order { are_places }
 import ./pairs { Grouping, Order, OversizedGroup, Pair, Piece, PieceCount, Plan, Rule, Run }
 import ./rule { blank_is_paired_or_set_apart, is_reported, is_set_apart, skipped_items_share_keys }
 import ./walk
@@ -195,6 +196,65 @@ pub proof fn reports_are_whole_groups(
   claim ascends(group.items)
 
   skipped_items_share_keys(rules[group.rule], group.items, a, b)
+}
+
+// Reordering or repeating an item's values gives the very same key and order. A plan is made from
+// nothing else, so its pairs, their order, its reports and its pieces are the same too.
+pub fn regrouped(a: [List<Int>], b: [List<Int>]) -> (Grouping, Grouping) {
+  proved require have_same_values(a, b)
+  claim identical(result.0, result.1)
+
+  (first, second) = (Grouping.by_each(a, list => list), Grouping.by_each(b, list => list))
+  prove every x: List<List<Size>>, y: List<List<Size>> {
+    if are_value_groups(a, list => list, x)
+        and first.is_numbering_of(x)
+        and are_value_groups(b, list => list, y)
+        and second.is_numbering_of(y) {
+      identical(first, second)
+    }
+  } by {
+    has_each_group(a, b, x, y)
+    has_each_group(b, a, y, x)
+    same_members_sorted(x, y, (p, q) => p < q)
+    same_numbering(first, second, x)
+  }
+
+  (first, second)
+}
+
+proof fn has_each_group(a: [List<Int>], b: [List<Int>], x: [List<Size>], y: [List<Size>]) {
+  require have_same_values(a, b),
+    are_value_groups(a, list => list, x),
+    are_value_groups(b, list => list, y)
+  claim every group in x { y.has(group) } by {
+    prove is_value_group(a, list => list, group)
+    prove every value: Int {
+      if are_holders(a, list => list, value, group) { are_holders(b, list => list, value, group) }
+    }
+
+    prove is_value_group(b, list => list, group)
+  }
+}
+
+pub fn resorted(a: [List<Int>], b: [List<Int>]) -> (Order, Order) {
+  proved require have_same_values(a, b)
+  claim identical(result.0, result.1)
+
+  prove every x: List<(Int, Size)>, y: List<(Int, Size)> {
+    if are_places(a, list => list, x) and are_places(b, list => list, y) { x == y }
+  } by {
+    prove every entry in x { y.has(entry) }
+    prove every entry in y { x.has(entry) }
+    same_members_sorted(x, y, (p, q) => p < q)
+  }
+
+  (Order.by_each(a, list => list), Order.by_each(b, list => list))
+}
+
+pub spec fn have_same_values(a: [List<Int>], b: [List<Int>]) -> Bool {
+  a.size == b.size and every i in 0..a.size {
+    every value: Int { a[i].has(value) == b[i].has(value) }
+  }
 }
 
 // A generic function's claims are proved for the types that something calls it with.

@@ -140,10 +140,7 @@ proof fn sorting_keeps_ties<T: Exact>(
 
 proof fn has_just_these_groups(key: Grouping, groups: [List<Size>]) {
   require every group in groups { ascends(group) }
-  require every item: Int, number: Int {
-    key.has_value(item, number)
-      == (0 <= number < groups.size and any each in groups[number] { each == item })
-  }
+  require key.is_numbering_of(groups)
 
   claim every group: List<Size> {
     if group.size > 0 { key.is_group(group) == groups.has(group) }
@@ -166,14 +163,26 @@ proof fn has_just_these_groups(key: Grouping, groups: [List<Size>]) {
 }
 
 proof fn matches_in_groups(key: Grouping, groups: [List<Size>], a: Size, b: Size) {
-  require every item: Int, number: Int {
-    key.has_value(item, number)
-      == (0 <= number < groups.size and any each in groups[number] { each == item })
-  }
+  require key.is_numbering_of(groups)
 
   claim key.matches(a, b) == together(groups, a, b)
 
   prove every number, group in groups {
     if group.has(a) and group.has(b) { key.has_value(a, number) and key.has_value(b, number) }
+  }
+}
+
+pub proof fn same_numbering(a: Grouping, b: Grouping, groups: [List<Size>]) {
+  require a.is_numbering_of(groups), b.is_numbering_of(groups), a.item_count() == b.item_count()
+  claim identical(a, b)
+
+  if a.numbers is :several(xs) and b.numbers is :several(ys) {
+    prove every item in 0..xs.size { xs[item] == ys[item] } by {
+      prove every number: Size { xs[item].has(number) == ys[item].has(number) } by {
+        prove a.has_value(item, number) == b.has_value(item, number)
+      }
+
+      same_items(xs[item], ys[item])
+    }
   }
 }
