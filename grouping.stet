@@ -201,10 +201,6 @@ fn numbered(groups: [List<Size>], item_count: Size) -> Grouping {
       every each in groups[n] { each < item_count }
     }
 
-    invariant every each in 0..item_count {
-      every n: Size { lists[each].has(n) == (n < number and groups[n].has(each)) }
-    }
-
     for done, item in group {
       invariant lists.size == item_count and every list in lists { ascends(list) }
       invariant every each in group[..done] { each < item_count }
@@ -259,23 +255,11 @@ internal fn Grouping.divide(self, take items: List<Size>) -> List<List<Size>> {
   }
 
   match @numbers {
-    :one_each(numbers) => {
-      prove every n: Int, part: List<Size> {
-        is_gathering(items, item => number_of(numbers, item), item => item, n, part)
-          == @is_part(items, n, part)
-      }
-
-      gathered(items, item => number_of(numbers, item), item => item)
-    }
+    :one_each(numbers) => gathered(items, item => number_of(numbers, item), item => item)
     :several(lists) => {
       found = places(lists, items)
       prove every n: Int, item: Size {
         (items.has(item) and @goes_in(item, n)) == found.has(Place { number: n, item })
-      }
-
-      prove every n: Int, part: List<Size> {
-        is_gathering(found, place => place.number, place => place.item, n, part)
-          == @is_part(items, n, part)
       }
 
       gathered(found, place => place.number, place => place.item)
@@ -302,21 +286,9 @@ fn places(lists: [List<Size>], items: [Size]) -> List<Place> {
   claim go_by_item(result)
 
   var found = List<Place>()
-  for at, item in items {
-    invariant every each in items[..at] { each < lists.size }
-    invariant every place: Place {
-      found.has(place) == (items[..at].has(place.item) and is_place_in(lists, place))
-    }
-
-    invariant go_by_item(found)
-
+  for item in items {
     if lists[item].is_empty() { found.push(Place { number: blank, item }) }
-    spec before = found
-    for done, number in lists[item] {
-      invariant found == before + lists[item][..done].map(each => Place { number: each, item })
-
-      found.push(Place { number, item })
-    }
+    for number in lists[item] { found.push(Place { number, item }) }
   }
 
   found
@@ -338,7 +310,6 @@ fn gathered<T>(
   }
 
   entries.sort_by_int(number)
-  proof sorting_keeps_ties(entries, old entries, number, item)
 
   var groups = List<List<Size>>(), start = 0
   for at, entry in entries {
@@ -351,10 +322,6 @@ fn gathered<T>(
 
     invariant every i in 0..start {
       every j in start..entries.size { number(entries[i]) < number(entries[j]) }
-    }
-
-    invariant every group in groups {
-      group.size >= 2 and any n: Int { is_gathering(old entries, number, item, n, group) }
     }
 
     invariant every i in 0..start {

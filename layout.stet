@@ -41,13 +41,9 @@ pub fn Layout.add(edit self, items: [Size], window: Int) {
   spec start = @line.size
   spec end = start + items.size
   for at, item in items {
-    invariant @line == old @line + items[..at] and @spans.item_count() == (old @spans).item_count()
-    invariant every each: Int { are_in_order(@spans.listed(each)) }
     invariant is_extended(old @spans, @spans, items[..at], start, window, end)
 
-    spec before = @spans
-    span = Span { start: @line.size, end: @line.size + min(window, items.size - at) }
-    @spans.push(item, span)
+    @spans.push(item, Span { start: @line.size, end: @line.size + min(window, items.size - at) })
     @line.push(item)
   }
 }

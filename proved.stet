@@ -2,7 +2,7 @@
 // package's users can't import it.
 import bytes
 import json
-import ./grouping { are_holders, are_value_groups, ascends, is_value_group, same_numbering }
+import ./grouping { are_value_groups, ascends, same_numbering }
 import ./order { are_places }
 import ./pairs { Grouping, Order, OversizedGroup, Pair, Piece, PieceCount, Plan, Rule, Run }
 import ./rule { blank_is_paired_or_set_apart, is_reported, is_set_apart, skipped_items_share_keys }
@@ -226,14 +226,7 @@ proof fn has_each_group(a: [List<Int>], b: [List<Int>], x: [List<Size>], y: [Lis
   require have_same_values(a, b),
     are_value_groups(a, list => list, x),
     are_value_groups(b, list => list, y)
-  claim every group in x { y.has(group) } by {
-    prove is_value_group(a, list => list, group)
-    prove every value: Int {
-      if are_holders(a, list => list, value, group) { are_holders(b, list => list, value, group) }
-    }
-
-    prove is_value_group(b, list => list, group)
-  }
+  claim every group in x { y.has(group) }
 }
 
 pub fn resorted(a: [List<Int>], b: [List<Int>]) -> (Order, Order) {
@@ -243,8 +236,6 @@ pub fn resorted(a: [List<Int>], b: [List<Int>]) -> (Order, Order) {
   prove every x: List<(Int, Size)>, y: List<(Int, Size)> {
     if are_places(a, list => list, x) and are_places(b, list => list, y) { x == y }
   } by {
-    prove every entry in x { y.has(entry) }
-    prove every entry in y { x.has(entry) }
     same_members_sorted(x, y, (p, q) => p < q)
   }
 

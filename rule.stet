@@ -209,6 +209,8 @@ fn KeyRule.groups(self, index: Size) -> (List<List<Size>>, List<SetApart>) {
   for depth, key in @split_by {
     // Each group shares the keys so far, or else fitted before it came to them.
     invariant @is_divided_to(depth, groups)
+
+    // The entries have just what those keys set apart.
     invariant @is_reported_to(depth, index, set_apart)
 
     items = set_apart_by(groups, key, @max_group)
@@ -273,9 +275,7 @@ fn subdivided(take groups: List<List<Size>>, key: Grouping, max_group: Int) -> L
   claim is_subdivision(old groups, key, max_group, result)
 
   var parts = List<List<Size>>()
-  for at, group in take groups {
-    invariant is_subdivision((old groups)[..at], key, max_group, parts)
-
+  for group in take groups {
     if group.size <= max_group { parts.push(group) } else { parts.append(key.divide(group)) }
   }
 

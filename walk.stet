@@ -4,7 +4,7 @@ part proofs/walk
 
 import hint
 import parallel
-import ./layout { Layout, are_plain, meeting_is_overlap }
+import ./layout { Layout, are_plain }
 
 // Two items, by their indexes in the caller's list, and the index of the first rule that pairs
 // them. `first` is less than `second`.
@@ -118,9 +118,7 @@ inline fn row_size(layouts: [Layout], rule: Size, row: Size) -> Int {
   a = layout.line[row]
   reach = layout.reach(row)
   if earlier.is_empty() and layout.is_plain() {
-    prove every column in row + 1..reach { has_pair_at(layouts, rule, row, column) } by {
-      meeting_is_overlap(layout, row, column)
-    }
+    prove every column in row + 1..reach { has_pair_at(layouts, rule, row, column) }
 
     return reach - row - 1
   }

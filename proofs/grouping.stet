@@ -43,11 +43,6 @@ spec fn is_gathering<T: Exact>(
 pub proof fn same_items(a: [Size], b: [Size]) {
   require ascends(a), ascends(b), every item: Size { a.has(item) == b.has(item) }
   claim a == b
-
-  prove every item in a { b.has(item) }
-  prove every item in b { a.has(item) }
-
-  same_members_sorted(a, b, (x, y) => x < y)
 }
 
 // Two items that agree are in some part together.
@@ -62,11 +57,6 @@ pub proof fn has_part(key: Grouping, items: List<Size>, a: Size, b: Size) {
   } by {
     spec found = items.filter(item => key.goes_in(item, number))
     prove ascends(found)
-    prove every item: Size {
-      found.has(item) == (items.has(item) and key.goes_in(item, number))
-    }
-
-    prove key.is_part_of(items, found) and found.has(a) and found.has(b)
   }
 
   prove key.matches(a, b) or (key.goes_in(a, blank) and key.goes_in(b, blank))
@@ -80,13 +70,7 @@ pub proof fn has_groups(key: Grouping) {
     }
   } by {
     spec all = indexes(key.item_count())
-    prove ascends(all) and all.has(a) and all.has(b)
     has_part(key, all, a, b)
-    prove every part: List<Size>, number: Int {
-      if key.is_part(all, number, part) and part.has(a) { key.is_group(part) }
-    } by {
-      prove every item: Size { part.has(item) == key.has_value(item, number) }
-    }
   }
 }
 
@@ -106,35 +90,11 @@ proof fn dedup_leaves_no_ties(groups: [List<Size>]) {
     dedup_leaves_no_ties(groups[..groups.size - 1])
     spec kept = groups[..groups.size - 1].deduped()
     spec last = groups[groups.size - 1]
-    prove groups.deduped() == kept or groups.deduped() == kept + [last]
     prove every group in kept { not (last < group) }
     if kept.size > 0 and last != kept[kept.size - 1] {
       prove kept[kept.size - 1] < last
-      prove every group in kept { group < last } by {
-        is_transitive(group, kept[kept.size - 1], last)
-      }
+      prove every group in kept { group < last }
     }
-  }
-}
-
-proof fn is_transitive(a: List<Size>, b: List<Size>, c: List<Size>) {
-  claim if a < b and b < c { a < c }
-}
-
-proof fn sorting_keeps_ties<T: Exact>(
-  entries: [T],
-  before: [T],
-  number: fn(T) -> Int,
-  item: fn(T) -> Size,
-) {
-  require ties_ascend(before, number, item),
-    keeps_ties(entries, before, (a, b) => number(a) < number(b))
-  claim every j in 0..entries.size {
-    every i in 0..j {
-      number(entries[i]) != number(entries[j]) or item(entries[i]) < item(entries[j])
-    }
-  } by {
-    tied_items_kept_order(entries, before, i, j, (a, b) => number(a) < number(b))
   }
 }
 
@@ -146,10 +106,6 @@ proof fn has_just_these_groups(key: Grouping, groups: [List<Size>]) {
     if group.size > 0 { key.is_group(group) == groups.has(group) }
   }
 
-  prove every number, group in groups { key.is_group(group) } by {
-    prove every item: Size { group.has(item) == key.has_value(item, number) }
-  }
-
   prove every group: List<Size>, number: Int {
     if group.size > 0
         and ascends(group)
@@ -157,7 +113,6 @@ proof fn has_just_these_groups(key: Grouping, groups: [List<Size>]) {
       groups.has(group)
     }
   } by {
-    prove key.has_value(group[0], number)
     same_items(group, groups[number])
   }
 }
@@ -166,10 +121,6 @@ proof fn matches_in_groups(key: Grouping, groups: [List<Size>], a: Size, b: Size
   require key.is_numbering_of(groups)
 
   claim key.matches(a, b) == together(groups, a, b)
-
-  prove every number, group in groups {
-    if group.has(a) and group.has(b) { key.has_value(a, number) and key.has_value(b, number) }
-  }
 }
 
 pub proof fn same_numbering(a: Grouping, b: Grouping, groups: [List<Size>]) {

@@ -1,4 +1,4 @@
-// Why each two items that overlap have just one first meeting.
+// How adding places changes the spans, and why two places that meet are a pair.
 part of layout
 
 // Whether `after` has just the spans of `before`, and one for each of the items, whose places begin
@@ -29,7 +29,7 @@ spec fn is_extended(
     }
 }
 
-pub proof fn meeting_is_overlap(layout: Layout, row: Int, column: Int) {
+proof fn meeting_is_overlap(layout: Layout, row: Int, column: Int) {
   require 0 <= row < column < layout.end_at(row)
   claim layout.overlaps(layout.line[row], layout.line[column])
   claim layout.overlaps(layout.line[column], layout.line[row])
