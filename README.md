@@ -41,15 +41,47 @@ A pair has the indexes of two items, the lower first, and the index of its rule.
 ## Rules
 | Call | Pairs |
 |-|-|
-| `Rule.same_key(key)` | Every two items that have the same key. |
+| `Rule.same_key(key)` | Every two items that have the same key, or a value of it in common. |
 | `Rule.same_key_up_to(key, max_group, split_by: […])` | The same, in groups of up to `max_group` items. A larger group is subdivided by each further key in turn, until its parts fit. A part that never fits is *oversized*. |
-| `Rule.window(order, size)` | Each item with the `size - 1` after it in the order. |
+| `Rule.window(order, size)` | Each item with those in the `size - 1` places after it in the order. |
 
 A rule produces only the pairs that it would yield alone, so a later rule may yield a pair that an earlier one skipped or parted.
 
 `Grouping.by` and `Order.by` take a key of any type that can be hashed or sorted, such as a tuple. **Return none for a blank key,** and the rule leaves that item out. Otherwise all the blanks match each other. A tuple is a key even if a part of it is none, so return none for the whole tuple.
 
 **Keep NaN out of a sort key.** A key with a NaN anywhere in it sorts last, so `("Ann", NaN)` isn't near the other Anns. Put infinity in its place.
+
+## Several values for one key
+People have several phones, emails and surnames, in no fixed order. `Grouping.by_each` and `Order.by_each` take a list of values for each item, and go wherever `Grouping.by` and `Order.by` do, as a key, a further key or an order.
+
+```stet
+import acme/pairs { Grouping, Order, Plan, Rule }
+
+data Contact { surnames: List<Text>, phones: List<Text> }
+
+fn main() {
+  contacts = [
+    Contact { surnames: ["Adams", "Young"], phones: ["555 0101", "555 0102"] },
+    Contact { surnames: ["Young"], phones: ["555 0102", "555 0101"] },
+    Contact { surnames: ["Baker"], phones: ["555 0103", "555 0102"] },
+    Contact { surnames: ["Adam"], phones: [] },
+  ]
+
+  phone = Grouping.by_each(contacts, contact => contact.phones)
+  surname = Order.by_each(contacts, contact => contact.surnames)
+  plan = Plan.new(contacts.size, [Rule.same_key_up_to(phone, 100), Rule.window(surname, 2)])
+
+  // The phones give 0-1, 0-2 and 1-2, once each, and the surnames add 0-3.
+  for pair in plan.pairs() { Console.print("{pair.first}-{pair.second}, by rule {pair.rule}") }
+}
+```
+
+The list is computed once for each item. A value that's repeated counts once, and an empty list is a blank. Reordering or repeating an item's values changes nothing, so saved pieces still run. **Leave missing values out of the list,** as in `[person.home, person.mobile].filter_map(number => number)`, since a none or an empty text in it is a value, and matches all the others. To `by`, a list or a tuple is still one value.
+
+- **As a key,** each value makes a group of the items that have it. Two items are paired if they have a value in common, and that doesn't chain through a third. `max_group` counts the items of each group separately, so two records that share a crowded switchboard and a private mobile are still paired. Subdividing a group leaves its items' other groups alone.
+- **As a further key,** an item goes in the part for each of its values. Those with none make one part.
+- **Oversized groups may overlap.** Each is reported, and makes `Plan.new` fail, even if other groups pair all its items. Those of one rule that have exactly the same items are reported once.
+- **In an order,** an item has a place for each of its different values, and ties stay in the order of the items. Its values that have a NaN count as one, which goes last. A window's size counts places, including the item's own others. Two different items are paired if any window holds a place of each.
 
 ## Items that are set apart
 When a group is subdivided, the items that lack the further key make one part of their own. So in a crowded town that's subdivided by birth year, that rule doesn't pair a record that has no year with its duplicate that has one. An item is *set apart* when a group that it's in is subdivided by a further key that it lacks, and some other item of that group has.
@@ -95,33 +127,39 @@ To stop partway, take pairs with `run.next()`, and save `run.rest` in the same w
 ## Cost
 A plan takes about 24 bytes for each item and rule, and 8 more each time an item is set apart, however many pairs there are. Running, counting and cutting all take time for each pair that a rule produces, even if an earlier rule has it, so give a `max_group` to any key that could be very common. Pieces are even in the pairs that they yield, so one that passes over many of an earlier rule's pairs takes longer to list.
 
-test/scale.stet times three rules. On four cores, ten million records took 5.5 s to plan and 1.5 s to cut, and their 661 million pairs took 7 s to list on one core, or 2 s as pieces. Memory peaked at 2.1 GB, including the records.
+**Several values cost memory for each place** that an item takes in a group, a part or an order. Once any item has two places under a rule, that rule takes about 40 bytes for each place, and at least 24 for each item. Making the plan takes a few times that for a while. Places multiply as groups are subdivided: an item that's in three crowded groups and has three values of the further key takes up to nine.
+
+They cost time whenever two places meet, so a pair that shares three groups is looked at three times, and yielded once. Finding the first of those times searches the two items' places, and takes longer the more the one with fewer has. With three values each, a pair took about 70 ns to list, against 15 ns or less with single values. In test/several_values.stet, a million items with three values each took half a second to plan, and their two million pairs took a tenth of a second to list.
+
+test/scale.stet times three rules of single values. On four cores, ten million records took 5.5 s to plan and 1.5 s to cut, and their 661 million pairs took 7 s to list on one core, or 2 s as pieces. Memory peaked at 2.1 GB, including the records.
 
 ## What's proved
-- No item is paired with itself, and no two items come up twice, in either order or under two rules.
-- A plan has every pair that a rule produces, under the first such rule, and no others. A group that fits its limit is paired whole, and a larger one is subdivided just until its parts fit.
-- The oversized groups that are reported are those that are still too large after a rule's last key, and no others. Each lists all the items that share those keys and no other item, in ascending order. `Plan.new` fails exactly when there is one.
-- So if two items share a rule's window, or its key and all its further keys, they're yielded under that rule or an earlier one, or else they're both in a group that's reported.
+- No item is paired with itself, and no two items come up twice, in either order or under two rules, however many values, groups or windows they share.
+- A plan has every pair that a rule produces, under the first such rule, and no others. A group that fits its limit is paired whole, whatever becomes of its items' other groups, and a larger one is subdivided just until its parts fit.
+- The oversized groups that are reported are those that are still too large after a rule's last key, and no others. Each lists all the items that have one value of the key, and one value or a blank of each further key, and no other item, in ascending order. `Plan.new` fails exactly when there is one.
+- So if two items share a rule's window, or a value of its key and a value or a blank of each further key, they're yielded under that rule or an earlier one, or else they're both in a group that's reported.
 - `set_apart` has every item that's set apart and no other, in the entries and the order given above.
-- So if two items share a rule's key, and the first further key that they differ in is one that one of them lacks, they're yielded under that rule or an earlier one, or else that one is reported as set apart by that key.
+- So if two items share a value of a rule's key, and the first further key in which they share neither a value nor a blank is one that one of them lacks, they're yielded under that rule or an earlier one, or else that one is reported as set apart by that key.
 - A single run ends, and yields each of a plan's pairs exactly once. So do its pieces together, in any order. Both can be stopped and resumed anywhere, and still finish.
 - `count` is the number of pairs in a single run, and the numbers that any two pieces yield differ by at most one.
 - Taking a run's next pair always ends, and never panics or allocates memory, even if its piece was forged.
 - A piece that's saved as JSON or bytes, and isn't changed, reads back as the same piece.
 - `Grouping.by` matches equal keys, and `Order.by` sorts by key and keeps ties in the list's order.
+- `Grouping.by_each` makes a group for each value, of just the items that have it. `Order.by_each` gives an item one place for each of its different values, sorted by value and then by item.
+- Reordering or repeating an item's values gives the very same `Grouping` and `Order`, which are all that a plan sees of them.
 
 The laws that take several calls are in proved.stet, and the longer lemmas are in proofs/.
 
-**Where the proofs stop.** Apart from a run's, they cover only the calls that return, so it's only tested that making, counting and cutting a plan don't panic on valid input. `Grouping.by` and `Order.by` are proved for the sample keys in proved.stet: an Int, a text, and a tuple of the two. Other keys, such as floats, are only tested, and then only a few.
+**Where the proofs stop.** Apart from a run's, they cover only the calls that return, so it's only tested that making, counting and cutting a plan don't panic on valid input. `Grouping.by` and `Order.by` are proved for the sample keys in proved.stet: an Int, a text, and a tuple of the two. The `by_each` calls are proved for lists of Ints and of texts, and that their order and repeats don't matter, for Ints. Other keys, such as floats with their NaNs, are only tested, and then only a few.
 
 **Only tested:**
-- No group is reported twice. This, the pairs and both reports are also compared with a slow model that looks at every two items.
+- No group is reported twice, even if several values make it. This, the pairs and both reports are also compared with a slow model that looks at every two items.
 - A saved piece keeps its saved form, and runs on a plan that's made again. A plan for which it would yield other pairs refuses it.
+- The order of the pairs, the reports and the pieces of some hundreds of plans are pinned, and those of single values are as they were before keys could have several.
 - A damaged piece can't be read, is refused, or yields just the pairs that it was saved with. Tests change, drop, repeat and swap its bytes, cut it short, and write half of it, in both formats.
-- Planning, counting and cutting don't take memory for each pair. A test does the whole job on a million pairs in under a megabyte. The figures under Cost were measured by hand.
+- Planning, counting and cutting don't take memory for each pair. Tests do the whole job on a million pairs in under a megabyte, with single values and with several. The figures under Cost were measured by hand.
 
 **Checked on every call:**
 - Making a plan panics if a key, a further key or an order was made from a list of another size. It's proved that no plan is made then, and a test tries each.
-- It also panics if a bug puts an item in two groups of one rule.
 - A piece is matched to its plan by a 64-bit checksum of the plan's pairs. That catches accidents, but not forgery, or a change to the items that leaves the pairs as they were.
 - A piece that's read has to match a 64-bit checksum of all that it holds. That too catches accidents, but not forgery.

@@ -50,6 +50,7 @@ pub fn Grouping.by<T, K: Key + Copy, E>(items: [T], key: fn(T) -> K? fails E) ->
 
 // Groups the items by a key that has a list of values, which is computed once for each. An item is
 // in a group for each of its different values, whatever their order. An empty list is a blank.
+// Leave missing values out of the list, or they'll all match each other.
 pub fn Grouping.by_each<T, K: Key + Copy, E>(
   items: [T],
   values: fn(T) -> List<K> fails E,
@@ -99,9 +100,9 @@ pub fn Grouping.by_each<T, K: Key + Copy, E>(
   grouping
 }
 
-// Returns the group for each value. The numbers decide the order of the pairs, so they can't go by
-// the order in which the values came. So the groups are sorted, and values that the same items have
-// share one.
+// Returns the group for each value. Their order decides the order of the pairs, so it can't depend
+// on how an item's values were listed. They're sorted by their items, and values that the same
+// items have share one.
 fn value_groups<T, K: Key + Copy, E>(
   items: [T],
   values: fn(T) -> List<K> fails E,
