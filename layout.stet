@@ -7,7 +7,6 @@
 // earlier rule has it or the two have already met in this line.
 part proofs/layout
 
-import hint
 import ./spans { Span, Spans, any_overlap, are_in_order, overlap, up_to }
 
 // `line` has the item at each place.
@@ -92,17 +91,13 @@ pub inline fn Layout.is_first_meeting(
   known_plain or @is_plain() or (@line[row] != @line[column] and not @have_met(row, column))
 }
 
-fn Layout.joins_anywhere(self, a: Size, b: Size) -> Bool {
-  hint.no_inline()
-  any_overlap(@spans.of(a), @spans.of(b))
-}
+fn Layout.joins_anywhere(self, a: Size, b: Size) -> Bool { any_overlap(@spans.of(a), @spans.of(b)) }
 
 // Whether the items at two places have met before they do there.
 fn Layout.have_met(self, row: Size, column: Size) -> Bool {
   proved require row < column < @end_at(row) and @line[row] != @line[column]
   claim result == not @meets_first(row, column)
 
-  hint.no_inline()
   (a, b) = (@spans_up_to(row), @spans_up_to(column))
   any_overlap(a[..a.size - 1], b) or any_overlap(a, b[..b.size - 1])
 }

@@ -2,7 +2,6 @@
 // passes over those that an earlier layout has.
 part proofs/walk
 
-import hint
 import parallel
 import ./layout { Layout, are_plain }
 
@@ -95,7 +94,6 @@ pub fn next_pair_out_of_line(
   from: Position,
   stop: Position,
 ) -> (Pair?, Position) {
-  hint.no_inline()
   var at = from
   pair = next_pair(layouts, edit at, stop)
   (pair, at)

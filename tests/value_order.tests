@@ -1,5 +1,4 @@
 // A database may return an item's values in any order, and may repeat them.
-import arrays
 import pairs { OversizedGroup, Pair, Piece, Plan, SetApart }
 import random
 import ./model { Item, Items, ListedValue, ModelRule, ModelRules, Values }
@@ -29,7 +28,12 @@ fn jumbled(values: Values, edit rng: random.Rng) -> Values {
 }
 
 fn all_jumbled(items: [Item], edit rng: random.Rng) -> List<Item> {
-  items.map(item => Item { ..item, lists: arrays.map(item.lists, list => jumbled(list, edit rng)) })
+  var changed = copy items
+  for edit item in changed {
+    for edit list in item.lists { list = jumbled(list, edit rng) }
+  }
+
+  changed
 }
 
 test "reordering or repeating an item's values changes nothing" (
