@@ -1,19 +1,21 @@
 # Notes
 
 ## Open questions
-None.
+- **Should an old item be listed as set apart when its blank parts it from a new item?** The ticket on batches says that old items needn't be listed again, but rule 7 says that such an item is reported. Say that an old York record has no year, and tonight's batch has its duplicate, with one. If York is subdivided by year, the two aren't paired, and nothing else would say so. If York only passed its limit tonight, the old record has never been listed at all. So rule 7 is kept: an old item is listed if a new item of its subdivided group has the key that it lacks, and not otherwise. The price is that it comes up again on each night when that happens. To never list old items, rule 7 would have to give way. Until then, a caller can leave out the listed items whose index is less than `old_count`.
 
 ## What must always hold
 1. No pair appears twice, in either order, however many values, groups or windows its items share.
 2. No item is paired with itself.
-3. Every pair that some rule produces is yielded, under the first such rule, and no other pair is. A rule produces a pair if any of its windows, or any of its groups or parts that fit, holds both items.
+3. Every pair that has a new item and that some rule produces is yielded, under the first such rule, and no other pair is. A rule produces a pair if any of its windows, or any of its groups or parts that fit, holds both items. Every item is new, except for those at the start of the list that the caller says are old.
 4. The pieces together yield exactly the pairs of a single run, in any order of execution, and wherever they're stopped and resumed.
 5. A group that's skipped for its size is always reported, even if other groups pair all its items.
 6. Memory grows with the items, the rules and the places that items take in groups, parts and orders, and never with the pairs.
-7. If a rule parts two items only because one of them lacks a further key, that one is reported as set apart.
+7. If a rule parts two items only because one of them lacks a further key, that one is reported as set apart, even if it's old. Two old items aren't a pair whatever their keys are, so they need no report.
 8. A saved piece yields just the pairs that it was saved with, or is refused. Those are pairs of indexes, so noticing a change to the items that leaves them alone is the caller's job.
 9. Reordering or repeating an item's values changes nothing: not the pairs, their order, the reports or the pieces.
-10. Two items that share a key's value are paired, unless a further key parts them or a reported group holds both.
+10. Two items that share a key's value are paired, unless both are old, a further key parts them or a reported group holds both.
+11. The rules see the whole list. Which items are old changes no group, part, window or oversized report, and no new item's place in the set-apart entries.
+12. A plan with no old items keeps its pairs, order, reports and pieces from one version to the next.
 
 ## Other rules
 - Items that tie in a sort stay in the order of the list, so a window can part two items with the same sort key.
@@ -23,4 +25,6 @@ None.
 - A run goes rule by rule, and the same items and rules always give the same order.
 - Two items that share several of a rule's groups or windows come at the first of them in the run.
 - A list of one value gives the same plan as a key with that one value, so changing from one to the other keeps saved pieces.
+- A batch's pairs come in the order that they have in the whole plan.
+- A piece is refused by a plan with another number of old items, even if the two happen to have the same pairs.
 - If there are more pieces than pairs, the last pieces are empty.
