@@ -9,10 +9,11 @@ pub type Fingerprint = [u8; 8]
 
 const chunk_size = 4096
 
-// Each row's item and reach are all that decide the pairs and their positions. Saved pieces hold
-// this value, so if the walk's order ever changes, it has to change too.
-pub fn of(layouts: [Layout]) -> Fingerprint {
-  var hash = Xxh64.new(), buffer = List<u8>()
+// The number of old items, and each row's item and reach, are all that decide the pairs and their
+// positions. Saved pieces hold this value, so if the walk's order ever changes, it has to change
+// too. Those from before items could be old had a seed of 0.
+pub fn of(layouts: [Layout], old_count: Size) -> Fingerprint {
+  var hash = Xxh64.new(seed: u64(old_count)), buffer = List<u8>()
   for layout in layouts {
     buffer.put_le64(u64(layout.line.size))
     for row, item in layout.line {

@@ -26,10 +26,13 @@ pub type WindowSize = rule.WindowSize
 pub type Plan {
   internal readonly layouts: List<Layout>,
   fingerprint: Fingerprint,
+  // How many items at the start of the list are old. No pair has two of them.
+  pub readonly old_count: Size,
   // The items that a rule parted from others for lack of a further key, by rule and then by key.
   pub readonly set_apart: List<SetApart>,
 }
   claim are_same_size(@layouts)
+  claim every layout in @layouts { layout.old_count == @old_count }
 
 // `Plan.new` would have had to skip these groups.
 pub data Oversized { groups: List<OversizedGroup> }
@@ -45,23 +48,34 @@ Oversized is Shown {
 // Makes a plan from rules that were all made from the same list of `item_count` items. It fails if
 // any group is too large for its rule, so that none is skipped unnoticed. Setting items apart
 // doesn't make it fail, so look at the plan's `set_apart` too.
-pub fn Plan.new(item_count: Size, rules: [Rule]) -> Plan fails Oversized {
-  claim every each in rules { each.is_for(item_count) }  // Otherwise it panics.
-  claim if succeeds { result.follows(rules, []) }
+//
+// If the first `old_count` items have already been compared, the plan has only the pairs with a
+// later item. The rules still see the whole list, so old items count toward a group's limit.
+pub fn Plan.new(item_count: Size, rules: [Rule], old_count: Size = 0) -> Plan fails Oversized {
+  // Otherwise it panics.
+  claim every each in rules { each.is_for(item_count) }
+  claim old_count <= item_count
+
+  claim if succeeds { result.old_count == old_count and result.follows(rules, []) }
   claim if fails Oversized { groups: refused } {
     not refused.is_empty() and are_too_large(rules, refused) and are_skipped_by(rules, refused)
   }
 
-  (plan, groups) = Plan.skipping_oversized(item_count, rules)
+  (plan, groups) = Plan.skipping_oversized(item_count, rules, old_count)
   if not groups.is_empty() { fail Oversized { groups } }
   plan
 }
 
 // Makes a plan that leaves out the groups that are too large, and returns them with it. Another
-// rule may still pair their items.
-pub fn Plan.skipping_oversized(item_count: Size, rules: [Rule]) -> (Plan, List<OversizedGroup>) {
+// rule may still pair their items. `old_count` is as for `Plan.new`.
+pub fn Plan.skipping_oversized(
+  item_count: Size,
+  rules: [Rule],
+  old_count: Size = 0,
+) -> (Plan, List<OversizedGroup>) {
   require rules.all(each => each.is_for(item_count))
-  claim result.0.follows(rules, result.1)
+  require old_count <= item_count
+  claim result.0.old_count == old_count and result.0.follows(rules, result.1)
 
   var layouts = List<Layout>(), skipped = List<OversizedGroup>(), set_apart = List<SetApart>()
   for index, each in rules {
@@ -70,13 +84,13 @@ pub fn Plan.skipping_oversized(item_count: Size, rules: [Rule]) -> (Plan, List<O
     invariant are_skipped_by(rules[..index], skipped)
     invariant are_set_apart_by(rules[..index], set_apart)
 
-    (laid_out, oversized, apart) = each.lay_out(index, item_count)
+    (laid_out, oversized, apart) = each.lay_out(index, item_count, old_count)
     layouts.push(laid_out)
     skipped.append(oversized.map(items => OversizedGroup { rule: index, items }))
     set_apart.append(apart)
   }
 
-  (Plan { fingerprint: fingerprint.of(layouts), layouts, set_apart }, skipped)
+  (Plan { fingerprint: fingerprint.of(layouts, old_count), layouts, old_count, set_apart }, skipped)
 }
 
 // Returns a single run of all the pairs, rule by rule.
@@ -232,7 +246,8 @@ pub Run is Iterator {
 
 // The claims are written in terms of these definitions, which are never compiled.
 
-// Whether the pair is of two different items, and names the first rule that pairs them.
+// Whether the pair is of two different items, of which the later is new, and names the first rule
+// that pairs them.
 pub spec fn Plan.has(self, pair: Pair) -> Bool { walk.is_candidate(@layouts, pair) }
 
 pub spec fn Plan.has_in(self, piece: Piece, pair: Pair) -> Bool {

@@ -119,6 +119,7 @@ internal fn Rule.lay_out(
   self,
   index: Size,
   item_count: Size,
+  old_count: Size,
 ) -> (Layout, List<List<Size>>, List<SetApart>) {
   proved require @is_for(item_count)
   claim every a: Size, b: Size {
@@ -133,7 +134,7 @@ internal fn Rule.lay_out(
     if a != b and @must_pair(a, b) { result.0.overlaps(a, b) or together(result.1, a, b) }
   }
 
-  claim result.0.spans.item_count() == item_count
+  claim result.0.spans.item_count() == item_count and result.0.old_count == old_count
   claim every group in result.1 { @is_too_large(group) }
   claim every group: List<Size> { result.1.has(group) == @skips(group) }
   claim every entry in result.2 { entry.rule == index and @is_listed_in(entry) }
@@ -145,11 +146,11 @@ internal fn Rule.lay_out(
   match @kind {
     :same_key(rule) => {
       (groups, set_apart) = rule.groups(index)
-      (layout, oversized) = lay_out_groups(groups, rule.max_group, item_count)
+      (layout, oversized) = lay_out_groups(groups, rule.max_group, item_count, old_count)
       (layout, oversized, set_apart)
     }
     :window(order, size) => {
-      var layout = Layout.new(item_count)
+      var layout = Layout.new(item_count, old_count)
       layout.add(order.sorted, size)
       (layout, [], [])
     }
@@ -160,6 +161,7 @@ fn lay_out_groups(
   take groups: List<List<Size>>,
   max_group: Int,
   item_count: Size,
+  old_count: Size,
 ) -> (Layout, List<List<Size>>) {
   claim every a: Size, b: Size {
     together(old groups, a, b) == (result.0.overlaps(a, b) or together(result.1, a, b))
@@ -173,9 +175,9 @@ fn lay_out_groups(
     result.1.has(group) == ((old groups).has(group) and group.size > max_group)
   }
 
-  claim result.0.spans.item_count() == item_count
+  claim result.0.spans.item_count() == item_count and result.0.old_count == old_count
 
-  var layout = Layout.new(item_count), oversized = List<List<Size>>()
+  var layout = Layout.new(item_count, old_count), oversized = List<List<Size>>()
   for group in take groups {
     if group.size <= max_group { layout.add(group, group.size) } else { oversized.push(group) }
   }

@@ -1,5 +1,5 @@
 // Walks the layouts' pairs in a fixed order. It finds each where its two items first meet, and
-// passes over those that an earlier layout has.
+// passes over those of two old items, and those that an earlier layout has.
 part proofs/walk
 
 import parallel
@@ -71,8 +71,9 @@ pub inline fn next_pair(
       }
 
       b = layout.line[column]
-      if layout.is_first_meeting(at.row, column, known_plain)
-          and is_new(layouts[..at.rule], a, b, known_plain) {
+      if layout.has_new_item(a, b)
+          and layout.is_first_meeting(at.row, column, known_plain)
+          and is_free(layouts[..at.rule], a, b, known_plain) {
         proof finds_pair(layouts, at, column)
         at.column = column + 1
         return Pair { first: min(a, b), second: max(a, b), rule: at.rule }
@@ -115,7 +116,7 @@ inline fn row_size(layouts: [Layout], rule: Size, row: Size) -> Int {
   earlier = layouts[..rule]
   a = layout.line[row]
   reach = layout.reach(row)
-  if earlier.is_empty() and layout.is_plain() {
+  if earlier.is_empty() and layout.is_plain() and a >= layout.old_count {
     prove every column in row + 1..reach { has_pair_at(layouts, rule, row, column) }
 
     return reach - row - 1
@@ -125,13 +126,16 @@ inline fn row_size(layouts: [Layout], rule: Size, row: Size) -> Int {
   for column in row + 1..reach {
     invariant size == count_in_row(layouts, rule, row, column)
 
-    size += Int(layout.is_first_meeting(row, column) and is_new(earlier, a, layout.line[column]))
+    b = layout.line[column]
+    size += Int(
+      layout.has_new_item(a, b) and layout.is_first_meeting(row, column) and is_free(earlier, a, b)
+    )
   }
 
   size
 }
 
-inline fn is_new(earlier: [Layout], a: Size, b: Size, known_plain: Bool = false) -> Bool {
+inline fn is_free(earlier: [Layout], a: Size, b: Size, known_plain: Bool = false) -> Bool {
   proved require if known_plain { are_plain(earlier) }
 
   not earlier.any(layout => layout.joins(a, b, known_plain))
@@ -142,10 +146,12 @@ pub spec fn is_taken(layouts: [Layout], rule: Int, a: Int, b: Int) -> Bool {
   any earlier in 0..min(rule, layouts.size) { layouts[earlier].overlaps(a, b) }
 }
 
-// Whether the pair is of two different items, and names the first rule that pairs them.
+// Whether the pair is of two different items, of which the later is new, and names the first rule
+// that pairs them.
 pub spec fn is_candidate(layouts: [Layout], pair: Pair) -> Bool {
   pair.first < pair.second
     and pair.rule < layouts.size
+    and pair.second >= layouts[pair.rule].old_count
     and layouts[pair.rule].overlaps(pair.first, pair.second)
     and not is_taken(layouts, pair.rule, pair.first, pair.second)
 }
@@ -195,10 +201,12 @@ pub spec fn count_in_row(layouts: [Layout], rule: Int, row: Int, end: Int) -> In
     .count(column => has_pair_at(layouts, rule, row, column))
 }
 
-// Whether two items first meet at these places, and no earlier rule pairs them.
+// Whether two items first meet at these places, they aren't both old, and no earlier rule pairs
+// them.
 pub spec fn has_pair_at(layouts: [Layout], rule: Int, row: Int, column: Int) -> Bool {
   0 <= rule < layouts.size
     and layouts[rule].meets_first(row, column)
+    and max(layouts[rule].line[row], layouts[rule].line[column]) >= layouts[rule].old_count
     and not is_taken(layouts, rule, layouts[rule].line[row], layouts[rule].line[column])
 }
 
@@ -206,9 +214,10 @@ pub spec fn row_count(layouts: [Layout], rule: Int) -> Int {
   if 0 <= rule < layouts.size { layouts[rule].line.size } else { 0 }
 }
 
-// If a rule pairs two items, then some rule is the first to.
+// If a rule pairs two items, and one is new, then some rule is the first to.
 pub proof fn some_rule_is_first(layouts: [Layout], pair: Pair) {
   require pair.first < pair.second, pair.rule < layouts.size
+  require every layout in layouts { pair.second >= layout.old_count }
   decreases pair.rule
   claim if layouts[pair.rule].overlaps(pair.first, pair.second) {
     any rule in 0..=pair.rule { is_candidate(layouts, Pair { ..pair, rule }) }

@@ -11,8 +11,8 @@ data Stretch { items: Items, window: Width }
 type Stretches = List<Stretch> where it.size <= 4
 type Rules = List<Stretches> where it.size <= 3
 
-fn laid_out(stretches: [Stretch]) -> Layout {
-  var layout = Layout.new(item_count)
+fn laid_out(stretches: [Stretch], old_count: Size = 0) -> Layout {
+  var layout = Layout.new(item_count, old_count)
   for stretch in stretches {
     layout.add(stretch.items.map(item => Size(item)), stretch.window)
   }
@@ -44,8 +44,9 @@ fn remembered(rules: [Stretches]) -> List<Pair> {
 }
 
 test "the walk finds each pair just where its items first meet" (rules: Rules) {
-  layouts = rules.map(stretches => laid_out(stretches))
-  expected = remembered(rules)
+  old_count = each(0..=item_count)
+  layouts = rules.map(stretches => laid_out(stretches, old_count))
+  expected = remembered(rules).filter(pair => pair.second >= old_count)
   expect walked(layouts) == expected
   for rule in 0..rules.size {
     expect row_sizes(layouts, rule).sum() == expected.count(pair => pair.rule == rule)

@@ -50,3 +50,23 @@ test "making a plan panics if any part of a rule is from a list of another size"
 test "the same rules make a plan when the sizes agree" {
   expect make_plan(each(Call.all), each(Part.all), item_count, each(0..3)) succeeds
 }
+
+fn make_batch_plan(call: Call, rule_count: Size, old_count: Size) {
+  rules = List.filled(rule_count, rule_with(:key, item_count))
+  match call {
+    :new => _ = Plan.new(item_count, rules, old_count)
+    :skipping_oversized => _ = Plan.skipping_oversized(item_count, rules, old_count)
+  }
+}
+
+test "making a plan panics if more items are old than there are, even with no rules" {
+  (call, rule_count) = (each(Call.all), each(0, 1))
+  expect make_batch_plan(call, rule_count, item_count) succeeds
+
+  sim.allow_panics(1)
+  expect tasks.isolated(
+    () => make_batch_plan(call, rule_count, item_count + 1)
+  ) fails tasks.StopReport { reason: :panic, .. }
+
+  expect runtime.last_stop()?.kind == "Requires"
+}

@@ -44,11 +44,12 @@ pub fn Item.values(self, field: Field) -> Set<Int> {
   if @fields[field] is some(value) { Set.of([Int(value)]) } else { Set() }
 }
 
-pub fn expected_pairs(items: [Item], rules: [ModelRule]) -> List<Pair> {
+pub fn expected_pairs(items: [Item], rules: [ModelRule], old_count: Size = 0) -> List<Pair> {
   produced = rules.map(rule => produced_by(items, rule))
   var found = List<Pair>()
   for first in 0..items.size {
     for second in first + 1..items.size {
+      if first < old_count and second < old_count { continue }
       if produced.find_where(each => each.has((first, second))) is some(rule) {
         found.push(Pair { first, second, rule })
       }

@@ -1,0 +1,131 @@
+// These tests make plans in which the first few items are old.
+import json
+import pairs { Grouping, Order, Oversized, OversizedGroup, Pair, Piece, Plan, Rule, WrongPlan }
+import ./model { Items, ModelRules }
+
+fn listed(plan: Plan) -> Text {
+  model.in_order(plan.pairs().list())
+    .map(pair => "{pair.first}-{pair.second}/{pair.rule}")
+    .join(" ")
+}
+
+fn sizes(plan: Plan, count: pairs.PieceCount) -> List<Int> {
+  plan.pieces(count).map(piece => plan.run(piece).count())
+}
+
+fn email_plan(old_count: Size) -> Plan {
+  emails = ["A", "A", "B", "A", "B", "A"]
+  Plan.new(6, [Rule.same_key(Grouping.by(emails, email => email))], old_count)
+}
+
+test "only the pairs that have a new item are yielded, counted and cut" {
+  plan = email_plan(old_count: 3)
+  expect listed(plan) == "0-3/0 0-5/0 1-3/0 1-5/0 2-4/0 3-5/0"
+  expect plan.count() == 6 and sizes(plan, 4) == [2, 2, 1, 1]
+
+  again = email_plan(old_count: 3)
+  for piece in plan.pieces(4) {
+    expect again.run(json.decode<Piece>(json.encode(piece))).list() == plan.run(piece).list()
+  }
+}
+
+test "none of the items may be old, or all of them" {
+  expect listed(email_plan(old_count: 0)) == "0-1/0 0-3/0 0-5/0 1-3/0 1-5/0 2-4/0 3-5/0"
+
+  plan = email_plan(old_count: 6)
+  expect listed(plan) == "" and plan.count() == 0 and sizes(plan, 3) == [0, 0, 0]
+}
+
+test "a piece is refused by a plan with another number of old items" {
+  (cut_at, run_at) = (each(0..=6), each(0..=6))
+  piece = email_plan(cut_at).pieces(2)[0]
+  if cut_at == run_at {
+    expect email_plan(run_at).run(piece) succeeds
+  } else {
+    expect email_plan(run_at).run(piece) fails WrongPlan {}
+  }
+}
+
+test "old items take room in a window" {
+  order = Order.by(["Adams", "Baker", "Moss", "Young", "Clark"], surname => surname)
+  expect listed(Plan.new(5, [Rule.window(order, 2)], old_count: 4)) == "1-4/0 2-4/0"
+  expect listed(Plan.new(5, [Rule.window(order, 3)], old_count: 4)) == "0-4/0 1-4/0 2-4/0 3-4/0"
+}
+
+test "old items count toward a group's limit" {
+  town = Grouping.by(["York", "York", "Leeds", "York", "Leeds"], name => name)
+  rules = [Rule.same_key_up_to(town, 2)]
+  york = OversizedGroup { rule: 0, items: [0, 1, 3] }
+  expect Plan.new(5, rules, old_count: 3) fails Oversized { groups } and groups == [york]
+
+  (plan, skipped) = Plan.skipping_oversized(5, rules, old_count: 3)
+  expect listed(plan) == "2-4/0" and skipped == [york]
+}
+
+test "a pair with a new item comes once, under its first rule, however many values it shares" {
+  phones: List<List<Text>> = [["A", "B"], ["B", "A"], ["C"], ["B", "A"]]
+  rules = [
+    Rule.same_key(Grouping.by_each(phones, values => values)),
+    Rule.window(Order.by(["Adams", "Baker", "Moss", "Clark"], surname => surname), 2),
+  ]
+  expect listed(Plan.new(4, rules, old_count: 3)) == "0-3/0 1-3/0 2-3/1"
+}
+
+test "a batch has the model's pairs, in the whole plan's order, and the same oversized groups" (
+  items: Items,
+  rules: ModelRules,
+  cut: Size,
+) {
+  old_count = cut % (items.size + 1)
+  real = model.real_rules(items, rules)
+  (whole, all_skipped) = Plan.skipping_oversized(items.size, real)
+  (plan, skipped) = Plan.skipping_oversized(items.size, real, old_count)
+  found = plan.pairs().list()
+  expect model.in_order(found) == model.expected_pairs(items, rules, old_count)
+  expect found == whole.pairs().filter(pair => pair.second >= old_count)
+  expect skipped == all_skipped
+
+  if skipped.is_empty() {
+    expect Plan.new(items.size, real, old_count).pairs().list() == found
+  } else {
+    expect Plan.new(items.size, real, old_count) fails Oversized { groups } and groups == skipped
+  }
+}
+
+test "a batch's pieces are even, and can be saved after every pair" (
+  items: Items,
+  rules: ModelRules,
+  cut: Size,
+) {
+  (old_count, count) = (cut % (items.size + 1), each(1, 3, 20))
+  (plan, _) = Plan.skipping_oversized(items.size, model.real_rules(items, rules), old_count)
+  var found = List<Pair>()
+  for piece in plan.pieces(count) {
+    var run = plan.run(piece)
+    while run.next() is some(pair) {
+      found.push(pair)
+      run = plan.run(json.decode<Piece>(json.encode(run.rest)))
+    }
+  }
+
+  total = found.size
+  expect found == plan.pairs().list() and plan.count() == total
+  expect sizes(plan, count) == List.filled_by(count, at => total / count + Int(at < total % count))
+}
+
+// Each night's rules see only the items so far, so its groups and windows differ from the last's.
+test "a batch each night misses no pair of the final list, and repeats none" (
+  items: Items,
+  rules: ModelRules,
+) {
+  batch_size = each(1, 5)
+  var compared = Set<(Int, Int)>(), old_count = 0
+  while old_count < items.size {
+    so_far = items.first_items(old_count + batch_size)
+    (plan, _) = Plan.skipping_oversized(so_far.size, model.real_rules(so_far, rules), old_count)
+    for pair in plan.pairs() { expect compared.add((pair.first, pair.second)) }
+    old_count = so_far.size
+  }
+
+  expect model.expected_pairs(items, rules).all(pair => compared.has((pair.first, pair.second)))
+}
