@@ -106,7 +106,39 @@ pub fn row_sizes(layouts: [Layout], rule: Size) -> List<Int> {
   claim every row, size in result { size == count_in_row(layouts, rule, row, result.size) }
   claim result.sum() == count_in_rows(layouts, rule, result.size)
 
-  parallel.filled_by(layouts[rule].line.size, row => row_size(layouts, rule, row))
+  // In a first rule that's plain, nothing but being old can rule out two items that meet.
+  layout = layouts[rule]
+  if rule == 0 and layout.is_plain() { return first_row_sizes(layouts) }
+
+  parallel.filled_by(layout.line.size, row => row_size(layouts, rule, row))
+}
+
+// Counts each row without looking at its pairs, so a very large group or window takes no longer.
+fn first_row_sizes(layouts: [Layout]) -> List<Int> {
+  proved require layouts.size > 0 and layouts[0].is_plain()
+  claim result.size == layouts[0].line.size
+  claim every row, size in result { size == count_in_row(layouts, 0, row, result.size) }
+
+  layout = layouts[0]
+  new_before = if layout.old_count == 0 { List<Int>() } else { new_places_before(layout) }
+  parallel.filled_by(layout.line.size, row => {
+    reach = layout.reach(row)
+    if layout.line[row] >= layout.old_count {
+      reach - row - 1
+    } else {
+      new_before[reach] - new_before[row + 1]
+    }
+  })
+}
+
+// Returns how many new items' places come before each place, and before the end of the line.
+fn new_places_before(layout: Layout) -> List<Int> {
+  var counts = List.filled(layout.line.size + 1, 0)
+  for place, item in layout.line {
+    counts[place + 1] = counts[place] + Int(item >= layout.old_count)
+  }
+
+  counts
 }
 
 inline fn row_size(layouts: [Layout], rule: Size, row: Size) -> Int {
@@ -116,12 +148,6 @@ inline fn row_size(layouts: [Layout], rule: Size, row: Size) -> Int {
   earlier = layouts[..rule]
   a = layout.line[row]
   reach = layout.reach(row)
-  if earlier.is_empty() and layout.is_plain() and a >= layout.old_count {
-    prove every column in row + 1..reach { has_pair_at(layouts, rule, row, column) }
-
-    return reach - row - 1
-  }
-
   var size = 0
   for column in row + 1..reach {
     invariant size == count_in_row(layouts, rule, row, column)
