@@ -28,7 +28,8 @@ pub type Plan {
   fingerprint: Fingerprint,
   // How many items at the start of the list are old. No pair has two of them.
   pub readonly old_count: Size,
-  // The items that a rule parted from others for lack of a further key, by rule and then by key.
+  // The items that a rule parted from others for lack of a further key, by rule and then by key. An
+  // old item is only listed if it was parted from a new one.
   pub readonly set_apart: List<SetApart>,
 }
   claim are_same_size(@layouts)
@@ -82,7 +83,7 @@ pub fn Plan.skipping_oversized(
     invariant layouts.size == index
     invariant every i in 0..index { rules[i].is_kept_by(layouts[i], i, skipped) }
     invariant are_skipped_by(rules[..index], skipped)
-    invariant are_set_apart_by(rules[..index], set_apart)
+    invariant are_set_apart_by(rules[..index], set_apart, old_count)
 
     (laid_out, oversized, apart) = each.lay_out(index, item_count, old_count)
     layouts.push(laid_out)
@@ -261,19 +262,21 @@ pub spec fn Plan.follows(self, rules: [Rule], skipped: [OversizedGroup]) -> Bool
     and (every i in 0..rules.size { rules[i].is_kept_by(@layouts[i], i, skipped) })
     and are_too_large(rules, skipped)
     and are_skipped_by(rules, skipped)
-    and are_set_apart_by(rules, @set_apart)
+    and are_set_apart_by(rules, @set_apart, @old_count)
 }
 
 // Whether there's one entry, in order, for each rule and further key that set anything apart, and
 // it lists just those items.
-pub spec fn are_set_apart_by(rules: [Rule], entries: [SetApart]) -> Bool {
+pub spec fn are_set_apart_by(rules: [Rule], entries: [SetApart], old_count: Size) -> Bool {
   (every entry in entries {
-    entry.rule < rules.size and rules[entry.rule].is_listed_in(entry)
+    entry.rule < rules.size and rules[entry.rule].is_listed_in(entry, old_count)
   })
     and are_in_order(entries)
     and every index in 0..rules.size {
       every depth: Size, item: Size {
-        if rules[index].sets_apart(depth, item) { is_set_apart(entries, index, depth, item) }
+        if rules[index].sets_apart(depth, item, old_count) {
+          is_set_apart(entries, index, depth, item)
+        }
       }
     }
 }

@@ -160,7 +160,7 @@ pub proof fn no_pair_is_lost_to_a_blank(
   claim is_set_apart(plan.set_apart, pair.rule, further_key, blank)
     or any earlier in 0..=pair.rule { plan.has(Pair { ..pair, rule: earlier }) }
 
-  blank_is_paired_or_set_apart(rules[pair.rule], further_key, blank, other)
+  blank_is_paired_or_set_apart(rules[pair.rule], further_key, blank, other, plan.old_count)
   walk.some_rule_is_first(plan.layouts, pair)
 }
 

@@ -15,7 +15,8 @@ pub type GroupSize = Int where it >= 1
 pub data OversizedGroup { rule: Size, items: List<Size> }
 
 // The items that a rule parted from others of their group because they lack one of its further
-// keys. `further_key` is that key's index in `split_by`, and `items` are in ascending order.
+// keys. `further_key` is that key's index in `split_by`, and `items` are in ascending order. An old
+// item is only listed if it was parted from a new one.
 pub data SetApart { rule: Size, further_key: Size, items: List<Size> }
 
 // A reason for two items to be worth comparing.
@@ -33,7 +34,10 @@ pub fn Rule.same_key(take key: Grouping) -> Rule {
   }
 
   claim every group: List<Size> { not result.is_too_large(group) and not result.skips(group) }
-  claim every depth: Size, item: Size { not result.sets_apart(depth, item) }
+  claim every depth: Size, item: Size, old_count: Size {
+    not result.sets_apart(depth, item, old_count)
+  }
+
   claim every count: Size { result.is_for(count) == ((old key).item_count() == count) }
 
   proof has_groups(key)
@@ -68,8 +72,8 @@ pub fn Rule.same_key_up_to(
   spec asked = KeyRule { key: old key, max_group, split_by: old split_by }
   claim every a: Size, b: Size { result.produces(a, b) == asked.produces(a, b) }
   claim every group: List<Size> { result.skips(group) == asked.skips(group) }
-  claim every depth: Size, item: Size {
-    result.sets_apart(depth, item) == asked.sets_apart(depth, item)
+  claim every depth: Size, item: Size, old_count: Size {
+    result.sets_apart(depth, item, old_count) == asked.sets_apart(depth, item, old_count)
   }
 
   claim every depth: Size, a: Size, b: Size {
@@ -98,7 +102,10 @@ pub fn Rule.window(take order: Order, size: WindowSize) -> Rule {
   }
 
   claim every group: List<Size> { not result.skips(group) }
-  claim every depth: Size, item: Size { not result.sets_apart(depth, item) }
+  claim every depth: Size, item: Size, old_count: Size {
+    not result.sets_apart(depth, item, old_count)
+  }
+
   claim every count: Size { result.is_for(count) == ((old order).item_count == count) }
 
   Rule { kind: :window(order, size) }
@@ -137,15 +144,15 @@ internal fn Rule.lay_out(
   claim result.0.spans.item_count() == item_count and result.0.old_count == old_count
   claim every group in result.1 { @is_too_large(group) }
   claim every group: List<Size> { result.1.has(group) == @skips(group) }
-  claim every entry in result.2 { entry.rule == index and @is_listed_in(entry) }
+  claim every entry in result.2 { entry.rule == index and @is_listed_in(entry, old_count) }
   claim are_in_order(result.2)
   claim every depth: Size, item: Size {
-    if @sets_apart(depth, item) { is_set_apart(result.2, index, depth, item) }
+    if @sets_apart(depth, item, old_count) { is_set_apart(result.2, index, depth, item) }
   }
 
   match @kind {
     :same_key(rule) => {
-      (groups, set_apart) = rule.groups(index)
+      (groups, set_apart) = rule.groups(index, old_count)
       (layout, oversized) = lay_out_groups(groups, rule.max_group, item_count, old_count)
       (layout, oversized, set_apart)
     }
@@ -187,7 +194,7 @@ fn lay_out_groups(
 
 // Returns the groups of two or more items that are left once the large ones are subdivided, and
 // what that set apart.
-fn KeyRule.groups(self, index: Size) -> (List<List<Size>>, List<SetApart>) {
+fn KeyRule.groups(self, index: Size, old_count: Size) -> (List<List<Size>>, List<SetApart>) {
   proved require every key in @split_by { key.item_count() == @key.item_count() }
   claim every a: Size, b: Size {
     if a != b and together(result.0, a, b) { @key.matches(a, b) }
@@ -205,7 +212,7 @@ fn KeyRule.groups(self, index: Size) -> (List<List<Size>>, List<SetApart>) {
     (result.0.has(group) and group.size > @max_group) == @skips(group)
   }
 
-  claim @is_reported_to(@split_by.size, index, result.1)
+  claim @is_reported_to(@split_by.size, index, old_count, result.1)
 
   var groups = @key.divide(@key.items_with_key()), set_apart = List<SetApart>()
   for depth, key in @split_by {
@@ -213,10 +220,10 @@ fn KeyRule.groups(self, index: Size) -> (List<List<Size>>, List<SetApart>) {
     invariant @is_divided_to(depth, groups)
 
     // The entries have just what those keys set apart.
-    invariant @is_reported_to(depth, index, set_apart)
+    invariant @is_reported_to(depth, index, old_count, set_apart)
 
-    items = set_apart_by(groups, key, @max_group)
-    proof finds_what_is_set_apart(self, depth, groups)
+    items = set_apart_by(groups, key, @max_group, old_count)
+    proof finds_what_is_set_apart(self, depth, groups, old_count)
     if not items.is_empty() {
       set_apart.push(SetApart { rule: index, further_key: depth, items })
     }
@@ -235,29 +242,41 @@ fn KeyRule.groups(self, index: Size) -> (List<List<Size>>, List<SetApart>) {
   (groups, set_apart)
 }
 
-// Returns the items that lack the key, from each group that's too large and has an item with it.
-fn set_apart_by(groups: [List<Size>], key: Grouping, max_group: Int) -> List<Size> {
+// Returns the items that lack the key, from each group that's too large and has an item with it. An
+// old item is left out unless that other one is new, since only then does its blank cost a pair.
+fn set_apart_by(
+  groups: [List<Size>],
+  key: Grouping,
+  max_group: Int,
+  old_count: Size,
+) -> List<Size> {
   claim ascends(result)
   claim every item: Size {
-    result.has(item) == is_apart_in(groups, key, max_group, item)
+    result.has(item) == is_apart_in(groups, key, max_group, old_count, item)
   }
 
   var is_apart = List.filled(key.item_count(), false)
   for at, group in groups {
     invariant every item: Size {
-      (item < is_apart.size and is_apart[item]) == is_apart_in(groups[..at], key, max_group, item)
+      (item < is_apart.size and is_apart[item])
+        == is_apart_in(groups[..at], key, max_group, old_count, item)
     }
 
     if group.size <= max_group or group.all(item => key.is_blank(item)) { continue }
+    new_item_has_key = group.any(item => item >= old_count and not key.is_blank(item))
     spec before = is_apart
     for done, item in group {
       invariant every each in 0..is_apart.size {
-        is_apart[each] == (before[each] or (group[..done].has(each) and not key.has_key(each)))
+        is_apart[each]
+          == (before[each]
+            or (group[..done].has(each)
+              and not key.has_key(each)
+              and (each >= old_count or new_item_has_key)))
       }
 
       invariant every each in group[..done] { each < is_apart.size }
 
-      if key.is_blank(item) { is_apart[item] = true }
+      if key.is_blank(item) and (item >= old_count or new_item_has_key) { is_apart[item] = true }
     }
   }
 
@@ -322,19 +341,19 @@ spec fn KeyRule.skips(self, group: [Size]) -> Bool {
   @is_group(@split_by.size, group) and group.size > @max_group
 }
 
-// Whether the rule's further key at index `depth` sets the item apart.
-pub spec fn Rule.sets_apart(self, depth: Int, item: Size) -> Bool {
-  @kind is :same_key(rule) and rule.sets_apart(depth, item)
+// Whether the rule's further key at index `depth` sets the item apart, when the items before
+// `old_count` are old.
+pub spec fn Rule.sets_apart(self, depth: Int, item: Size, old_count: Size) -> Bool {
+  @kind is :same_key(rule) and rule.sets_apart(depth, item, old_count)
 }
 
 // An item is set apart if a group that it's in is subdivided by a key that it lacks, and another
-// there has.
-spec fn KeyRule.sets_apart(self, depth: Int, item: Size) -> Bool {
+// there has, unless both are old.
+spec fn KeyRule.sets_apart(self, depth: Int, item: Size, old_count: Size) -> Bool {
   0 <= depth < @split_by.size and not @split_by[depth].has_key(item) and any group: List<Size> {
-    @is_group(depth, group)
-      and group.size > @max_group
-      and group.has(item)
-      and any other in group { @split_by[depth].has_key(other) }
+    @is_group(depth, group) and group.size > @max_group and group.has(item) and any other in group {
+      @split_by[depth].has_key(other) and max(item, other) >= old_count
+    }
   }
 }
 
@@ -411,15 +430,15 @@ pub spec fn is_reported(skipped: [OversizedGroup], rule: Int, a: Size, b: Size) 
   }
 }
 
-internal spec fn Rule.is_listed_in(self, entry: SetApart) -> Bool {
-  @kind is :same_key(rule) and rule.is_listed_in(entry)
+internal spec fn Rule.is_listed_in(self, entry: SetApart, old_count: Size) -> Bool {
+  @kind is :same_key(rule) and rule.is_listed_in(entry, old_count)
 }
 
 // Whether the entry has some items, in ascending order, and they're just those that its further key
 // sets apart under this rule.
-spec fn KeyRule.is_listed_in(self, entry: SetApart) -> Bool {
+spec fn KeyRule.is_listed_in(self, entry: SetApart, old_count: Size) -> Bool {
   entry.items.size > 0 and ascends(entry.items) and every item: Size {
-    entry.items.has(item) == @sets_apart(entry.further_key, item)
+    entry.items.has(item) == @sets_apart(entry.further_key, item, old_count)
   }
 }
 

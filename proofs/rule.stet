@@ -39,29 +39,45 @@ spec fn KeyRule.is_divided_to(self, depth: Int, groups: [List<Size>]) -> Bool {
 }
 
 // Whether the entries have just what the first `depth` further keys set apart, in order.
-spec fn KeyRule.is_reported_to(self, depth: Int, index: Int, entries: [SetApart]) -> Bool {
+spec fn KeyRule.is_reported_to(
+  self,
+  depth: Int,
+  index: Int,
+  old_count: Size,
+  entries: [SetApart],
+) -> Bool {
   (every entry in entries {
-    entry.rule == index and entry.further_key < depth and @is_listed_in(entry)
+    entry.rule == index and entry.further_key < depth and @is_listed_in(entry, old_count)
   })
     and are_in_order(entries)
     and every earlier in 0..depth {
       every item: Size {
-        if @sets_apart(earlier, item) { is_set_apart(entries, index, earlier, item) }
+        if @sets_apart(earlier, item, old_count) { is_set_apart(entries, index, earlier, item) }
       }
     }
 }
 
-// Whether the item lacks the key, in a group that's too large and has an item with it.
-spec fn is_apart_in(groups: [List<Size>], key: Grouping, max_group: Int, item: Size) -> Bool {
+// Whether the item lacks the key, in a group that's too large and has an item with it, and the two
+// aren't both old.
+spec fn is_apart_in(
+  groups: [List<Size>],
+  key: Grouping,
+  max_group: Int,
+  old_count: Size,
+  item: Size,
+) -> Bool {
   not key.has_key(item) and any group in groups {
-    group.size > max_group and group.has(item) and any other in group { key.has_key(other) }
+    group.size > max_group
+      and group.has(item)
+      and any other in group { key.has_key(other) and max(item, other) >= old_count }
   }
 }
 
-proof fn finds_what_is_set_apart(rule: KeyRule, depth: Int, groups: [List<Size>]) {
+proof fn finds_what_is_set_apart(rule: KeyRule, depth: Int, groups: [List<Size>], old_count: Size) {
   require 0 <= depth < rule.split_by.size, rule.is_divided_to(depth, groups)
   claim every item: Size {
-    is_apart_in(groups, rule.split_by[depth], rule.max_group, item) == rule.sets_apart(depth, item)
+    is_apart_in(groups, rule.split_by[depth], rule.max_group, old_count, item)
+      == rule.sets_apart(depth, item, old_count)
   }
 }
 
@@ -173,9 +189,15 @@ internal proof fn skipped_items_share_keys(rule: Rule, group: [Size], a: Size, b
   }
 }
 
-internal proof fn blank_is_paired_or_set_apart(rule: Rule, depth: Int, blank: Size, other: Size) {
-  require rule.meets_blank(depth, blank, other)
-  claim rule.sets_apart(depth, blank)
+internal proof fn blank_is_paired_or_set_apart(
+  rule: Rule,
+  depth: Int,
+  blank: Size,
+  other: Size,
+  old_count: Size,
+) {
+  require rule.meets_blank(depth, blank, other), max(blank, other) >= old_count
+  claim rule.sets_apart(depth, blank, old_count)
     or (rule.produces(blank, other) and rule.produces(other, blank))
 
   if rule.kind is :same_key(keys) { stay_together(keys, depth, blank, other) }

@@ -129,3 +129,25 @@ test "a batch each night misses no pair of the final list, and repeats none" (
 
   expect model.expected_pairs(items, rules).all(pair => compared.has((pair.first, pair.second)))
 }
+
+// Each rule, further key and item that a plan lists as set apart.
+fn apart(plan: Plan) -> List<(Size, Size, Size)> {
+  plan.set_apart.flat_map(entry => entry.items.map(item => (entry.rule, entry.further_key, item)))
+}
+
+test "a batch sets apart the model's items, and the same new ones as the whole plan" (
+  items: Items,
+  rules: ModelRules,
+  cut: Size,
+) {
+  old_count = cut % (items.size + 1)
+  real = model.real_rules(items, rules)
+  (whole, _) = Plan.skipping_oversized(items.size, real)
+  (plan, skipped) = Plan.skipping_oversized(items.size, real, old_count)
+  expect plan.set_apart == model.expected_set_apart(items, rules, old_count)
+  expect apart(plan).filter(row => row.2 >= old_count)
+    == apart(whole).filter(row => row.2 >= old_count)
+  if skipped.is_empty() {
+    expect Plan.new(items.size, real, old_count).set_apart == plan.set_apart
+  }
+}

@@ -104,7 +104,11 @@ pub fn expected_skipped(items: [Item], rules: [ModelRule]) -> List<OversizedGrou
   skipped
 }
 
-pub fn expected_set_apart(items: [Item], rules: [ModelRule]) -> List<SetApart> {
+pub fn expected_set_apart(
+  items: [Item],
+  rules: [ModelRule],
+  old_count: Size = 0,
+) -> List<SetApart> {
   var entries = List<SetApart>()
   for index, rule in rules {
     :limited(field, limit, further) = rule else continue
@@ -114,7 +118,10 @@ pub fn expected_set_apart(items: [Item], rules: [ModelRule]) -> List<SetApart> {
         group.has(item)
           and group.size > limit
           and items[item].values(next).is_empty()
-          and group.any(other => not items[other].values(next).is_empty())
+          and group.any(
+            other => not items[other].values(next).is_empty()
+              and not (item < old_count and other < old_count)
+          )
       }))
 
       if not apart.is_empty() {

@@ -34,11 +34,14 @@ test "two items with a key and no conflicting further key are paired or reported
   field: model.Field,
   limit: model.Limit,
   further: model.Fields,
+  cut: Size,
 ) {
+  old_count = each(0, cut % (items.size + 1))
   rules = model.real_rules(items, [:limited(field, limit, further)])
-  (plan, skipped) = Plan.skipping_oversized(items.size, rules)
+  (plan, skipped) = Plan.skipping_oversized(items.size, rules, old_count)
   found = Set.of(plan.pairs().list())
   for second, b in items {
+    if second < old_count { continue }
     for first, a in items[..second] {
       if not a.values(field).has_any(b.values(field)) { continue }
       if found.has(Pair { first, second, rule: 0 }) { continue }
@@ -73,12 +76,14 @@ test "a longer list agrees with the model under every kind of rule" {
     :limited(2, 5, [0, 1]),
     :same_key(1),
   ]
-  (plan, skipped) = Plan.skipping_oversized(items.size, model.real_rules(items, rules))
-  expect model.in_order(plan.pairs().list()) == model.expected_pairs(items, rules)
+  old_count = each(0, 80)
+  (plan, skipped) = Plan.skipping_oversized(items.size, model.real_rules(items, rules), old_count)
+  expect model.in_order(plan.pairs().list()) == model.expected_pairs(items, rules, old_count)
   expect not skipped.is_empty()
   expect skipped.sorted_by(group => (group.rule, group.items[..]))
     == model.expected_skipped(items, rules)
-  expect plan.set_apart.size == 4 and plan.set_apart == model.expected_set_apart(items, rules)
+  expect plan.set_apart == model.expected_set_apart(items, rules, old_count)
+  if old_count == 0 { expect plan.set_apart.size == 4 }
 }
 
 fn listed(plan: Plan) -> Text {

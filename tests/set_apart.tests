@@ -73,6 +73,41 @@ test "one entry covers all of a rule's groups, and its items may be in an oversi
   expect plan.set_apart == [SetApart { rule: 0, further_key: 0, items: [0, 1, 2, 4] }]
 }
 
+fn batch_plan(people: [Person], old_count: Size) -> Plan {
+  Plan.new(people.size, [town_then_year(people, 2)], old_count)
+}
+
+test "a batch leaves out an old item that's only parted from old ones, and an empty entry" {
+  people = [
+    Person { town: "York" },
+    Person { town: "York", year: 1980 },
+    Person { town: "York", year: 1975 },
+    Person { town: "Leeds", year: 1990 },
+    Person { town: "Leeds", year: 1991 },
+    Person { town: "Leeds" },
+    Person { town: "Leeds", year: 1990 },
+  ]
+  expect listed(batch_plan(people, 5)) == "3-6/0"
+  expect batch_plan(people, 5).set_apart == [SetApart { rule: 0, further_key: 0, items: [5] }]
+  expect batch_plan(people, 0).set_apart == [SetApart { rule: 0, further_key: 0, items: [0, 5] }]
+  expect batch_plan(people, 7).set_apart.is_empty()
+}
+
+// Last night York fitted, so item 1 has never been listed. Item 2 may be its duplicate.
+test "an old item is listed if its blank parts it from a new one" {
+  expect batch_plan(york[..2], 0).set_apart.is_empty()
+
+  plan = batch_plan(york[..3], 2)
+  expect listed(plan) == ""
+  expect plan.set_apart == [SetApart { rule: 0, further_key: 0, items: [1] }]
+}
+
+test "a new item that lacks the key too is listed, and paired with the old one, which isn't" {
+  plan = batch_plan(york + [Person { town: "York" }], 4)
+  expect listed(plan) == "1-4/0"
+  expect plan.set_apart == [SetApart { rule: 0, further_key: 0, items: [4] }]
+}
+
 const person_count = 2000
 
 // Records 2n and 2n + 1 are one person's. A tenth of the records have no year.
