@@ -133,10 +133,10 @@ pub proof fn no_pair_is_invented(plan: Plan, rules: [Rule], skipped: [OversizedG
 }
 
 // Two items that a rule has to pair come under that rule or an earlier one, or else are both in a
-// group that was reported for it.
+// group that was reported for it, unless both are old.
 pub proof fn no_pair_is_lost(plan: Plan, rules: [Rule], skipped: [OversizedGroup], pair: Pair) {
   require plan.follows(rules, skipped), pair.first < pair.second, pair.rule < rules.size
-  require rules[pair.rule].must_pair(pair.first, pair.second)
+  require rules[pair.rule].must_pair(pair.first, pair.second), pair.second >= plan.old_count
   claim is_reported(skipped, pair.rule, pair.first, pair.second)
     or any earlier in 0..=pair.rule { plan.has(Pair { ..pair, rule: earlier }) }
 
@@ -144,7 +144,8 @@ pub proof fn no_pair_is_lost(plan: Plan, rules: [Rule], skipped: [OversizedGroup
 }
 
 // A blank isn't a different value. Two items that a rule can only tell apart by one's blank come
-// under that rule or an earlier one, or else the one with the blank is reported as set apart.
+// under that rule or an earlier one, or else the one with the blank is reported as set apart. That
+// holds whichever of them is new.
 pub proof fn no_pair_is_lost_to_a_blank(
   plan: Plan,
   rules: [Rule],
@@ -156,7 +157,7 @@ pub proof fn no_pair_is_lost_to_a_blank(
 ) {
   require plan.follows(rules, skipped), pair.rule < rules.size
   require pair.first == min(blank, other), pair.second == max(blank, other)
-  require rules[pair.rule].meets_blank(further_key, blank, other)
+  require rules[pair.rule].meets_blank(further_key, blank, other), pair.second >= plan.old_count
   claim is_set_apart(plan.set_apart, pair.rule, further_key, blank)
     or any earlier in 0..=pair.rule { plan.has(Pair { ..pair, rule: earlier }) }
 
@@ -164,12 +165,13 @@ pub proof fn no_pair_is_lost_to_a_blank(
   walk.some_rule_is_first(plan.layouts, pair)
 }
 
-// A plan has a pair exactly when its rule produces it and no earlier rule does. So a group that
-// fits its rule's limit is paired whole, whatever further keys the rule has.
+// A plan has a pair exactly when it has a new item, its rule produces it and no earlier rule does.
+// So a group that fits its rule's limit is paired whole, whatever further keys the rule has.
 pub proof fn pairs_are_exact(plan: Plan, rules: [Rule], skipped: [OversizedGroup], pair: Pair) {
   require plan.follows(rules, skipped)
   claim plan.has(pair)
     == (pair.first < pair.second
+      and pair.second >= plan.old_count
       and pair.rule < rules.size
       and rules[pair.rule].produces(pair.first, pair.second)
       and every earlier in 0..pair.rule { not rules[earlier].produces(pair.first, pair.second) })

@@ -106,35 +106,38 @@ pub fn row_sizes(layouts: [Layout], rule: Size) -> List<Int> {
   claim every row, size in result { size == count_in_row(layouts, rule, row, result.size) }
   claim result.sum() == count_in_rows(layouts, rule, result.size)
 
-  // In a first rule that's plain, nothing but being old can rule out two items that meet.
   layout = layouts[rule]
-  if rule == 0 and layout.is_plain() { return first_row_sizes(layouts) }
+  if rule > 0 or not layout.is_plain() {
+    return parallel.filled_by(layout.line.size, row => row_size(layouts, rule, row))
+  }
 
-  parallel.filled_by(layout.line.size, row => row_size(layouts, rule, row))
+  new_before = if layout.old_count == 0 { List<Int>() } else { new_places_before(layout) }
+  parallel.filled_by(layout.line.size, row => quick_row_size(layouts, new_before, row))
 }
 
-// Counts each row without looking at its pairs, so a very large group or window takes no longer.
-fn first_row_sizes(layouts: [Layout]) -> List<Int> {
+// In a first rule that's plain, two items that meet are a pair unless both are old. So a row is
+// counted without looking at its pairs, however large its group or window is.
+inline fn quick_row_size(layouts: [Layout], new_before: [Int], row: Size) -> Int {
   proved require layouts.size > 0 and layouts[0].is_plain()
-  claim result.size == layouts[0].line.size
-  claim every row, size in result { size == count_in_row(layouts, 0, row, result.size) }
+  proved require every place, count in new_before { count == count_new(layouts[0], place) }
+  claim result == count_in_row(layouts, 0, row, row_count(layouts, 0))
 
   layout = layouts[0]
-  new_before = if layout.old_count == 0 { List<Int>() } else { new_places_before(layout) }
-  parallel.filled_by(layout.line.size, row => {
-    reach = layout.reach(row)
-    if layout.line[row] >= layout.old_count {
-      reach - row - 1
-    } else {
-      new_before[reach] - new_before[row + 1]
-    }
-  })
+  reach = layout.reach(row)
+  proof counts_first_row(layouts, row, reach)
+  if layout.line[row] >= layout.old_count { return reach - row - 1 }
+  new_before[reach] - new_before[row + 1]
 }
 
 // Returns how many new items' places come before each place, and before the end of the line.
 fn new_places_before(layout: Layout) -> List<Int> {
+  claim result.size == layout.line.size + 1
+  claim every place, count in result { count == count_new(layout, place) }
+
   var counts = List.filled(layout.line.size + 1, 0)
   for place, item in layout.line {
+    invariant every done in 0..=place { counts[done] == count_new(layout, done) }
+
     counts[place + 1] = counts[place] + Int(item >= layout.old_count)
   }
 

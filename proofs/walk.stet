@@ -73,3 +73,26 @@ proof fn passes_rule(layouts: [Layout], at: Position, stop: Position) {
   claim rank(layouts, min(Position { rule: at.rule + 1, row: 0, column: 0 }, stop))
     == rank(layouts, at)
 }
+
+// How many of the places before `end` have a new item.
+spec fn count_new(layout: Layout, end: Int) -> Int {
+  layout.line[..end.clamp(0, layout.line.size)].count(item => item >= layout.old_count)
+}
+
+// In a first rule that's plain, a new item is paired with every place that it meets, and an old one
+// with those of new items.
+proof fn counts_first_row(layouts: [Layout], row: Int, end: Int) {
+  require layouts.size > 0, layouts[0].is_plain(), 0 <= row < end <= layouts[0].end_at(row)
+  decreases end
+  claim count_in_row(layouts, 0, row, end)
+    == if layouts[0].line[row] >= layouts[0].old_count {
+      end - row - 1
+    } else {
+      count_new(layouts[0], end) - count_new(layouts[0], row + 1)
+    }
+
+  if end > row + 1 {
+    counts_first_row(layouts, row, end - 1)
+    prove layouts[0].meets_first(row, end - 1)
+  }
+}
