@@ -177,6 +177,50 @@ pub proof fn pairs_are_exact(plan: Plan, rules: [Rule], skipped: [OversizedGroup
       and every earlier in 0..pair.rule { not rules[earlier].produces(pair.first, pair.second) })
 }
 
+// A batch yields just those pairs of the whole plan that have a new item, each once and under the
+// same rule. The result is the whole plan's pairs, and then the batch's.
+pub fn whole_and_batch(
+  item_count: Size,
+  rules: [Rule],
+  old_count: Size,
+) -> (List<Pair>, List<Pair>) {
+  claim every pair: Pair {
+    result.1.count_of(pair)
+      == Int(result.0.has(pair) and (pair.first >= old_count or pair.second >= old_count))
+  }
+
+  (whole, whole_skipped) = Plan.skipping_oversized(item_count, rules)
+  (batch, batch_skipped) = Plan.skipping_oversized(item_count, rules, old_count)
+  prove every pair: Pair {
+    batch.has(pair) == (whole.has(pair) and pair.second >= old_count)
+  } by {
+    pairs_are_exact(whole, rules, whole_skipped, pair)
+    pairs_are_exact(batch, rules, batch_skipped, pair)
+  }
+
+  (single_run(whole), single_run(batch))
+}
+
+// A batch reports the whole plan's oversized groups. It sets apart the same new items, and no old
+// one that the whole plan doesn't.
+pub proof fn batch_keeps_reports(
+  whole: Plan,
+  whole_skipped: [OversizedGroup],
+  batch: Plan,
+  batch_skipped: [OversizedGroup],
+  rules: [Rule],
+) {
+  require whole.follows(rules, whole_skipped), whole.old_count == 0
+  require batch.follows(rules, batch_skipped)
+  claim every group: OversizedGroup { batch_skipped.has(group) == whole_skipped.has(group) }
+  claim every index: Size, key: Size, item: Size {
+    if item >= batch.old_count or is_set_apart(batch.set_apart, index, key, item) {
+      is_set_apart(batch.set_apart, index, key, item)
+        == is_set_apart(whole.set_apart, index, key, item)
+    }
+  }
+}
+
 // A report holds no unrelated item and leaves out no related one, so it can't excuse a lost pair.
 pub proof fn reports_are_whole_groups(
   plan: Plan,
