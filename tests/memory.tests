@@ -9,15 +9,19 @@ const pair_count = item_count * (item_count - 1) / 2
 const limits = tasks.Limits { memory: 1_000_000 }
 
 // Each kind of rule produces about half of all the pairs or more, and together they have them all.
-fn crowded_plan() -> Plan {
+fn crowded_plan(old_count: Size = 0) -> Plan {
   numbers = List.filled_by(item_count, index => index)
   everyone = Grouping.by(numbers, _ => true)
   parity = Grouping.by(numbers, number => number % 2)
-  Plan.new(item_count, [
-    Rule.same_key_up_to(everyone, item_count / 2, split_by: [parity]),
-    Rule.window(Order.by(numbers, number => number), item_count / 2),
-    Rule.same_key(everyone),
-  ])
+  Plan.new(
+    item_count,
+    [
+      Rule.same_key_up_to(everyone, item_count / 2, split_by: [parity]),
+      Rule.window(Order.by(numbers, number => number), item_count / 2),
+      Rule.same_key(everyone),
+    ],
+    old_count,
+  )
 }
 
 test "planning, counting, cutting and running take less than a byte for each pair" {
@@ -27,6 +31,17 @@ test "planning, counting, cutting and running take less than a byte for each pai
   })
 
   expect totals == (pair_count, pair_count, pair_count)
+}
+
+test "a batch takes less than a byte for each pair too" {
+  old_count = each(1, 500)
+  totals = tasks.isolated(limits, () => {
+    plan = crowded_plan(old_count)
+    (plan.count(), plan.pairs().count(), plan.pieces(7).sum(piece => plan.run(piece).count()))
+  })
+
+  expected = pair_count - old_count * (old_count - 1) / 2
+  expect totals == (expected, expected, expected)
 }
 
 test "the same limit stops a caller who keeps the pairs" {

@@ -9,21 +9,30 @@ const item_count = 60
 const single_checksum = 3596409396134655058
 
 // All that a caller can see of a plan, in its order.
-fn described(rules: [Rule]) -> Text {
-  (plan, skipped) = Plan.skipping_oversized(item_count, rules)
+fn described(rules: [Rule], old_count: Size) -> Text {
+  (plan, skipped) = Plan.skipping_oversized(item_count, rules, old_count)
   "{plan.pairs().list()} {skipped} {plan.set_apart} {json.encode(plan.pieces(5))}"
 }
 
 // Describes a hundred plans, each with every kind of rule, and returns a checksum of it all.
-fn checksum(grouping: fn(edit random.Rng) -> Grouping, order: fn(edit random.Rng) -> Order) -> u64 {
+fn checksum(
+  grouping: fn(edit random.Rng) -> Grouping,
+  order: fn(edit random.Rng) -> Order,
+  old_count: Size = 0,
+) -> u64 {
   var rng = random.new(1), all = ""
   for _ in 0..100 {
     further = [grouping(edit rng), grouping(edit rng)]
-    all.add(described([
-      Rule.same_key_up_to(grouping(edit rng), 1 + rng.below(6), further),
-      Rule.window(order(edit rng), 2 + rng.below(4)),
-      Rule.same_key(grouping(edit rng)),
-    ]))
+    all.add(
+      described(
+        [
+          Rule.same_key_up_to(grouping(edit rng), 1 + rng.below(6), further),
+          Rule.window(order(edit rng), 2 + rng.below(4)),
+          Rule.same_key(grouping(edit rng)),
+        ],
+        old_count,
+      )
+    )
   }
 
   xxh.xxh64(all)
@@ -62,4 +71,12 @@ test "plans of several values keep their pairs, order, reports and pieces" {
     (edit rng) => Grouping.by_each(several_values(edit rng), values => values),
     (edit rng) => Order.by_each(several_values(edit rng), values => values),
   ) == 7729743203290430439
+}
+
+test "plans with old items keep their pairs, order, reports and pieces" {
+  expect checksum(
+    (edit rng) => Grouping.by_each(several_values(edit rng), values => values),
+    (edit rng) => Order.by(single_values(edit rng), value => value),
+    old_count: 50,
+  ) == 9571026741946294121
 }
