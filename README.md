@@ -100,12 +100,42 @@ plan = Plan.new(people.size, [
 
 The second rule yields only the pairs that the first didn't. An entry depends on its own rule alone, so the first rule's is still there afterward.
 
+## A nightly batch
+If you add records to the end of a list that you've already checked, give `Plan.new` or `Plan.skipping_oversized` the number of old ones. The plan then yields just those pairs of the whole plan that have a new item, including those of two new items, in the same order and under the same rules.
+
+```stet
+import acme/pairs { Grouping, Plan, Rule }
+
+fn main() {
+  checked: List<Text> = ["ann@example.com", "ann@example.com", "bo@example.com"]
+  tonight: List<Text> = ["ann@example.com", "bo@example.com", "ann@example.com"]
+
+  // The rules are made from the whole list, with the old items first.
+  emails = checked + tonight
+  email = Grouping.by(emails, address => address)
+  plan = Plan.new(emails.size, [Rule.same_key(email)], old_count: checked.size)
+
+  // This gives 0-3, 0-5, 1-3, 1-5, 3-5 and 2-4, but not 0-1.
+  for pair in plan.pairs() { Console.print("{pair.first}-{pair.second}") }
+
+  // Once every pair has been compared, `emails.size` is tomorrow's `old_count`.
+}
+```
+
+- **The rules still see the whole list.** Old items count toward a group's limit and take room in a window. An oversized group is reported, and makes `Plan.new` fail, even if all its items are old.
+- **The count and the pieces are in yielded pairs.** A saved piece only runs on a plan with the same `old_count`, so keep that number until the night's pieces are done.
+- **`set_apart` is trimmed to the batch.** A new item is listed as in the whole plan. An old one is only listed if a new item of its subdivided group has the further key that it lacks, since that may be its duplicate, and the rule parts them. An entry that's left empty goes. To see just the new items, use `entry.items.filter(item => item >= plan.old_count)`.
+- **`old_count` goes from 0 to `item_count`.** At 0, which is the default, it's the whole plan, and at `item_count` there are no pairs. More than that panics.
+
+Two old items are never paired. So if you edit, remove or reorder old records, or change the rules, only a whole plan finds the pairs that this makes among them.
+
 ## Plans and pieces
 | Call | What it does |
 |-|-|
-| `Plan.new(item_count, rules)` | Makes a plan, or fails with `Oversized`, which lists every oversized group. |
-| `Plan.skipping_oversized(item_count, rules)` | Returns a plan that skips those groups, along with their list. |
+| `Plan.new(item_count, rules, old_count = 0)` | Makes a plan, or fails with `Oversized`, which lists every oversized group. |
+| `Plan.skipping_oversized(item_count, rules, old_count = 0)` | Returns a plan that skips those groups, along with their list. |
 | `plan.set_apart` | Lists the items that were set apart for lack of a further key. |
+| `plan.old_count` | Is how many items at the start of the list are old. |
 | `plan.pairs()` | Returns a run of all the pairs. A run is an iterator. |
 | `plan.count()` | Counts the pairs. |
 | `plan.pieces(count)` | Cuts them into `count` pieces, whose numbers of pairs differ by at most one. |
@@ -118,7 +148,7 @@ To use every core, with a `score` of your own and `import parallel`:
 scores = parallel.map(plan.pieces(64), piece => plan.run(piece).map(pair => score(pair)))
 ```
 
-A piece is a few numbers, which `json.encode` or `bytes.encode` can save or send. Another process can run it once it has made the plan from the same items, in the same order, by the same rules. `WrongPlan` only notices a change that alters the pairs of indexes, so if your items can change, save their version with the piece, and check it yourself.
+A piece is a few numbers, which `json.encode` or `bytes.encode` can save or send. Another process can run it once it has made the plan from the same items, in the same order, by the same rules, with the same `old_count`. `WrongPlan` only notices a change to the items if it alters the pairs of indexes, so if your items can change, save their version with the piece, and check it yourself.
 
 A piece is saved with a checksum, so one that's been changed by accident can't be read: `json.decode` fails, and `try_decode` returns none. **Don't take that none for a finished piece.** Cut the plan again, into the same number of pieces, and run that one from its start, which repeats any pairs that it had already yielded. Spacing its JSON or reordering its fields does no harm. A piece from a version of this package that saved no checksum can't be read either.
 
@@ -131,15 +161,18 @@ A plan takes about 24 bytes for each item and rule, and 8 more each time an item
 
 They cost time whenever two places meet, so a pair that shares three groups is looked at three times, and yielded once. Finding the first of those times searches the two items' places, and takes longer the more the one with fewer has. With three values each, a pair took about 70 ns to list, against 15 ns or less with single values. In test/several_values.stet, a million items with three values each took half a second to plan, and their two million pairs took a tenth of a second to list.
 
+**A batch takes about the memory of the whole plan, and its time or less.** It's made from the whole list, and a run still passes over each pair of old items, so its time doesn't shrink in step with its pairs, and some of its pieces take longer to list than others. When all but 1% of the ten million records below were old, planning and peak memory were the same, cutting took a third less time, and the 13 million pairs took 4 s to list on one core.
+
 test/scale.stet times three rules of single values. On four cores, ten million records took 5.5 s to plan and 1.5 s to cut, and their 661 million pairs took 7 s to list on one core, or 2 s as pieces. Memory peaked at 2.1 GB, including the records.
 
 ## What's proved
 - No item is paired with itself, and no two items come up twice, in either order or under two rules, however many values, groups or windows they share.
-- A plan has every pair that a rule produces, under the first such rule, and no others. A group that fits its limit is paired whole, whatever becomes of its items' other groups, and a larger one is subdivided just until its parts fit.
+- A plan has every pair with a new item that a rule produces, under the first such rule, and no others. A group that fits its limit is paired whole, apart from its pairs of old items, whatever becomes of its items' other groups, and a larger one is subdivided just until its parts fit.
+- A batch yields just those pairs of the whole plan that have a new item, each once and under the same rule. It reports the same oversized groups, and sets apart the same new items, and no old one that the whole plan doesn't.
 - The oversized groups that are reported are those that are still too large after a rule's last key, and no others. Each lists all the items that have one value of the key, and one value or a blank of each further key, and no other item, in ascending order. `Plan.new` fails exactly when there is one.
-- So if two items share a rule's window, or a value of its key and a value or a blank of each further key, they're yielded under that rule or an earlier one, or else they're both in a group that's reported.
-- `set_apart` has every item that's set apart and no other, in the entries and the order given above.
-- So if two items share a value of a rule's key, and the first further key in which they share neither a value nor a blank is one that one of them lacks, they're yielded under that rule or an earlier one, or else that one is reported as set apart by that key.
+- So if two items that aren't both old share a rule's window, or a value of its key and a value or a blank of each further key, they're yielded under that rule or an earlier one, or else they're both in a group that's reported.
+- `set_apart` has every item that's set apart and no other, in the entries and the order given above, except that it has an old item just when that's parted from a new one.
+- So if two items that aren't both old share a value of a rule's key, and the first further key in which they share neither a value nor a blank is one that one of them lacks, they're yielded under that rule or an earlier one, or else that one is reported as set apart by that key, even if it's old.
 - A single run ends, and yields each of a plan's pairs exactly once. So do its pieces together, in any order. Both can be stopped and resumed anywhere, and still finish.
 - `count` is the number of pairs in a single run, and the numbers that any two pieces yield differ by at most one.
 - Taking a run's next pair always ends, and never panics or allocates memory, even if its piece was forged.
@@ -155,11 +188,12 @@ The laws that take several calls are in proved.stet, and the longer lemmas are i
 **Only tested:**
 - No group is reported twice, even if several values make it. This, the pairs and both reports are also compared with a slow model that looks at every two items.
 - A saved piece keeps its saved form, and runs on a plan that's made again. A plan for which it would yield other pairs refuses it.
-- The order of the pairs, the reports and the pieces of some hundreds of plans are pinned, and those of single values are as they were before keys could have several.
+- The order of the pairs, the reports and the pieces of some hundreds of plans are pinned. Those with no old items are as they were before items could be old, and those of single values as they were before keys could have several.
+- A batch's pairs come in the whole plan's order. If a list only grows and its rules stay the same, a batch each night misses no pair of the final list's whole plan, and repeats none.
 - A damaged piece can't be read, is refused, or yields just the pairs that it was saved with. Tests change, drop, repeat and swap its bytes, cut it short, and write half of it, in both formats.
-- Planning, counting and cutting don't take memory for each pair. Tests do the whole job on a million pairs in under a megabyte, with single values and with several. The figures under Cost were measured by hand.
+- Planning, counting and cutting don't take memory for each pair. Tests do the whole job on a million pairs in under a megabyte, with single values, with several and with old items. The figures under Cost were measured by hand.
 
 **Checked on every call:**
-- Making a plan panics if a key, a further key or an order was made from a list of another size. It's proved that no plan is made then, and a test tries each.
+- Making a plan panics if a key, a further key or an order was made from a list of another size, or if more items are old than there are. It's proved that no plan is made then, and a test tries each.
 - A piece is matched to its plan by a 64-bit checksum of the plan's pairs. That catches accidents, but not forgery, or a change to the items that leaves the pairs as they were.
 - A piece that's read has to match a 64-bit checksum of all that it holds. That too catches accidents, but not forgery.

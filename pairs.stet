@@ -120,8 +120,8 @@ pub fn Plan.count(self) -> Int {
 }
 
 // A stretch of a plan's pairs. It can be saved or sent, and then run on any plan that was made from
-// the same items, in the same order, by the same rules. If it's damaged on the way, it can't be
-// read.
+// the same items, in the same order, by the same rules, with as many of them old. If it's damaged
+// on the way, it can't be read.
 pub type Piece { plan: Fingerprint, from: Position, to: Position }
 Piece is Equal
 pub Piece is Json, Bytes
