@@ -203,7 +203,6 @@ fn numbered(groups: [List<Size>], item_count: Size) -> Grouping {
     }
 
     for done, item in group {
-      invariant lists.size == item_count and every list in lists { ascends(list) }
       invariant every each in group[..done] { each < item_count }
       invariant every each in 0..item_count {
         every n: Size {

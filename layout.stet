@@ -94,6 +94,7 @@ pub inline fn Layout.is_first_meeting(
   proved require row < column < @end_at(row)
   claim result == @meets_first(row, column)
 
+  // Two places that meet are a pair, so all that's left to ask is whether they met earlier.
   proof meeting_is_overlap(self, row, column)
   known_plain or @is_plain() or (@line[row] != @line[column] and not @have_met(row, column))
 }

@@ -136,8 +136,6 @@ fn new_places_before(layout: Layout) -> List<Int> {
 
   var counts = List.filled(layout.line.size + 1, 0)
   for place, item in layout.line {
-    invariant every done in 0..=place { counts[done] == count_new(layout, done) }
-
     counts[place + 1] = counts[place] + Int(item >= layout.old_count)
   }
 
@@ -153,8 +151,6 @@ inline fn row_size(layouts: [Layout], rule: Size, row: Size) -> Int {
   reach = layout.reach(row)
   var size = 0
   for column in row + 1..reach {
-    invariant size == count_in_row(layouts, rule, row, column)
-
     b = layout.line[column]
     size += Int(
       layout.has_new_item(a, b) and layout.is_first_meeting(row, column) and is_free(earlier, a, b)

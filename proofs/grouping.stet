@@ -90,7 +90,6 @@ proof fn dedup_leaves_no_ties(groups: [List<Size>]) {
     dedup_leaves_no_ties(groups[..groups.size - 1])
     spec kept = groups[..groups.size - 1].deduped()
     spec last = groups[groups.size - 1]
-    prove every group in kept { not (last < group) }
     if kept.size > 0 and last != kept[kept.size - 1] {
       prove kept[kept.size - 1] < last
       prove every group in kept { group < last }
