@@ -166,24 +166,39 @@ They cost time whenever two places meet, so a pair that shares three groups is l
 test/scale.stet times three rules of single values. On four cores, ten million records took 5.5 s to plan and 1.5 s to cut, and their 661 million pairs took 7 s to list on one core, or 2 s as pieces. Memory peaked at 2.1 GB, including the records.
 
 ## What's proved
+**Pairs**
 - No item is paired with itself, and no two items come up twice, in either order or under two rules, however many values, groups or windows they share.
-- A plan has every pair with a new item that a rule produces, under the first such rule, and no others. A group that fits its limit is paired whole, apart from its pairs of old items, whatever becomes of its items' other groups, and a larger one is subdivided just until its parts fit.
-- A batch yields just those pairs of the whole plan that have a new item, each once and under the same rule. It reports the same oversized groups, and sets apart the same new items, and no old one that the whole plan doesn't.
-- The oversized groups that are reported are those that are still too large after a rule's last key, and no others. Each lists all the items that have one value of the key, and one value or a blank of each further key, and no other item, in ascending order. `Plan.new` fails exactly when there is one.
-- So if two items that aren't both old share a rule's window, or a value of its key and a value or a blank of each further key, they're yielded under that rule or an earlier one, or else they're both in a group that's reported.
-- `set_apart` has every item that's set apart and no other, in the entries and the order given above, except that it has an old item just when that's parted from a new one.
-- So if two items that aren't both old share a value of a rule's key, and the first further key in which they share neither a value nor a blank is one that one of them lacks, they're yielded under that rule or an earlier one, or else that one is reported as set apart by that key, even if it's old.
+- A plan has every pair that a rule produces, under the first such rule, unless both items are old. It has no others.
+- A group that fits its limit is paired whole, apart from its pairs of old items, whatever becomes of its items' other groups. A larger one is subdivided just until its parts fit.
+- A batch yields just those pairs of the whole plan that have a new item, each once and under the same rule.
+
+**Reports**
+- Every group or part that's still too large after a rule's last key is reported, with just its own items, in ascending order. No other is. `Plan.new` fails exactly when there is one.
+- `set_apart` lists every new item that's set apart. It lists an old one just when a new item of its subdivided group has the key that it lacks. It lists nothing else, and its entries are in the order given above.
+- A batch reports the same oversized groups as the whole plan. It sets apart the same new items, and no old one that the whole plan doesn't.
+
+**No pair is lost unnoticed.** Take any two items that aren't both old. Here, they *match* in a key if they share a value of it, or if it's a further key and both lack it.
+- If they share a rule's window, they're yielded, under that rule or an earlier one.
+- If they match in all of a rule's keys, they're yielded in the same way, or else they're both in a group that's reported.
+- If they match in a rule's keys until a further key that just one of them lacks, they're yielded in the same way, or else that one is listed in `set_apart`, even if it's old.
+
+**Runs and pieces**
 - A single run ends, and yields each of a plan's pairs exactly once. So do its pieces together, in any order. Both can be stopped and resumed anywhere, and still finish.
 - `count` is the number of pairs in a single run, and the numbers that any two pieces yield differ by at most one.
 - Taking a run's next pair always ends, and never panics or allocates memory, even if its piece was forged.
 - A piece that's saved as JSON or bytes, and isn't changed, reads back as the same piece.
+
+**Keys**
 - `Grouping.by` matches equal keys, and `Order.by` sorts by key and keeps ties in the list's order.
 - `Grouping.by_each` makes a group for each value, of just the items that have it. `Order.by_each` gives an item one place for each of its different values, sorted by value and then by item.
-- Reordering or repeating an item's values gives the very same `Grouping` and `Order`, which are all that a plan sees of them.
+- Reordering or repeating an item's values changes nothing in a plan. That's proved only for values that are Ints.
+
+**Where the proofs stop**
+- **Pieces are proved on the plan that they were cut from.** Running one on a plan that's made again, as after a restart or in another process, is only tested. So is refusing one from a different plan.
+- **Keys are proved for a few types.** For `by`, those are an Int, a text, and a tuple of a text and an Int. For `by_each`, they're Ints and texts. A few other types are tested, such as floats with their NaNs. The other rules above start from the groups and orders that these calls make, whatever the type.
+- **Only runs are proved to finish.** That making, counting and cutting a plan end without a panic on valid input is only tested.
 
 The laws that take several calls are in proved.stet, and the longer lemmas are in proofs/.
-
-**Where the proofs stop.** Apart from a run's, they cover only the calls that return, so it's only tested that making, counting and cutting a plan don't panic on valid input. `Grouping.by` and `Order.by` are proved for the sample keys in proved.stet: an Int, a text, and a tuple of the two. The `by_each` calls are proved for lists of Ints and of texts, and that their order and repeats don't matter, for Ints. Other keys, such as floats with their NaNs, are only tested, and then only a few.
 
 **Only tested:**
 - No group is reported twice, even if several values make it. This, the pairs and both reports are also compared with a slow model that looks at every two items.
