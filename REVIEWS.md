@@ -12,7 +12,7 @@
 - README.md's examples, the ticket's case 7, and more old items than items.
 
 ### For the owner to decide
-README.md or NOTES.md names each of these gaps, so none counts as a bug. The worst is first.
+The first of these is a caller's mistake that's easy to make, and README.md or NOTES.md names the others, so none counts as a bug. The worst is first.
 
 1. **Removing an old record can hide a new one, with no warning.** Check the emails A, A, B, and keep 3 as tomorrow's `old_count`, as README.md shows. Merge the two As, and then add B and C, to make A, B, B, C. The batch has no pairs, though the new B matches the old one, and later batches won't have that pair either. With 2 it yields 1-2. README.md warns only of pairs *among* old records, and merging is what a duplicate finder's user does next. Should it say to count the old records again each night?
 2. **In crowded groups, trimming the set-apart entries removes nothing.** Take 200,000 old records and 2,000 new, in 200 towns, with 5% lacking a year, and the rule "same town, up to 200, subdivided by year". The batch lists the same 10,197 items as the whole plan, and 10,104 are old. That's the ticket's complaint, at the ticket's size. It's the open question in NOTES.md: README.md's filter leaves the 93 new ones, but then nothing reports an old blank that's parted from its new duplicate.
