@@ -1,6 +1,6 @@
 import pairs { Grouping, Pair, Plan, Rule }
 
-data Contact { email: Text, phone: Text? = none }
+data Contact { name: Text, email: Text, phone: Text? = none }
 
 type Contacts { list: List<Contact> = [], old_count: Size = 0 }
 
@@ -36,7 +36,7 @@ fn main() {
 
   // This gives 0-1 with none old, then 1-2 with two old, and then 2-3 with three old.
   for tonight in ["ann ann bo", "bo cy", "cy"] {
-    for name in tonight.words() { contacts.add(Contact { email: "{name}@example.com" }) }
+    for name in tonight.words() { contacts.add(Contact { name, email: "{name}@example.com" }) }
     plan = contacts.plan()
 
     // Your own comparison goes here. This takes every pair for a duplicate.

@@ -1,7 +1,10 @@
 import system { FakeStdout }
 
+const readme: Str = embed "../README.md"
+const source: Str = embed "nightly.stet"
+
 fn Contacts.add_emails(edit self, emails: Str) {
-  for email in emails.words() { @add(Contact { email }) }
+  for email in emails.words() { @add(Contact { name: email, email }) }
 }
 
 // Merges every pair, and returns the night's emails, how many were old, and its pairs.
@@ -29,4 +32,51 @@ test "the example prints what its comment says" {
   code = with Console = edit stdout { main() }
   expect code == 0
   expect stdout.out.utf8_lossy().lines() == ["0-1, 0 old", "1-2, 2 old", "2-3, 3 old"]
+}
+
+// Users copy the example, so it has to be the program that's tested here.
+test "README.md's nightly example is this program" {
+  expect readme.contains(source.replace("import pairs", "import acme/pairs"))
+}
+
+// With so few values, generated contacts often share one.
+type Value = Int where 0 <= it <= 2
+
+// A night adds contacts with these emails and phones, and merges the pairs that `picks` choose.
+data Night { added: Added, picks: Picks }
+type Added = List<(Value, Value?)> where it.size <= 5
+type Picks = List<u8> where it.size <= 4
+type Nights = List<Night> where it.size <= 8
+
+// This doesn't ask which contacts are old. Each has its own name, and one that a merge has changed
+// is no longer equal to the one that was compared.
+test "whatever is merged, every two contacts with one email are compared once, as they now are" (
+  nights: Nights,
+) {
+  var contacts = Contacts {}, compared = Set<(Contact, Contact)>()
+  for night_index, night in nights + [Night { added: [], picks: [] }] {
+    for index, (email, phone) in night.added {
+      name = "{night_index}.{index}"
+      contacts.add(Contact { name, email: "{email}", phone: phone.map(number => "{number}") })
+    }
+
+    (all, found) = (contacts.all(), contacts.plan().pairs().list())
+    for pair in found {
+      expect compared.add((all[pair.first], all[pair.second]))
+      expect compared.add((all[pair.second], all[pair.first]))
+    }
+
+    for second, b in all {
+      expect all[..second].all(a => a.email != b.email or compared.has((a, b)))
+    }
+
+    duplicates = night.picks.filter_map(pick => found.get(Int(pick) % max(found.size, 1)))
+    contacts.finish_night(duplicates)
+
+    // Nor is a contact lost, unless it was merged into another.
+    for index, contact in all {
+      expect duplicates.any(pair => pair.second == index)
+        or contacts.all().any(left => left.name == contact.name)
+    }
+  }
 }
