@@ -103,31 +103,72 @@ The second rule yields only the pairs that the first didn't. An entry depends on
 ## A nightly batch
 If you add records to the end of a list that you've already checked, give `Plan.new` or `Plan.skipping_oversized` the number of old ones. The plan then yields just those pairs of the whole plan that have a new item, including those of two new items, in the same order and under the same rules.
 
+**Count the old items afresh each night, from the checked records that remain unchanged.** A record that a merge or an edit changes goes to the end, as new. Don't carry a count over from the night before. The package can't tell that it's too high, so it would take new records for old, and miss their duplicates with no warning. This example, which is demo/nightly.stet, keeps no count:
+
 ```stet
-import acme/pairs { Grouping, Plan, Rule }
+import acme/pairs { Grouping, Pair, Plan, Rule }
+
+data Contact { name: Text, email: Text, phone: Text? = none }
+
+// A contact stays in `checked` only while it's just as it was when it was compared.
+type Contacts { checked: List<Contact> = [], unchecked: List<Contact> = [] }
+
+fn Contacts.add(edit self, take contact: Contact) { @unchecked.push(contact) }
+
+// A pair's indexes are in this list, which has the old contacts first.
+fn Contacts.all(self) -> List<Contact> { @checked + @unchecked }
+
+fn Contacts.plan(self) -> Plan {
+  all = @all()
+  email = Grouping.by(all, contact => contact.email)
+  Plan.new(all.size, [Rule.same_key(email)], old_count: @checked.size)
+}
+
+// Call this once all the plan's pairs have been compared, even if none was a duplicate.
+fn Contacts.finish_night(edit self, duplicates: [Pair]) {
+  compared = @all()
+
+  // A contact that's merged away leaves a gap for now, so that the later pairs' indexes still hold.
+  var merged: List<Contact?> = compared.map(contact => some(contact))
+  for pair in duplicates {
+    kept = merged[pair.first] else continue
+    removed = merged[pair.second].take() else continue
+    merged[pair.first] = Contact { ..kept, phone: kept.phone else removed.phone }
+  }
+
+  // A contact that a merge has changed goes to the end, as new.
+  self = Contacts {}
+  for index, left in merged {
+    contact = left else continue
+    if contact == compared[index] { @checked.push(contact) } else { @add(contact) }
+  }
+}
 
 fn main() {
-  checked: List<Text> = ["ann@example.com", "ann@example.com", "bo@example.com"]
-  tonight: List<Text> = ["ann@example.com", "bo@example.com", "ann@example.com"]
+  var contacts = Contacts {}
 
-  // The rules are made from the whole list, with the old items first.
-  emails = checked + tonight
-  email = Grouping.by(emails, address => address)
-  plan = Plan.new(emails.size, [Rule.same_key(email)], old_count: checked.size)
+  // This gives 0-1 with none old, then 1-2 with two old, and then 2-3 with three old.
+  for tonight in ["ann ann bo", "bo cy", "cy"] {
+    for name in tonight.words() { contacts.add(Contact { name, email: "{name}@example.com" }) }
+    plan = contacts.plan()
 
-  // This gives 0-3, 0-5, 1-3, 1-5, 3-5 and 2-4, but not 0-1.
-  for pair in plan.pairs() { Console.print("{pair.first}-{pair.second}") }
+    // Your own comparison goes here. This takes every pair for a duplicate.
+    duplicates = plan.pairs().list()
+    for pair in duplicates {
+      Console.print("{pair.first}-{pair.second}, {plan.old_count} old")
+    }
 
-  // Once every pair has been compared, `emails.size` is tomorrow's `old_count`.
+    contacts.finish_night(duplicates)
+  }
 }
 ```
 
 - **The rules still see the whole list.** Old items count toward a group's limit and take room in a window. An oversized group is reported, and makes `Plan.new` fail, even if all its items are old.
-- **The count and the pieces are in yielded pairs.** A saved piece only runs on a plan with the same `old_count`, so keep that number until the night's pieces are done.
+- **The count and the pieces are in yielded pairs.** A saved piece needs the same list and the same `old_count`, so merge only once the night's pieces are done.
 - **`set_apart` is trimmed to the batch.** A new item is listed as in the whole plan. An old one is only listed if a new item of its subdivided group has the further key that it lacks, since that may be its duplicate, and the rule parts them. An entry that's left empty goes. To see just the new items, use `entry.items.filter(item => item >= plan.old_count)`.
 - **`old_count` goes from 0 to `item_count`.** At 0, which is the default, it's the whole plan, and at `item_count` there are no pairs. More than that panics.
 
-Two old items are never paired. So if you edit, remove or reorder old records, or change the rules, only a whole plan finds the pairs that this makes among them.
+**Two old items are never paired, so run a whole plan now and then.** Removing or moving a record, as a merge does, can bring two old ones into a window, or shrink their group until it fits its limit. Only a whole plan finds those pairs, or the ones that a change of rules makes among old records. `Rule.same_key` loses nothing to a merge, since its pairs don't depend on the other records.
 
 ## Plans and pieces
 | Call | What it does |
@@ -205,6 +246,7 @@ The laws that take several calls are in proved.stet, and the longer lemmas are i
 - A saved piece keeps its saved form, and runs on a plan that's made again. A plan for which it would yield other pairs refuses it.
 - The order of the pairs, the reports and the pieces of some hundreds of plans are pinned. Those with no old items are as they were before items could be old, and those of single values as they were before keys could have several.
 - A batch's pairs come in the whole plan's order. If a list only grows and its rules stay the same, a batch each night misses no pair of the final list's whole plan, and repeats none.
+- The nightly example compares every two contacts that have the same email once, as they now are, whatever is added and merged.
 - A damaged piece can't be read, is refused, or yields just the pairs that it was saved with. Tests change, drop, repeat and swap its bytes, cut it short, and write half of it, in both formats.
 - Planning, counting and cutting don't take memory for each pair. Tests do the whole job on a million pairs in under a megabyte, with single values, with several and with old items. The figures under Cost were measured by hand.
 

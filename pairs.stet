@@ -51,7 +51,9 @@ Oversized is Shown {
 // doesn't make it fail, so look at the plan's `set_apart` too.
 //
 // If the first `old_count` items have already been compared, the plan has only the pairs with a
-// later item. The rules still see the whole list, so old items count toward a group's limit.
+// later item. The rules still see the whole list, so old items count toward a group's limit. Count
+// them afresh for each plan, from the compared items that remain unchanged, since a count that's
+// too high loses pairs with no warning.
 pub fn Plan.new(item_count: Size, rules: [Rule], old_count: Size = 0) -> Plan fails Oversized {
   // Otherwise it panics.
   claim every each in rules { each.is_for(item_count) }

@@ -2,17 +2,18 @@ import pairs { Grouping, Pair, Plan, Rule }
 
 data Contact { name: Text, email: Text, phone: Text? = none }
 
-type Contacts { list: List<Contact> = [], old_count: Size = 0 }
+// A contact stays in `checked` only while it's just as it was when it was compared.
+type Contacts { checked: List<Contact> = [], unchecked: List<Contact> = [] }
 
-fn Contacts.add(edit self, take contact: Contact) { @list.push(contact) }
+fn Contacts.add(edit self, take contact: Contact) { @unchecked.push(contact) }
 
 // A pair's indexes are in this list, which has the old contacts first.
-fn Contacts.all(self) -> List<Contact> { @list }
+fn Contacts.all(self) -> List<Contact> { @checked + @unchecked }
 
 fn Contacts.plan(self) -> Plan {
   all = @all()
   email = Grouping.by(all, contact => contact.email)
-  Plan.new(all.size, [Rule.same_key(email)], old_count: @old_count)
+  Plan.new(all.size, [Rule.same_key(email)], old_count: @checked.size)
 }
 
 // Call this once all the plan's pairs have been compared, even if none was a duplicate.
@@ -27,8 +28,12 @@ fn Contacts.finish_night(edit self, duplicates: [Pair]) {
     merged[pair.first] = Contact { ..kept, phone: kept.phone else removed.phone }
   }
 
-  // Once every pair has been compared, the list's size is tomorrow's `old_count`.
-  self = Contacts { list: merged.filter_map(contact => contact), old_count: compared.size }
+  // A contact that a merge has changed goes to the end, as new.
+  self = Contacts {}
+  for index, left in merged {
+    contact = left else continue
+    if contact == compared[index] { @checked.push(contact) } else { @add(contact) }
+  }
 }
 
 fn main() {

@@ -27,6 +27,15 @@ test "a duplicate that's added after a merge is paired" {
   expect contacts.run_night() == ("A B C C", 3, "2-3")
 }
 
+test "a contact that a merge changes goes to the end, and is compared again" {
+  var contacts = Contacts {}
+  contacts.add_emails("A A B")
+  contacts.add(Contact { name: "with a phone", email: "A", phone: "555 0101" })
+  contacts.finish_night([Pair { first: 0, second: 3, rule: 0 }])
+  expect contacts.all().map(contact => contact.phone else "-") == ["-", "-", "555 0101"]
+  expect contacts.run_night() == ("A B A", 2, "0-2")
+}
+
 test "the example prints what its comment says" {
   var stdout = FakeStdout.new()
   code = with Console = edit stdout { main() }

@@ -62,6 +62,24 @@ test "old items count toward a group's limit" {
   expect listed(plan) == "2-4/0" and skipped == [york]
 }
 
+test "only a whole plan pairs the old items that a removal brings into a window" {
+  rule = Rule.window(Order.by(["Adams", "Clark", "Baker"], surname => surname), 2)
+  expect listed(Plan.new(3, [rule])) == "0-2/0 1-2/0"
+
+  without_baker = Rule.window(Order.by(["Adams", "Clark"], surname => surname), 2)
+  expect listed(Plan.new(2, [without_baker], old_count: 2)) == ""
+  expect listed(Plan.new(2, [without_baker])) == "0-1/0"
+}
+
+test "only a whole plan pairs the old items of a group that a removal makes fit" {
+  rule = Rule.same_key_up_to(Grouping.by(["York"; 3], town => town), 2)
+  expect listed(Plan.skipping_oversized(3, [rule]).0) == ""
+
+  one_fewer = Rule.same_key_up_to(Grouping.by(["York"; 2], town => town), 2)
+  expect listed(Plan.new(2, [one_fewer], old_count: 2)) == ""
+  expect listed(Plan.new(2, [one_fewer])) == "0-1/0"
+}
+
 test "a pair with a new item comes once, under its first rule, however many values it shares" {
   phones: List<List<Text>> = [["A", "B"], ["B", "A"], ["C"], ["B", "A"]]
   rules = [
