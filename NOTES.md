@@ -18,7 +18,6 @@
 12. A plan with no old items keeps its pairs, order, reports and pieces from one version to the next.
 
 ## Other rules
-- Items that tie in a sort stay in the order of the list, so a window can part two items with the same sort key.
 - An item with no sort key takes no room in a window.
 - An item that subdividing leaves alone isn't reported, unless it's set apart for lack of the further key.
 - A reported group lists its items in ascending order.

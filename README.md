@@ -47,6 +47,25 @@ A pair has the indexes of two items, the lower first, and the index of its rule.
 
 A rule produces only the pairs that it would yield alone, so a later rule may yield a pair that an earlier one skipped or parted.
 
+**Empty reports don't mean that no duplicate was missed.** A plan reports oversized groups, and items that are set apart for a blank. It can't tell which items are duplicates, and both of these misses are in neither report:
+
+- **A window misses items that have the very same key,** if more of them tie than it holds. Ties stay in the order of the list, so with a window of 10 by surname, a new Smith only meets the last nine Smiths, and not its original among the earlier ones. Put a rule on the same surname beside the window. It pairs every two Smiths, and the window still finds the near spellings.
+- **Subdividing parts a record from its mistyped copy.** In a crowded town that's subdivided by year, a record of 1980 and its copy of 1908 go in different parts. Add a second rule on the same key, subdivided by something else. A copy that's wrong in both is still missed.
+
+```stet
+surname_order = Order.by(people, person => person.surname)
+surname = Grouping.by(people, person => person.surname)
+initial = Grouping.by(people, person => person.name.char_list().first())
+plan = Plan.new(people.size, [
+  Rule.window(surname_order, 10),
+  Rule.same_key(surname),  // This finds the Smiths that the window doesn't reach.
+  Rule.same_key_up_to(town, 200, split_by: [born]),
+  Rule.same_key_up_to(town, 200, split_by: [initial]),  // This finds a mistyped year.
+])
+```
+
+`Rule.same_key` takes time for every two items with the same surname, even old ones. If that's too slow, `Rule.same_key_up_to` reports the surnames that are too common.
+
 `Grouping.by` and `Order.by` take a key of any type that can be hashed or sorted, such as a tuple. **Return none for a blank key,** and the rule leaves that item out. Otherwise all the blanks match each other. A tuple is a key even if a part of it is none, so return none for the whole tuple.
 
 **Keep NaN out of a sort key.** A key with a NaN anywhere in it sorts last, so `("Ann", NaN)` isn't near the other Anns. Put infinity in its place.
@@ -164,6 +183,7 @@ fn main() {
 ```
 
 - **The rules still see the whole list.** Old items count toward a group's limit and take room in a window. An oversized group is reported, and makes `Plan.new` fail, even if all its items are old.
+- **A batch misses what its rules miss.** A new item comes after all its old ties, so a window alone can miss most copies of a common name. See the remedies under Rules.
 - **The count and the pieces are in yielded pairs.** A saved piece needs the same list and the same `old_count`, so merge only once the night's pieces are done.
 - **`set_apart` is trimmed to the batch.** A new item is listed as in the whole plan. An old one is only listed if a new item of its subdivided group has the further key that it lacks, since that may be its duplicate, and the rule parts them. An entry that's left empty goes. To see just the new items, use `entry.items.filter(item => item >= plan.old_count)`.
 - **`old_count` goes from 0 to `item_count`.** At 0, which is the default, it's the whole plan, and at `item_count` there are no pairs. More than that panics.
@@ -218,10 +238,12 @@ test/scale.stet times three rules of single values. On four cores, ten million r
 - `set_apart` lists every new item that's set apart. It lists an old one just when a new item of its subdivided group has the key that it lacks. It lists nothing else, and its entries are in the order given above.
 - A batch reports the same oversized groups as the whole plan. It sets apart the same new items, and no old one that the whole plan doesn't.
 
-**No pair is lost unnoticed.** Take any two items that aren't both old. Here, they *match* in a key if they share a value of it, or if it's a further key and both lack it.
+**Items that match are paired or reported.** Take any two items that aren't both old. Here, they *match* in a key if they share a value of it, or if it's a further key and both lack it.
 - If they share a rule's window, they're yielded, under that rule or an earlier one.
 - If they match in all of a rule's keys, they're yielded in the same way, or else they're both in a group that's reported.
 - If they match in a rule's keys until a further key that just one of them lacks, they're yielded in the same way, or else that one is listed in `set_apart`, even if it's old.
+
+That says nothing of two items that are too far apart for a window, or have different values of a further key.
 
 **Runs and pieces**
 - A single run ends, and yields each of a plan's pairs exactly once. So do its pieces together, in any order. Both can be stopped and resumed anywhere, and still finish.
@@ -247,6 +269,7 @@ The laws that take several calls are in proved.stet, and the longer lemmas are i
 - The order of the pairs, the reports and the pieces of some hundreds of plans are pinned. Those with no old items are as they were before items could be old, and those of single values as they were before keys could have several.
 - A batch's pairs come in the whole plan's order. If a list only grows and its rules stay the same, a batch each night misses no pair of the final list's whole plan, and repeats none.
 - The nightly example compares every two contacts that have the same email once, as they now are, whatever is added and merged.
+- A window misses ties, and a mistyped further key parts two items, with no report. The remedies under Rules find them.
 - A damaged piece can't be read, is refused, or yields just the pairs that it was saved with. Tests change, drop, repeat and swap its bytes, cut it short, and write half of it, in both formats.
 - Planning, counting and cutting don't take memory for each pair. Tests do the whole job on a million pairs in under a megabyte, with single values, with several and with old items. The figures under Cost were measured by hand.
 

@@ -49,6 +49,9 @@ pub fn Rule.same_key(take key: Grouping) -> Rule {
 // large by the next, and so on. An item goes in the part for each of its values. The items that
 // lack such a key make one part, and are in the plan's `set_apart` if another in their group has
 // it. What's too large after the last key is reported when the plan is made.
+//
+// Two items with different values of a further key, as when one is mistyped, are parted with no
+// report. To find them, add a second rule on the same key, subdivided by something else.
 pub fn Rule.same_key_up_to(
   take key: Grouping,
   max_group: GroupSize,
@@ -94,6 +97,9 @@ pub fn Rule.same_key_up_to(
 // Slides a window of `size` places along the order, and pairs every two different items that it
 // ever holds together. So an item is paired with those in the `size - 1` places after each of its
 // own.
+//
+// Ties stay in the order of the list, so it misses items with the very same key if more of them tie
+// than it holds, and nothing reports that. To find them, add `Rule.same_key` on that key.
 pub fn Rule.window(take order: Order, size: WindowSize) -> Rule {
   claim every a: Size, b: Size {
     result.may_pair(a, b) == share_window((old order).sorted, size, a, b)
