@@ -69,6 +69,17 @@ test "a plan can be cut into thousands of pieces, or more than it has pairs" {
     == List.filled_by(count, index => 4950 / count + Int(index < 4950 % count))
 }
 
+fn email_plan(emails: [Str], old_count: Size) -> Plan {
+  Plan.new(emails.size, [Rule.same_key(Grouping.by(emails, email => email))], old_count)
+}
+
+test "a plan with no pairs is cut into no pieces, or into empty ones" {
+  plan = each(email_plan(["A", "A", "B"], old_count: 2), email_plan([], 0), Plan.new(3, []))
+  expect plan.count() == 0
+  expect plan.pieces(plan.count().ceil_div(1000)).is_empty()
+  expect plan.pieces(3).map(piece => plan.run(piece).count()) == [0, 0, 0]
+}
+
 test "pieces run at the same time on one plan" {
   plan = crowded_plan(200)
   found = parallel.map(plan.pieces(16), piece => plan.run(piece).list()).flatten()
