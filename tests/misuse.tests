@@ -1,5 +1,5 @@
 // A rule that was made from another list would pair the wrong items, or quietly leave some out.
-import pairs { Grouping, Order, Plan, Rule }
+import pairs { Grouping, Order, Pair, Plan, Rule }
 import runtime
 import sim
 import tasks
@@ -69,4 +69,25 @@ test "making a plan panics if more items are old than there are, even with no ru
   ) fails tasks.StopReport { reason: :panic, .. }
 
   expect runtime.last_stop()?.kind == "Requires"
+}
+
+fn cut(old_count: Size, count: Int) -> List<List<Pair>> {
+  plan = Plan.new(3, [Rule.same_key(Grouping.by(["A", "A", "B"], email => email))], old_count)
+  plan.pieces(count).map(piece => plan.run(piece).list())
+}
+
+test "cutting a plan that has a pair into no pieces panics, and doesn't lose it" {
+  expect cut(old_count: 0, count: 1) == [[Pair { first: 0, second: 1, rule: 0 }]]
+
+  sim.allow_panics(1)
+  expect tasks.isolated(() => cut(old_count: 0, count: 0)) fails tasks.StopReport {
+    reason: :panic,
+    ..,
+  }
+}
+
+test "a negative number of pieces panics, even if the plan has no pairs" {
+  (old_count, count) = (each(0, 2), each(-1, Int.min_value()))
+  sim.allow_panics(1)
+  expect tasks.isolated(() => cut(old_count, count)) fails tasks.StopReport { reason: :panic, .. }
 }

@@ -80,8 +80,30 @@ test "a plan with no pairs is cut into no pieces, or into empty ones" {
   expect plan.pieces(3).map(piece => plan.run(piece).count()) == [0, 0, 0]
 }
 
+// Each batch is tried, down to the one in which every item is old.
+test "any plan can be cut into as few pieces as will hold its pairs" (
+  items: Items,
+  rules: ModelRules,
+  per_piece: Count,
+) {
+  real = model.real_rules(items, rules)
+  for old_count in 0..=items.size {
+    (plan, _) = Plan.skipping_oversized(items.size, real, old_count)
+    found = plan.pieces(plan.count().ceil_div(per_piece)).map(piece => plan.run(piece).list())
+    expect found.flatten() == plan.pairs().list()
+    expect found.all(part => 1 <= part.size <= per_piece)
+  }
+}
+
 test "pieces run at the same time on one plan" {
   plan = crowded_plan(200)
   found = parallel.map(plan.pieces(16), piece => plan.run(piece).list()).flatten()
   expect found == plan.pairs().list() and Set.of(found).size == 200 * 199 / 2
+}
+
+// Callers use this type for a number that they divide by, or to check one that they were given.
+test "a PieceCount is never 0, so any plan can be cut into that many pieces" {
+  expect pairs.PieceCount.of(0) is none
+  count = try pairs.PieceCount.of(1)
+  expect crowded_plan(each(0, 3)).pieces(count).size == 1
 }
