@@ -199,9 +199,11 @@ fn main() {
 | `plan.old_count` | Is how many items at the start of the list are old. |
 | `plan.pairs()` | Returns a run of all the pairs. A run is an iterator. |
 | `plan.count()` | Counts the pairs. |
-| `plan.pieces(count)` | Cuts them into `count` pieces, whose numbers of pairs differ by at most one. |
+| `plan.pieces(count)` | Cuts them into `count` pieces, whose numbers of pairs differ by at most one. `count` may be 0 only if there are no pairs. |
 | `plan.run(piece)` | Returns a run of one piece, or fails with `WrongPlan` if the piece is from a plan with different pairs. |
 | `run.rest` | Is the piece that the run has yet to yield. |
+
+A plan that has no pairs can be cut into no pieces, which gives an empty list. So `plan.pieces(plan.count().ceil_div(1000))`, for one piece for each thousand pairs, works on a quiet night too. **Asking for no pieces of a plan that has pairs panics,** since they'd be lost, and so does a negative number. A `PieceCount` is 1 or more, so it suits any plan.
 
 To use every core, with a `score` of your own and `import parallel`:
 
@@ -247,6 +249,7 @@ That says nothing of two items that are too far apart for a window, or have diff
 
 **Runs and pieces**
 - A single run ends, and yields each of a plan's pairs exactly once. So do its pieces together, in any order. Both can be stopped and resumed anywhere, and still finish.
+- Cutting a plan never loses a pair, into however many pieces, even none.
 - `count` is the number of pairs in a single run, and the numbers that any two pieces yield differ by at most one.
 - Taking a run's next pair always ends, and never panics or allocates memory, even if its piece was forged.
 - A piece that's saved as JSON or bytes, and isn't changed, reads back as the same piece.
@@ -259,7 +262,7 @@ That says nothing of two items that are too far apart for a window, or have diff
 **Where the proofs stop**
 - **Pieces are proved on the plan that they were cut from.** Running one on a plan that's made again, as after a restart or in another process, is only tested. So is refusing one from a different plan.
 - **Keys are proved for a few types.** For `by`, those are an Int, a text, and a tuple of a text and an Int. For `by_each`, they're Ints and texts. A few other types are tested, such as floats with their NaNs. The other rules above start from the groups and orders that these calls make, whatever the type.
-- **Only runs are proved to finish.** That making, counting and cutting a plan end without a panic on valid input is only tested.
+- **Only runs are proved to finish.** That making, counting and cutting a plan end without a panic on valid input is only tested, and that includes cutting a plan with no pairs into no pieces.
 
 The laws that take several calls are in proved.stet, and the longer lemmas are in proofs/.
 
@@ -275,5 +278,6 @@ The laws that take several calls are in proved.stet, and the longer lemmas are i
 
 **Checked on every call:**
 - Making a plan panics if a key, a further key or an order was made from a list of another size, or if more items are old than there are. It's proved that no plan is made then, and a test tries each.
+- Cutting panics if the number of pieces is negative, or is 0 for a plan that has pairs. A test tries each.
 - A piece is matched to its plan by a 64-bit checksum of the plan's pairs. That catches accidents, but not forgery, or a change to the items that leaves the pairs as they were.
 - A piece that's read has to match a 64-bit checksum of all that it holds. That too catches accidents, but not forgery.

@@ -153,11 +153,14 @@ WrongPlan is Shown {
   fn text(self) -> Text { "the piece is from a plan with different items or rules" }
 }
 
+// A number of pieces that any plan can be cut into.
 pub type PieceCount = Size where it >= 1
 
 // Cuts the pairs into exactly `count` pieces, whose numbers of pairs differ by at most one. It
 // counts them and then walks up to each cut, so very many pieces add about a single run's time.
-pub fn Plan.pieces(self, count: PieceCount) -> List<Piece> {
+// Only a plan that has no pairs can be cut into no pieces, since any other would lose them.
+pub fn Plan.pieces(self, count: Size) -> List<Piece> {
+  require count >= 1 or @count() == 0
   claim result.size == count and every piece in result { @owns(piece) }
 
   // Each of the plan's pairs is in one piece, and no pair is in two.
@@ -174,6 +177,11 @@ pub fn Plan.pieces(self, count: PieceCount) -> List<Piece> {
   // The pairs are shared out equally, and the earliest pieces get one each of those left over.
   claim every i, piece in result {
     @size_of(piece) == @size() / count + Int(i < @size() % count)
+  }
+
+  if count == 0 {
+    prove every pair: Pair { not @has(pair) } by { walk.candidate_is_counted(@layouts, pair) }
+    return []
   }
 
   bounds = cuts.even_cuts(@layouts, count)

@@ -70,9 +70,10 @@ pub proof fn no_pair_is_repeated(plan: Plan, a: Pair, b: Pair) {
   claim not (a.first == b.second and a.second == b.first)
 }
 
-// The pieces yield what a single run does, in any order and wherever they stop. Each turn resumes
-// one piece for one pair, and the result is none if the turns leave a piece unfinished.
-pub fn in_turns(plan: Plan, count: PieceCount, turns: [Size]) -> List<Pair>? {
+// The pieces yield what a single run does, however many there are, in any order and wherever they
+// stop. Each turn resumes one piece for one pair, and the result is none if the turns leave a piece
+// unfinished.
+pub fn in_turns(plan: Plan, count: Size, turns: [Size]) -> List<Pair>? {
   claim succeeds
   claim if succeeds and result is some(found) {
     every pair: Pair { found.count_of(pair) == Int(plan.has(pair)) }
@@ -85,6 +86,7 @@ pub fn in_turns(plan: Plan, count: PieceCount, turns: [Size]) -> List<Pair>? {
       found.count_of(pair) + pieces.count(piece => plan.has_in(piece, pair)) == Int(plan.has(pair))
     }
 
+    if count == 0 { break }
     var run = plan.run(pieces[turn % count])
     if run.next() is some(next) { found.push(next) }
     pieces[turn % count] = run.rest

@@ -34,6 +34,21 @@ pub proof fn adds_rule(layouts: [Layout], rule: Size) {
     == count_in_rules(layouts, rule) + count_in_rows(layouts, rule, row_count(layouts, rule))
 }
 
+// So a walk whose count is 0 has no pair to lose.
+pub proof fn candidate_is_counted(layouts: [Layout], pair: Pair) {
+  claim if is_candidate(layouts, pair) { count_in_rules(layouts, layouts.size) >= 1 }
+
+  if not is_candidate(layouts, pair) { return }
+  a = layouts[pair.rule].first_place(pair.first, pair.second)
+  b = layouts[pair.rule].first_place(pair.second, pair.first)
+  (row, column) = (min(a, b), max(a, b))
+  prove has_pair_at(layouts, pair.rule, row, column)
+  prove column < layouts[pair.rule].end_at(row)
+  at = Position { rule: pair.rule, row, column }
+  finds_pair(layouts, at, column)
+  rank_ascends(layouts, Position { ..at, column: column + 1 }, end_of(layouts))
+}
+
 // Whether the row has no pair from this position up to the column `end`.
 spec fn is_empty_until(layouts: [Layout], at: Position, end: Int) -> Bool {
   at.row < row_count(layouts, at.rule)
