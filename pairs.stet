@@ -158,9 +158,8 @@ pub type PieceCount = Size where it >= 1
 
 // Cuts the pairs into exactly `count` pieces, whose numbers of pairs differ by at most one. It
 // counts them and then walks up to each cut, so very many pieces add about a single run's time.
-// Only a plan that has no pairs can be cut into no pieces, since any other would lose them.
+// Asking for no pieces gives an empty list if there are no pairs, and otherwise panics.
 pub fn Plan.pieces(self, count: Size) -> List<Piece> {
-  require count >= 1 or @count() == 0
   claim result.size == count and every piece in result { @owns(piece) }
 
   // Each of the plan's pairs is in one piece, and no pair is in two.
@@ -180,6 +179,8 @@ pub fn Plan.pieces(self, count: Size) -> List<Piece> {
   }
 
   if count == 0 {
+    // As a `require`, this would draw a slow-guard warning wherever a caller works out the count.
+    if @count() > 0 { panic("a plan that has pairs can't be cut into no pieces") }
     prove every pair: Pair { not @has(pair) } by { walk.candidate_is_counted(@layouts, pair) }
     return []
   }
