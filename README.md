@@ -98,7 +98,7 @@ fn main() {
 The list is computed once for each item. A value that's repeated counts once, and an empty list is a blank. Reordering or repeating an item's values changes nothing, so saved pieces still run. **Leave missing values out of the list,** as in `[person.home, person.mobile].filter_map(number => number)`, since a none or an empty text in it is a value, and matches all the others. To `by`, a list or a tuple is still one value.
 
 - **As a key,** each value makes a group of the items that have it. Two items are paired if they have a value in common, and that doesn't chain through a third. `max_group` counts the items of each group separately, so two records that share a crowded switchboard and a private mobile are still paired. Subdividing a group leaves its items' other groups alone.
-- **As a further key,** an item goes in the part for each of its values. Those with none make one part.
+- **As a further key,** an item goes in the part for each of its values. Those with none make one part. Among many near copies, that multiplies the oversized groups and their memory, as Cost explains.
 - **Oversized groups may overlap.** Each is reported, and makes `Plan.new` fail, even if other groups pair all its items. Those of one rule that have exactly the same items are reported once.
 - **In an order,** an item has a place for each of its different values, and ties stay in the order of the items. Its values that have a NaN count as one, which goes last. A window's size counts places, including the item's own others. Two different items are paired if any window holds a place of each.
 
@@ -222,7 +222,21 @@ A plan takes about 24 bytes for each item and rule, and 8 more each time an item
 
 **Several values cost memory for each place** that an item takes in a group, a part or an order. Once any item has two places under a rule, that rule takes about 40 bytes for each place, and at least 24 for each item. Making the plan takes a few times that for a while. Places multiply as groups are subdivided: an item that's in three crowded groups and has three values of the further key takes up to nine.
 
-They cost time whenever two places meet, so a pair that shares three groups is looked at three times, and yielded once. Finding the first of those times searches the two items' places, and takes longer the more the one with fewer has. With three values each, a pair took about 70 ns to list, against 15 ns or less with single values. In test/several_values.stet, a million items with three values each took half a second to plan, and their two million pairs took a tenth of a second to list.
+**Further keys with several values multiply the oversized groups, and their memory.** Near copies share most of their values, so a group of them makes a part for each value, and each part is nearly as large as the group. Each further key multiplies the groups and their memory by about the number of values that an item has, so three keys of ten values make a thousand times as many. Every group is reported with its own list of items, which takes 8 bytes for each, and about three times that while the plan is made. `Plan.new` takes that memory too, before it fails.
+
+These are 15,000 items in clusters of 150 near copies, with a `max_group` of 100. The key has ten values for each cluster, and a copy lacks about one in twenty.
+
+| Further keys | Oversized groups | Peak memory |
+|-|-:|-:|
+| None | 1,000 | 14 MB |
+| One, of ten values | 10,000 | 48 MB |
+| Two, of ten values each | 100,000 | 380 MB |
+| Three, of ten values each | about 1,000,000 | 3.3 GB |
+| Three, of one value each | 1,000 | 14 MB |
+
+**Where there are many near copies, use further keys of one value,** such as `Grouping.by(people, person => person.surnames.min())`. That puts each item of a group in just one part, so the report never lists more items than it would with no further key. It does part the copies that differ in that value, as a mistyped key would. To have a whole cluster compared, raise `max_group` until it fits, since a group that fits is never subdivided.
+
+Several values cost time whenever two places meet, so a pair that shares three groups is looked at three times, and yielded once. Finding the first of those times searches the two items' places, and takes longer the more the one with fewer has. With three values each, a pair took about 70 ns to list, against 15 ns or less with single values. In test/several_values.stet, a million items with three values each took half a second to plan, and their two million pairs took a tenth of a second to list.
 
 **A batch takes about the memory of the whole plan, and its time or less.** It's made from the whole list, and a run still passes over each pair of old items, so its time doesn't shrink in step with its pairs, and some of its pieces take longer to list than others. When all but 1% of the ten million records below were old, planning and peak memory were the same, cutting took a third less time, and the 13 million pairs took 4 s to list on one core.
 
@@ -274,6 +288,7 @@ The laws that take several calls are in proved.stet, and the longer lemmas are i
 - The nightly example compares every two contacts that have the same email once, as they now are, whatever is added and merged.
 - A window misses ties, and a mistyped further key parts two items, with no report. The remedies under Rules find them.
 - A damaged piece can't be read, is refused, or yields just the pairs that it was saved with. Tests change, drop, repeat and swap its bytes, cut it short, and write half of it, in both formats.
+- Among near copies, each further key of ten values makes ten times as many oversized groups. One of a single value adds no items to the report.
 - Planning, counting and cutting don't take memory for each pair. Tests do the whole job on a million pairs in under a megabyte, with single values, with several and with old items. The figures under Cost were measured by hand.
 
 **Checked on every call:**

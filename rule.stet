@@ -52,6 +52,9 @@ pub fn Rule.same_key(take key: Grouping) -> Rule {
 //
 // Two items with different values of a further key, as when one is mistyped, are parted with no
 // report. To find them, add a second rule on the same key, subdivided by something else.
+//
+// Among many near copies, each further key multiplies the oversized groups and their memory by
+// about the number of values that an item has. So there, use further keys of one value.
 pub fn Rule.same_key_up_to(
   take key: Grouping,
   max_group: GroupSize,
