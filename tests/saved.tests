@@ -137,3 +137,34 @@ test "another number of old items is refused with the same message as other item
   plan = each(email_plan(["A", "A", "A"], old_count: 3), email_plan(["A", "A", "B"], old_count: 2))
   expect plan.run(piece) fails e and "{e}" == refusal
 }
+
+// Each thing that a plan is made from, and the words that would send a user to it.
+table Input | words: Str {
+  items     | "different items"
+  rules     | "rules"
+  old_count | "number of old items"
+}
+
+fn model_plan(items: Items, rules: ModelRules, old_count: Size) -> Plan {
+  Plan.skipping_oversized(items.size, model.real_rules(items, rules), old_count).0
+}
+
+test "whichever of a plan's inputs differs, a refusal names it" (
+  items: Items,
+  rules: ModelRules,
+  other_items: Items,
+  other_rules: ModelRules,
+  cut: Size,
+) {
+  (changed, old_count) = (each(Input.all), cut % (min(items.size, other_items.size) + 1))
+  plan = match changed {
+    :items => model_plan(other_items, rules, old_count)
+    :rules => model_plan(items, other_rules, old_count)
+    :old_count => model_plan(items, rules, (old_count + 1) % (items.size + 1))
+  }
+
+  _ = plan.run(model_plan(items, rules, old_count).pieces(1)[0]) catch e {
+    expect "{e}".contains(changed.words)
+    return
+  }
+}
