@@ -200,7 +200,7 @@ fn main() {
 | `plan.pairs()` | Returns a run of all the pairs. A run is an iterator. |
 | `plan.count()` | Counts the pairs. |
 | `plan.pieces(count)` | Cuts them into `count` pieces, whose numbers of pairs differ by at most one. `count` may be 0 only if there are no pairs. |
-| `plan.run(piece)` | Returns a run of one piece, or fails with `WrongPlan` if the piece is from a plan with different pairs. |
+| `plan.run(piece)` | Returns a run of one piece, or fails with `WrongPlan` if the piece is from a plan with different pairs or another `old_count`. |
 | `run.rest` | Is the piece that the run has yet to yield. |
 
 A plan that has no pairs can be cut into no pieces, which gives an empty list. So `plan.pieces(plan.count().ceil_div(1000))`, for one piece for each thousand pairs, works on a quiet night too. **Asking for no pieces of a plan that has pairs panics,** since they'd be lost, and so does a negative number. A `PieceCount` is 1 or more, so it suits any plan.
@@ -294,5 +294,5 @@ The laws that take several calls are in proved.stet, and the longer lemmas are i
 **Checked on every call:**
 - Making a plan panics if a key, a further key or an order was made from a list of another size, or if more items are old than there are. It's proved that no plan is made then, and a test tries each.
 - Cutting panics if the number of pieces is negative, or is 0 for a plan that has pairs. A test tries each.
-- A piece is matched to its plan by a 64-bit checksum of the plan's pairs. That catches accidents, but not forgery, or a change to the items that leaves the pairs as they were.
+- A piece is matched to its plan by a 64-bit checksum of the plan's pairs and its `old_count`. That catches accidents, but not forgery, or a change to the items that leaves the pairs as they were.
 - A piece that's read has to match a 64-bit checksum of all that it holds. That too catches accidents, but not forgery.

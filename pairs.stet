@@ -146,11 +146,14 @@ pub Piece is StandIn {
   }
 }
 
-// The piece was cut from a plan with other pairs, so running it here would repeat or miss some.
+// The piece was cut from a plan with other pairs or another number of old items, so running it here
+// could repeat or miss some.
 pub data WrongPlan {}
 
 WrongPlan is Shown {
-  fn text(self) -> Text { "the piece is from a plan with different items or rules" }
+  fn text(self) -> Text {
+    "the piece is from a plan with different items, different rules or another number of old items"
+  }
 }
 
 // A number of pieces that any plan can be cut into.

@@ -120,17 +120,16 @@ test "a plan that accepts another's piece yields the same pairs for it" {
   }
 }
 
+const refusal =
+  "the piece is from a plan with different items, different rules or another number of old items"
+
 test "a refusal says that the piece is from another plan" {
-  expect plan_of(fruit[..4]).run(plan_of(fruit).pieces(1)[0]) fails e
-    and "{e}" == "the piece is from a plan with different items or rules"
+  expect plan_of(fruit[..4]).run(plan_of(fruit).pieces(1)[0]) fails e and "{e}" == refusal
 }
 
 fn email_plan(emails: [Str], old_count: Size) -> Plan {
   Plan.new(emails.size, [Rule.same_key(Grouping.by(emails, email => email))], old_count)
 }
-
-const refusal =
-  "the piece is from a plan with different items, different rules or another number of old items"
 
 test "another number of old items is refused with the same message as other items" {
   piece = email_plan(["A", "A", "A"], old_count: 2).pieces(1)[0]
