@@ -1,7 +1,7 @@
 # Notes
 
 ## Open questions
-- **Should an old item be listed as set apart when its blank parts it from a new item?** The ticket on batches says that old items needn't be listed again, but rule 7 says that such an item is reported. Say that an old York record has no year, and tonight's batch has its duplicate, with one. If York is subdivided by year, the two aren't paired, and nothing else would say so. If York only passed its limit tonight, the old record has never been listed at all. So rule 7 is kept: an old item is listed if a new item of its subdivided group has the key that it lacks, and not otherwise. The price is that it comes up again on each night when that happens. To never list old items, rule 7 would have to give way. Until then, a caller can leave out the listed items whose index is less than `old_count`.
+There are none.
 
 ## What must always hold
 1. No pair appears twice, in either order, however many values, groups or windows its items share.

@@ -185,7 +185,8 @@ fn main() {
 - **The rules still see the whole list.** Old items count toward a group's limit and take room in a window. An oversized group is reported, and makes `Plan.new` fail, even if all its items are old.
 - **A batch misses what its rules miss.** A new item comes after all its old ties, so a window alone can miss most copies of a common name. See the remedies under Rules.
 - **The count and the pieces are in yielded pairs.** A saved piece needs the same list and the same `old_count`, so merge only once the night's pieces are done.
-- **`set_apart` is trimmed to the batch.** A new item is listed as in the whole plan. An old one is only listed if a new item of its subdivided group has the further key that it lacks, since that may be its duplicate, and the rule parts them. An entry that's left empty goes. To see just the new items, use `entry.items.filter(item => item >= plan.old_count)`.
+- **`set_apart` is trimmed to the batch.** A new item is listed as in the whole plan. An old one is only listed if a new item of its subdivided group has the further key that it lacks, since that may be its duplicate, and the rule parts them. An entry that's left empty goes.
+- **In crowded groups, most old blanks come up every night,** since one new item that has the key is enough to list them all. `entry.items.filter(item => item >= plan.old_count)` leaves just the new items, but **that can hide a missed duplicate.** If an old record has no year and its new copy has one, the old one's entry is the only sign that they were parted. A second rule that's subdivided by something else can pair them.
 - **`old_count` goes from 0 to `item_count`.** At 0, which is the default, it's the whole plan, and at `item_count` there are no pairs. More than that panics.
 
 **Two old items are never paired, so run a whole plan now and then.** Removing or moving a record, as a merge does, can bring two old ones into a window, or shrink their group until it fits its limit. Only a whole plan finds those pairs, or the ones that a change of rules makes among old records. `Rule.same_key` loses nothing to a merge, since its pairs don't depend on the other records.

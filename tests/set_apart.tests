@@ -102,6 +102,18 @@ test "an old item is listed if its blank parts it from a new one" {
   expect plan.set_apart == [SetApart { rule: 0, further_key: 0, items: [1] }]
 }
 
+test "the old item's entry is the only sign, so filtering out old items hides a missed duplicate" {
+  people = [
+    Person { town: "York" },
+    Person { town: "York", year: 1975 },
+    Person { town: "York", year: 1980 },
+  ]
+  plan = batch_plan(people, 2)
+  expect listed(plan) == ""
+  expect plan.set_apart == [SetApart { rule: 0, further_key: 0, items: [0] }]
+  expect plan.set_apart[0].items.filter(item => item >= plan.old_count).is_empty()
+}
+
 test "a new item that lacks the key too is listed, and paired with the old one, which isn't" {
   plan = batch_plan(york + [Person { town: "York" }], 4)
   expect listed(plan) == "1-4/0"
@@ -138,6 +150,15 @@ test "the records that lose their duplicates in crowded towns are reported" {
   expect duplicates_found(plan) < person_count
 
   blank = List<Size>.filled_by(records.size, at => at).filter(at => records[at].year is none)
+  expect plan.set_apart == [SetApart { rule: 0, further_key: 0, items: blank }]
+}
+
+test "in crowded towns, a small batch lists the old blanks again each night" {
+  records = duplicated_people()
+  size = each(records.size - 80, records.size - 40, records.size)
+  so_far = records[..size]
+  plan = Plan.new(size, [town_then_year(so_far, 200)], old_count: size - 40)
+  blank = List<Size>.filled_by(size, at => at).filter(at => so_far[at].year is none)
   expect plan.set_apart == [SetApart { rule: 0, further_key: 0, items: blank }]
 }
 
