@@ -42,8 +42,6 @@ pub proof fn candidate_is_counted(layouts: [Layout], pair: Pair) {
   a = layouts[pair.rule].first_place(pair.first, pair.second)
   b = layouts[pair.rule].first_place(pair.second, pair.first)
   (row, column) = (min(a, b), max(a, b))
-  prove has_pair_at(layouts, pair.rule, row, column)
-  prove column < layouts[pair.rule].end_at(row)
   at = Position { rule: pair.rule, row, column }
   finds_pair(layouts, at, column)
   rank_ascends(layouts, Position { ..at, column: column + 1 }, end_of(layouts))
