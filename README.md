@@ -264,7 +264,7 @@ That says nothing of two items that are too far apart for a window, or have diff
 
 **Runs and pieces**
 - A single run ends, and yields each of a plan's pairs exactly once. So do its pieces together, in any order. Both can be stopped and resumed anywhere, and still finish.
-- Cutting a plan never loses a pair, into however many pieces, even none.
+- Cutting a plan never loses a pair, whatever the number of pieces. For no pieces, that's checked on every call: the pairs are counted, and it's proved that a count of 0 leaves none out.
 - `count` is the number of pairs in a single run, and the numbers that any two pieces yield differ by at most one.
 - Taking a run's next pair always ends, and never panics or allocates memory, even if its piece was forged.
 - A piece that's saved as JSON or bytes, and isn't changed, reads back as the same piece.
