@@ -140,6 +140,7 @@ data NotANumber {}
 
 test "a key's failure reaches the caller" {
   expect Grouping.by(["1", "x"], text => text.to_int() else fail NotANumber {}) fails NotANumber {}
+  expect Order.by(["1", "x"], text => text.to_int() else fail NotANumber {}) fails NotANumber {}
 }
 
 fn window(words: [Str], size: pairs.WindowSize) -> Rule {
@@ -186,6 +187,32 @@ test "a tuple with a missing part is still a key" {
   expect listed(Plan.new(3, [Rule.same_key(Grouping.by(people, person => person))])) == "0-1/0"
 }
 
+data Address { zip: Text? }
+data Resident { address: Address? }
+
+test "a none inside a some is a value, and matches the others" {
+  no_zip = Resident { address: Address { zip: none } }
+  people = [no_zip, no_zip, Resident { address: none }]
+  nested = Grouping.by(people, person => person.address.map(address => address.zip))
+  flat = Grouping.by(people, person => person.address?.zip)
+  expect listed(Plan.new(3, [Rule.same_key(nested)])) == "0-1/0"
+  expect listed(Plan.new(3, [Rule.same_key(flat)])) == ""
+}
+
+test "an empty text is a value, alone or in a list" {
+  email = Grouping.by(["", "A", ""], text => text)
+  expect listed(Plan.new(3, [Rule.same_key(email)])) == "0-2/0"
+
+  phones: List<List<Text>> = [["1", ""], ["2", ""], []]
+  expect listed(Plan.new(3, [Rule.same_key(Grouping.by_each(phones, list => list))])) == "0-1/0"
+}
+
+test "texts are compared as they're given, and capitals sort first" {
+  surnames = ["adams", "Baker", "Zane", "Adams"]
+  expect listed(Plan.new(4, [Rule.same_key(Grouping.by(surnames, surname => surname))])) == ""
+  expect listed(Plan.new(4, [window(surnames, 2)])) == "1-3/0 1-2/0 0-2/0"
+}
+
 test "a group at the limit is paired, and one over it is reported" {
   words = ["a", "b", "a", "b", "b"]
   (plan, skipped) = Plan.skipping_oversized(5, [Rule.same_key_up_to(letter(words, 0), 2)])
@@ -203,6 +230,11 @@ test "a refusal names the limit and the largest group" {
   words = ["a", "a", "b", "b", "b"]
   expect Plan.new(5, [window(words, 2), Rule.same_key_up_to(letter(words, 0), 1)]) fails e
     and "{e}" == "max_group is exceeded by 2 groups, and the largest has 3 items, under rule 1"
+}
+
+test "a refusal of one group speaks of one" {
+  expect Plan.new(3, [Rule.same_key_up_to(Grouping.by(["York"; 3], town => town), 2)]) fails e
+    and "{e}" == "max_group is exceeded by 1 group, and the largest has 3 items, under rule 0"
 }
 
 fn subdividing(words: [Str], max_group: pairs.GroupSize) -> Rule {

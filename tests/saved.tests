@@ -1,7 +1,7 @@
 import bytes
 import codec
 import json
-import pairs { Grouping, Order, Piece, Plan, Rule, WrongPlan }
+import pairs { Grouping, Order, Pair, Piece, Plan, Rule, WrongPlan }
 import ./model { Items, ModelRules }
 
 fn plan_of(words: [Str], window: pairs.WindowSize = 2) -> Plan {
@@ -129,6 +129,12 @@ test "a refusal says that the piece is from another plan" {
 
 fn email_plan(emails: [Str], old_count: Size) -> Plan {
   Plan.new(emails.size, [Rule.same_key(Grouping.by(emails, email => email))], old_count)
+}
+
+test "a plan of other items accepts a piece if it has the same pairs of indexes" {
+  saved = json.encode(email_plan(["A", "A", "B"], old_count: 0).pieces(1)[0])
+  expect email_plan(["C", "C", "D"], old_count: 0).run(json.decode<Piece>(saved)).list()
+    == [Pair { first: 0, second: 1, rule: 0 }]
 }
 
 test "another number of old items is refused with the same message as other items" {

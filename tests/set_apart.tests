@@ -73,6 +73,21 @@ test "one entry covers all of a rule's groups, and its items may be in an oversi
   expect plan.set_apart == [SetApart { rule: 0, further_key: 0, items: [0, 1, 2, 4] }]
 }
 
+test "a group's oversized parts are reported together, with its blanks first" {
+  people = [
+    Person { town: "York", year: 1980 },
+    Person { town: "Leeds", year: 1975 },
+    Person { town: "Leeds", year: 1975 },
+    Person { town: "York" },
+    Person { town: "York", year: 1980 },
+    Person { town: "York" },
+  ]
+  (plan, skipped) = Plan.skipping_oversized(6, [town_then_year(people, 1)])
+  expect listed(plan) == ""
+  expect skipped.map(group => group.items) == [[3, 5], [0, 4], [1, 2]]
+  expect plan.set_apart == [SetApart { rule: 0, further_key: 0, items: [3, 5] }]
+}
+
 fn batch_plan(people: [Person], old_count: Size) -> Plan {
   Plan.new(people.size, [town_then_year(people, 2)], old_count)
 }
