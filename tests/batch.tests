@@ -1,55 +1,47 @@
 // These tests make plans in which the first few items are old.
 import json
 import pairs { Grouping, Order, Oversized, OversizedGroup, Pair, Piece, Plan, Rule, WrongPlan }
+import ./helpers {
+  by_items, email_plan, in_any_order, piece_sizes, plan_and_skipped, plan_for, strict_plan_for,
+}
 import ./model { Items, ModelRules }
 
-fn listed(plan: Plan) -> Text {
-  model.in_order(plan.pairs().list())
-    .map(pair => "{pair.first}-{pair.second}/{pair.rule}")
-    .join(" ")
-}
-
-fn sizes(plan: Plan, count: pairs.PieceCount) -> List<Int> {
-  plan.pieces(count).map(piece => plan.run(piece).count())
-}
-
-fn email_plan(old_count: Size) -> Plan {
-  emails = ["A", "A", "B", "A", "B", "A"]
-  Plan.new(6, [Rule.same_key(Grouping.by(emails, email => email))], old_count)
-}
+const emails = ["A", "A", "B", "A", "B", "A"]
 
 test "only the pairs that have a new item are yielded, counted and cut" {
-  plan = email_plan(old_count: 3)
-  expect listed(plan) == "0-3/0 0-5/0 1-3/0 1-5/0 2-4/0 3-5/0"
-  expect plan.count() == 6 and sizes(plan, 4) == [2, 2, 1, 1]
+  plan = email_plan(emails, old_count: 3)
+  expect in_any_order(plan) == "0-3/0 0-5/0 1-3/0 1-5/0 2-4/0 3-5/0"
+  expect plan.count() == 6 and piece_sizes(plan, 4) == [2, 2, 1, 1]
 
-  again = email_plan(old_count: 3)
+  again = email_plan(emails, old_count: 3)
   for piece in plan.pieces(4) {
     expect again.run(json.decode<Piece>(json.encode(piece))).list() == plan.run(piece).list()
   }
 }
 
 test "none of the items may be old, or all of them" {
-  expect listed(email_plan(old_count: 0)) == "0-1/0 0-3/0 0-5/0 1-3/0 1-5/0 2-4/0 3-5/0"
+  expect in_any_order(email_plan(emails, old_count: 0))
+    == "0-1/0 0-3/0 0-5/0 1-3/0 1-5/0 2-4/0 3-5/0"
 
-  plan = email_plan(old_count: 6)
-  expect listed(plan) == "" and plan.count() == 0 and sizes(plan, 3) == [0, 0, 0]
+  plan = email_plan(emails, old_count: 6)
+  expect in_any_order(plan) == "" and plan.count() == 0 and piece_sizes(plan, 3) == [0, 0, 0]
 }
 
 test "a piece is refused by a plan with another number of old items" {
   (cut_at, run_at) = (each(0..=6), each(0..=6))
-  piece = email_plan(cut_at).pieces(2)[0]
+  piece = email_plan(emails, cut_at).pieces(2)[0]
   if cut_at == run_at {
-    expect email_plan(run_at).run(piece) succeeds
+    expect email_plan(emails, run_at).run(piece) succeeds
   } else {
-    expect email_plan(run_at).run(piece) fails WrongPlan {}
+    expect email_plan(emails, run_at).run(piece) fails WrongPlan {}
   }
 }
 
 test "old items take room in a window" {
   order = Order.by(["Adams", "Baker", "Moss", "Young", "Clark"], surname => surname)
-  expect listed(Plan.new(5, [Rule.window(order, 2)], old_count: 4)) == "1-4/0 2-4/0"
-  expect listed(Plan.new(5, [Rule.window(order, 3)], old_count: 4)) == "0-4/0 1-4/0 2-4/0 3-4/0"
+  expect in_any_order(Plan.new(5, [Rule.window(order, 2)], old_count: 4)) == "1-4/0 2-4/0"
+  expect in_any_order(Plan.new(5, [Rule.window(order, 3)], old_count: 4))
+    == "0-4/0 1-4/0 2-4/0 3-4/0"
 }
 
 test "old items count toward a group's limit" {
@@ -59,25 +51,25 @@ test "old items count toward a group's limit" {
   expect Plan.new(5, rules, old_count: 3) fails Oversized { groups } and groups == [york]
 
   (plan, skipped) = Plan.skipping_oversized(5, rules, old_count: 3)
-  expect listed(plan) == "2-4/0" and skipped == [york]
+  expect in_any_order(plan) == "2-4/0" and skipped == [york]
 }
 
 test "only a whole plan pairs the old items that a removal brings into a window" {
   rule = Rule.window(Order.by(["Adams", "Clark", "Baker"], surname => surname), 2)
-  expect listed(Plan.new(3, [rule])) == "0-2/0 1-2/0"
+  expect in_any_order(Plan.new(3, [rule])) == "0-2/0 1-2/0"
 
   without_baker = Rule.window(Order.by(["Adams", "Clark"], surname => surname), 2)
-  expect listed(Plan.new(2, [without_baker], old_count: 2)) == ""
-  expect listed(Plan.new(2, [without_baker])) == "0-1/0"
+  expect in_any_order(Plan.new(2, [without_baker], old_count: 2)) == ""
+  expect in_any_order(Plan.new(2, [without_baker])) == "0-1/0"
 }
 
 test "only a whole plan pairs the old items of a group that a removal makes fit" {
   rule = Rule.same_key_up_to(Grouping.by(["York"; 3], town => town), 2)
-  expect listed(Plan.skipping_oversized(3, [rule]).0) == ""
+  expect in_any_order(Plan.skipping_oversized(3, [rule]).0) == ""
 
   one_fewer = Rule.same_key_up_to(Grouping.by(["York"; 2], town => town), 2)
-  expect listed(Plan.new(2, [one_fewer], old_count: 2)) == ""
-  expect listed(Plan.new(2, [one_fewer])) == "0-1/0"
+  expect in_any_order(Plan.new(2, [one_fewer], old_count: 2)) == ""
+  expect in_any_order(Plan.new(2, [one_fewer])) == "0-1/0"
 }
 
 test "a pair with a new item comes once, under its first rule, however many values it shares" {
@@ -86,7 +78,7 @@ test "a pair with a new item comes once, under its first rule, however many valu
     Rule.same_key(Grouping.by_each(phones, values => values)),
     Rule.window(Order.by(["Adams", "Baker", "Moss", "Clark"], surname => surname), 2),
   ]
-  expect listed(Plan.new(4, rules, old_count: 3)) == "0-3/0 1-3/0 2-3/1"
+  expect in_any_order(Plan.new(4, rules, old_count: 3)) == "0-3/0 1-3/0 2-3/1"
 }
 
 test "a batch has the model's pairs, in the whole plan's order, and the same oversized groups" (
@@ -95,18 +87,17 @@ test "a batch has the model's pairs, in the whole plan's order, and the same ove
   cut: Size,
 ) {
   old_count = cut % (items.size + 1)
-  real = model.real_rules(items, rules)
-  (whole, all_skipped) = Plan.skipping_oversized(items.size, real)
-  (plan, skipped) = Plan.skipping_oversized(items.size, real, old_count)
+  (whole, all_skipped) = plan_and_skipped(items, rules)
+  (plan, skipped) = plan_and_skipped(items, rules, old_count)
   found = plan.pairs().list()
-  expect model.in_order(found) == model.expected_pairs(items, rules, old_count)
+  expect by_items(found) == model.expected_pairs(items, rules, old_count)
   expect found == whole.pairs().filter(pair => pair.second >= old_count)
   expect skipped == all_skipped
 
   if skipped.is_empty() {
-    expect Plan.new(items.size, real, old_count).pairs().list() == found
+    expect strict_plan_for(items, rules, old_count).pairs().list() == found
   } else {
-    expect Plan.new(items.size, real, old_count) fails Oversized { groups } and groups == skipped
+    expect strict_plan_for(items, rules, old_count) fails Oversized { groups } and groups == skipped
   }
 }
 
@@ -116,7 +107,7 @@ test "a batch's pieces are even, and can be saved after every pair" (
   cut: Size,
 ) {
   (old_count, count) = (cut % (items.size + 1), each(1, 3, 20))
-  (plan, _) = Plan.skipping_oversized(items.size, model.real_rules(items, rules), old_count)
+  plan = plan_for(items, rules, old_count)
   var found = List<Pair>()
   for piece in plan.pieces(count) {
     var run = plan.run(piece)
@@ -128,7 +119,8 @@ test "a batch's pieces are even, and can be saved after every pair" (
 
   total = found.size
   expect found == plan.pairs().list() and plan.count() == total
-  expect sizes(plan, count) == List.filled_by(count, at => total / count + Int(at < total % count))
+  expect piece_sizes(plan, count)
+    == List.filled_by(count, at => total / count + Int(at < total % count))
 }
 
 // Each night's rules see only the items so far, so its groups and windows differ from the last's.
@@ -136,11 +128,11 @@ test "a batch each night misses no pair of the final list, and repeats none" (
   items: Items,
   rules: ModelRules,
 ) {
-  batch_size = each(1, 5)
+  per_night = each(1, 5)
   var compared = Set<(Int, Int)>(), old_count = 0
   while old_count < items.size {
-    so_far = items.first_items(old_count + batch_size)
-    (plan, _) = Plan.skipping_oversized(so_far.size, model.real_rules(so_far, rules), old_count)
+    so_far = items.first_items(old_count + per_night)
+    plan = plan_for(so_far, rules, old_count)
     for pair in plan.pairs() { expect compared.add((pair.first, pair.second)) }
     old_count = so_far.size
   }
@@ -159,13 +151,12 @@ test "a batch sets apart the model's items, and the same new ones as the whole p
   cut: Size,
 ) {
   old_count = cut % (items.size + 1)
-  real = model.real_rules(items, rules)
-  (whole, _) = Plan.skipping_oversized(items.size, real)
-  (plan, skipped) = Plan.skipping_oversized(items.size, real, old_count)
+  whole = plan_for(items, rules)
+  (plan, skipped) = plan_and_skipped(items, rules, old_count)
   expect plan.set_apart == model.expected_set_apart(items, rules, old_count)
   expect apart(plan).filter(row => row.2 >= old_count)
     == apart(whole).filter(row => row.2 >= old_count)
   if skipped.is_empty() {
-    expect Plan.new(items.size, real, old_count).set_apart == plan.set_apart
+    expect strict_plan_for(items, rules, old_count).set_apart == plan.set_apart
   }
 }

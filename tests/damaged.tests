@@ -2,14 +2,13 @@
 import bytes
 import json
 import pairs { Grouping, Pair, Piece, Plan, Rule, WrongPlan }
+import ./helpers { plan_for, written }
 import ./model { Items, ModelRules }
 
 // Five items with one key.
 fn plan_of_five() -> Plan {
   Plan.new(5, [Rule.same_key(Grouping.by([0; 5], key => key))])
 }
-
-fn listed(found: [Pair]) -> Text { found.map(pair => "{pair.first}-{pair.second}").join(" ") }
 
 // What a piece yields, or none if it wasn't read or is refused.
 fn yield_of(plan: Plan, piece: Piece?) -> List<Pair>? {
@@ -35,7 +34,7 @@ fn harmful_bits(plan: Plan, piece: Piece) -> List<Size> {
 test "a piece whose end has moved up a row doesn't run" {
   plan = plan_of_five()
   saved = json.encode(plan.pieces(2)[0])
-  expect listed(plan.run(json.decode<Piece>(saved)).list()) == "0-1 0-2 0-3 0-4 1-2"
+  expect written(plan.run(json.decode<Piece>(saved)).list()) == "0-1/0 0-2/0 0-3/0 0-4/0 1-2/0"
 
   changed = saved.replace(`"to":{"rule":0,"row":1,`, `"to":{"rule":0,"row":0,`)
   expect changed != saved
@@ -66,11 +65,11 @@ test "no change of one digit in a piece's JSON makes it yield other pairs" {
 test "the rest of a stopped run resumes, and no one-bit change makes it yield other pairs" {
   plan = plan_of_five()
   var run = plan.run(plan.pieces(2)[0])
-  expect listed([try run.next(), try run.next()]) == "0-1 0-2"
+  expect written([try run.next(), try run.next()]) == "0-1/0 0-2/0"
 
   again = plan_of_five()
   rest = try bytes.try_decode<Piece>(bytes.encode(run.rest))
-  expect listed(again.run(rest).list()) == "0-3 0-4 1-2"
+  expect written(again.run(rest).list()) == "0-3/0 0-4/0 1-2/0"
   expect harmful_bits(again, run.rest) == []
 }
 
@@ -125,7 +124,7 @@ type Steps = Int where 0 <= it <= 5
 data Job { items: Items, rules: ModelRules, count: Count, index: u8, steps: Steps }
 
 fn Job.started(self) -> (Plan, Piece, Piece) {
-  (plan, _) = Plan.skipping_oversized(@items.size, model.real_rules(@items, @rules))
+  plan = plan_for(@items, @rules)
   piece = plan.pieces(@count)[Int(@index) % @count]
   var run = plan.run(piece)
   for _ in 0..@steps { _ = run.next() }

@@ -1,11 +1,8 @@
 // The duplicates that a rule can miss with no report, and README.md's remedies for them.
 import pairs { Grouping, Order, Plan, Rule }
 import random
+import ./helpers { in_run_order, plan_and_skipped }
 import ./model { Field, Items, Limit, ModelRule, ModelRules }
-
-fn listed(plan: Plan) -> Text {
-  plan.pairs().map(pair => "{pair.first}-{pair.second}/{pair.rule}").join(" ")
-}
 
 fn near(surnames: [Text], size: pairs.WindowSize) -> Rule {
   Rule.window(Order.by(surnames, surname => surname), size)
@@ -17,13 +14,13 @@ const smiths: List<Text> = List.filled(6, "Smith")
 
 test "a new item meets only the last few of its ties in a window, and nothing is reported" {
   (plan, skipped) = Plan.skipping_oversized(6, [near(smiths, 3)], old_count: 5)
-  expect listed(plan) == "3-5/0 4-5/0"
+  expect in_run_order(plan) == "3-5/0 4-5/0"
   expect skipped.is_empty() and plan.set_apart.is_empty()
 }
 
 test "a rule on the same surname adds the ties that the window missed" {
   plan = Plan.new(6, [near(smiths, 3), same(smiths)], old_count: 5)
-  expect listed(plan) == "3-5/0 4-5/0 0-5/1 1-5/1 2-5/1"
+  expect in_run_order(plan) == "3-5/0 4-5/0 0-5/1 1-5/1 2-5/1"
 }
 
 const record_count = 20_000
@@ -59,13 +56,13 @@ fn town_then(take further: Grouping) -> Rule {
 test "a mistyped further key parts two items, and they're in neither report" {
   by_year = town_then(Grouping.by(york, person => person.year))
   (plan, skipped) = Plan.skipping_oversized(3, [by_year], old_count: each(0, 2))
-  expect listed(plan) == "" and skipped.is_empty() and plan.set_apart.is_empty()
+  expect in_run_order(plan) == "" and skipped.is_empty() and plan.set_apart.is_empty()
 }
 
 test "a second rule that's subdivided by something else pairs them" {
   by_year = town_then(Grouping.by(york, person => person.year))
   by_initial = town_then(Grouping.by(york, person => person.initial))
-  expect listed(Plan.new(3, [by_year, by_initial], old_count: each(0, 2))) == "0-2/1"
+  expect in_run_order(Plan.new(3, [by_year, by_initial], old_count: each(0, 2))) == "0-2/1"
 }
 
 // This doesn't ask the model. Whatever the earlier rules miss, a remedy after them makes up for it.
@@ -82,8 +79,7 @@ test "after any rules, a remedy pairs or reports every two items that share its 
     (ModelRule.same_key(field), [field, field]),
     (ModelRule.limited(field, limit, [further]), [field, further]),
   )
-  rules = model.real_rules(items, earlier + [remedy])
-  (plan, skipped) = Plan.skipping_oversized(items.size, rules, old_count)
+  (plan, skipped) = plan_and_skipped(items, earlier + [remedy], old_count)
   found = Set.of(plan.pairs().map(pair => (Int(pair.first), Int(pair.second))))
   reported = skipped.filter(group => group.rule == earlier.size)
   for second in old_count..items.size {

@@ -3,6 +3,7 @@ import pairs { Grouping, Order, Pair, Plan, Rule }
 import runtime
 import sim
 import tasks
+import ./helpers { email_plan }
 
 const item_count = 4
 
@@ -72,7 +73,7 @@ test "making a plan panics if more items are old than there are, even with no ru
 }
 
 fn cut(old_count: Size, count: Int) -> List<List<Pair>> {
-  plan = Plan.new(3, [Rule.same_key(Grouping.by(["A", "A", "B"], email => email))], old_count)
+  plan = email_plan(["A", "A", "B"], old_count)
   plan.pieces(count).map(piece => plan.run(piece).list())
 }
 

@@ -162,5 +162,3 @@ fn places(items: [Item], field: Field, item: Int) -> List<Int> {
     before
   })
 }
-
-pub fn in_order(found: [Pair]) -> List<Pair> { found.sorted_by(pair => (pair.first, pair.second)) }

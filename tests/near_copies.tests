@@ -2,6 +2,7 @@
 import pairs { Grouping, OversizedGroup, Plan, Rule }
 import random
 import tasks
+import ./helpers { plan_and_skipped }
 import ./model { Field, Items, Limit }
 
 test "a further key with several values can make several oversized groups of one" {
@@ -59,8 +60,7 @@ test "a limit that holds a whole cluster pairs its copies, and reports nothing" 
 
 // How many items the oversized groups list in all, which is what their memory goes by.
 fn listed_items(items: Items, rule: model.ModelRule) -> Int {
-  Plan.skipping_oversized(items.size, model.real_rules(items, [rule])).1
-    .sum(group => group.items.size)
+  plan_and_skipped(items, [rule]).1.sum(group => group.items.size)
 }
 
 test "a further key lists an item at most once for each of its values, or for its blank" (

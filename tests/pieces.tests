@@ -1,13 +1,10 @@
 import pairs { Grouping, Order, Pair, Plan, Rule }
 import parallel
 import random
-import ./model { Item, Items, ModelRule, ModelRules }
+import ./helpers { by_items, email_plan, piece_sizes, plan_for }
+import ./model { Items, ModelRules }
 
 type Count = Int where 1 <= it <= 40
-
-fn plan_for(items: [Item], rules: [ModelRule]) -> Plan {
-  Plan.skipping_oversized(items.size, model.real_rules(items, rules)).0
-}
 
 test "the pieces, end to end, are a single run" (items: Items, rules: ModelRules, count: Count) {
   plan = plan_for(items, rules)
@@ -16,7 +13,7 @@ test "the pieces, end to end, are a single run" (items: Items, rules: ModelRules
 
 test "the pieces are even" (items: Items, rules: ModelRules, count: Count) {
   plan = plan_for(items, rules)
-  sizes = plan.pieces(count).map(piece => plan.run(piece).count())
+  sizes = piece_sizes(plan, count)
   expect sizes.size == count
   expect (try sizes.max()) - (try sizes.min()) <= 1
   expect plan.count() == model.expected_pairs(items, rules).size
@@ -39,7 +36,7 @@ test "pieces can stop and resume in any order" (
     if is_finished { expect plan.run(run.rest).count() == 0 } else { waiting.push(run.rest) }
   }
 
-  expect model.in_order(found) == model.expected_pairs(items, rules)
+  expect by_items(found) == model.expected_pairs(items, rules)
 }
 
 // Items that all have one key, under a window and then under two rules that have every pair.
@@ -51,12 +48,12 @@ fn crowded_plan(size: Size) -> Plan {
 
 test "one large group is cut evenly, even where earlier rules have taken its pairs" {
   plan = crowded_plan(100)
-  expect plan.pieces(4).map(piece => plan.run(piece).count()) == [1238, 1238, 1237, 1237]
+  expect piece_sizes(plan, 4) == [1238, 1238, 1237, 1237]
 }
 
 test "pieces beyond the number of pairs are empty" {
   plan = crowded_plan(each(0..4))
-  sizes = plan.pieces(5).map(piece => plan.run(piece).count())
+  sizes = piece_sizes(plan, 5)
   expect sizes == List.filled_by(5, index => Int(index < plan.count()))
 }
 
@@ -69,15 +66,11 @@ test "a plan can be cut into thousands of pieces, or more than it has pairs" {
     == List.filled_by(count, index => 4950 / count + Int(index < 4950 % count))
 }
 
-fn email_plan(emails: [Str], old_count: Size) -> Plan {
-  Plan.new(emails.size, [Rule.same_key(Grouping.by(emails, email => email))], old_count)
-}
-
 test "a plan with no pairs is cut into no pieces, or into empty ones" {
   plan = each(email_plan(["A", "A", "B"], old_count: 2), email_plan([], 0), Plan.new(3, []))
   expect plan.count() == 0
   expect plan.pieces(plan.count().ceil_div(1000)).is_empty()
-  expect plan.pieces(3).map(piece => plan.run(piece).count()) == [0, 0, 0]
+  expect piece_sizes(plan, 3) == [0, 0, 0]
 }
 
 // Each batch is tried, down to the one in which every item is old.
@@ -86,9 +79,8 @@ test "any plan can be cut into as few pieces as will hold its pairs" (
   rules: ModelRules,
   per_piece: Count,
 ) {
-  real = model.real_rules(items, rules)
   for old_count in 0..=items.size {
-    (plan, _) = Plan.skipping_oversized(items.size, real, old_count)
+    plan = plan_for(items, rules, old_count)
     found = plan.pieces(plan.count().ceil_div(per_piece)).map(piece => plan.run(piece).list())
     expect found.flatten() == plan.pairs().list()
     expect found.all(part => 1 <= part.size <= per_piece)

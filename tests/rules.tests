@@ -1,31 +1,32 @@
 import pairs { Grouping, Order, Oversized, OversizedGroup, Pair, Plan, Rule }
 import random
+import ./helpers {
+  NotANumber, in_run_order, number_in, plan_and_skipped, plan_for, sorted_pairs, strict_plan_for,
+}
 import ./model { Item, Items, ModelRule, ModelRules, Value }
 
 test "a run yields the model's pairs, each once" (items: Items, rules: ModelRules) {
-  (plan, _) = Plan.skipping_oversized(items.size, model.real_rules(items, rules))
-  expect model.in_order(plan.pairs().list()) == model.expected_pairs(items, rules)
+  plan = plan_for(items, rules)
+  expect sorted_pairs(plan) == model.expected_pairs(items, rules)
 }
 
 test "the model's skipped groups are reported, each once" (items: Items, rules: ModelRules) {
-  real = model.real_rules(items, rules)
-  (_, groups) = Plan.skipping_oversized(items.size, real)
+  (_, groups) = plan_and_skipped(items, rules)
   expect groups.sorted_by(group => (group.rule, group.items[..]))
     == model.expected_skipped(items, rules)
 
   if groups.is_empty() {
-    expect Plan.new(items.size, real) succeeds
+    expect strict_plan_for(items, rules) succeeds
   } else {
-    expect Plan.new(items.size, real) fails Oversized { groups: refused } and refused == groups
+    expect strict_plan_for(items, rules) fails Oversized { groups: refused } and refused == groups
   }
 }
 
 test "a plan sets apart the model's items, however it's made" (items: Items, rules: ModelRules) {
-  real = model.real_rules(items, rules)
   expected = model.expected_set_apart(items, rules)
-  (plan, skipped) = Plan.skipping_oversized(items.size, real)
+  (plan, skipped) = plan_and_skipped(items, rules)
   expect plan.set_apart == expected
-  if skipped.is_empty() { expect Plan.new(items.size, real).set_apart == expected }
+  if skipped.is_empty() { expect strict_plan_for(items, rules).set_apart == expected }
 }
 
 // This doesn't ask the model, or look at any group's size.
@@ -37,8 +38,7 @@ test "two items with a key and no conflicting further key are paired or reported
   cut: Size,
 ) {
   old_count = each(0, cut % (items.size + 1))
-  rules = model.real_rules(items, [:limited(field, limit, further)])
-  (plan, skipped) = Plan.skipping_oversized(items.size, rules, old_count)
+  (plan, skipped) = plan_and_skipped(items, [:limited(field, limit, further)], old_count)
   found = Set.of(plan.pairs().list())
   for second, b in items {
     if second < old_count { continue }
@@ -77,17 +77,13 @@ test "a longer list agrees with the model under every kind of rule" {
     :same_key(1),
   ]
   old_count = each(0, 80)
-  (plan, skipped) = Plan.skipping_oversized(items.size, model.real_rules(items, rules), old_count)
-  expect model.in_order(plan.pairs().list()) == model.expected_pairs(items, rules, old_count)
+  (plan, skipped) = plan_and_skipped(items, rules, old_count)
+  expect sorted_pairs(plan) == model.expected_pairs(items, rules, old_count)
   expect not skipped.is_empty()
   expect skipped.sorted_by(group => (group.rule, group.items[..]))
     == model.expected_skipped(items, rules)
   expect plan.set_apart == model.expected_set_apart(items, rules, old_count)
   if old_count == 0 { expect plan.set_apart.size == 4 }
-}
-
-fn listed(plan: Plan) -> Text {
-  plan.pairs().map(pair => "{pair.first}-{pair.second}/{pair.rule}").join(" ")
 }
 
 // A rule's key here is one letter of a word, and "_" is a missing key.
@@ -98,17 +94,17 @@ fn letter(words: [Str], at: Size) -> Grouping {
 test "a pair that shares two keys comes once, under the first" {
   words = ["ax", "ax", "bx", "by"]
   plan = Plan.new(4, [Rule.same_key(letter(words, 0)), Rule.same_key(letter(words, 1))])
-  expect listed(plan) == "0-1/0 2-3/0 0-2/1 1-2/1"
+  expect in_run_order(plan) == "0-1/0 2-3/0 0-2/1 1-2/1"
 }
 
 test "items without a key don't share one" {
-  expect listed(Plan.new(4, [Rule.same_key(letter(["_", "a", "_", "a"], 0))])) == "1-3/0"
+  expect in_run_order(Plan.new(4, [Rule.same_key(letter(["_", "a", "_", "a"], 0))])) == "1-3/0"
 }
 
 test "there are no pairs without two items and a rule" {
-  expect listed(Plan.new(0, [Rule.same_key(letter([], 0))])) == ""
-  expect listed(Plan.new(1, [Rule.same_key(letter(["a"], 0))])) == ""
-  expect listed(Plan.new(2, [])) == ""
+  expect in_run_order(Plan.new(0, [Rule.same_key(letter([], 0))])) == ""
+  expect in_run_order(Plan.new(1, [Rule.same_key(letter(["a"], 0))])) == ""
+  expect in_run_order(Plan.new(2, [])) == ""
 }
 
 data Person { name: Text, year: Int }
@@ -136,11 +132,9 @@ test "a key is computed once for each item" {
   expect grouped == numbers and ordered == numbers
 }
 
-data NotANumber {}
-
 test "a key's failure reaches the caller" {
-  expect Grouping.by(["1", "x"], text => text.to_int() else fail NotANumber {}) fails NotANumber {}
-  expect Order.by(["1", "x"], text => text.to_int() else fail NotANumber {}) fails NotANumber {}
+  expect Grouping.by(["1", "x"], number_in) fails NotANumber {}
+  expect Order.by(["1", "x"], number_in) fails NotANumber {}
 }
 
 fn window(words: [Str], size: pairs.WindowSize) -> Rule {
@@ -149,21 +143,22 @@ fn window(words: [Str], size: pairs.WindowSize) -> Rule {
 
 test "a window pairs neighbors in the sort" {
   words = ["d", "b", "a", "c"]
-  expect listed(Plan.new(4, [window(words, 2)])) == "1-2/0 1-3/0 0-3/0"
-  expect listed(Plan.new(4, [window(words, 3)])) == "1-2/0 2-3/0 1-3/0 0-1/0 0-3/0"
+  expect in_run_order(Plan.new(4, [window(words, 2)])) == "1-2/0 1-3/0 0-3/0"
+  expect in_run_order(Plan.new(4, [window(words, 3)])) == "1-2/0 2-3/0 1-3/0 0-1/0 0-3/0"
 }
 
 test "ties keep the list's order, and an item without a key takes no room in the window" {
-  expect listed(Plan.new(4, [window(["a", "_", "a", "a"], 2)])) == "0-2/0 2-3/0"
+  expect in_run_order(Plan.new(4, [window(["a", "_", "a", "a"], 2)])) == "0-2/0 2-3/0"
 }
 
 test "a window may be wider than the list" {
-  expect listed(Plan.new(3, [window(["a", "b", "c"], Int.max_value())])) == "0-1/0 0-2/0 1-2/0"
+  expect in_run_order(Plan.new(3, [window(["a", "b", "c"], Int.max_value())]))
+    == "0-1/0 0-2/0 1-2/0"
 }
 
 test "a key that's NaN sorts last, and doesn't upset the others" {
   order = Order.by([2.0, 0.0 / 0.0, 1.0, 3.0], number => number)
-  expect listed(Plan.new(4, [Rule.window(order, 2)])) == "0-2/0 0-3/0 1-3/0"
+  expect in_run_order(Plan.new(4, [Rule.window(order, 2)])) == "0-2/0 0-3/0 1-3/0"
 }
 
 test "NaNs tie with each other, even inside a tuple, and so do the two zeros" {
@@ -171,20 +166,21 @@ test "NaNs tie with each other, even inside a tuple, and so do the two zeros" {
   numbers = [nan, 0.0, -nan, -0.0, 1.0 / 0.0, nan]
   alone = Order.by(numbers, number => number)
   in_tuple = Order.by(numbers, number => (true, number))
-  expect listed(Plan.new(6, [Rule.window(alone, 2)])) == "1-3/0 3-4/0 0-4/0 0-2/0 2-5/0"
-  expect listed(Plan.new(6, [Rule.window(in_tuple, 2)])) == "1-3/0 3-4/0 0-4/0 0-2/0 2-5/0"
+  expect in_run_order(Plan.new(6, [Rule.window(alone, 2)])) == "1-3/0 3-4/0 0-4/0 0-2/0 2-5/0"
+  expect in_run_order(Plan.new(6, [Rule.window(in_tuple, 2)])) == "1-3/0 3-4/0 0-4/0 0-2/0 2-5/0"
 }
 
 // This is what `sort_by` does.
 test "a tuple with a NaN in it sorts last, whatever its other parts are" {
   nan = 0.0 / 0.0
   order = Order.by([("Cy", nan), ("Ann", 60.0), ("Ann", nan), ("Bo", 70.0)], person => person)
-  expect listed(Plan.new(4, [Rule.window(order, 2)])) == "1-3/0 0-3/0 0-2/0"
+  expect in_run_order(Plan.new(4, [Rule.window(order, 2)])) == "1-3/0 0-3/0 0-2/0"
 }
 
 test "a tuple with a missing part is still a key" {
   people: List<(Int, Text?)> = [(1980, none), (1980, none), (1980, "ann@example.com")]
-  expect listed(Plan.new(3, [Rule.same_key(Grouping.by(people, person => person))])) == "0-1/0"
+  expect in_run_order(Plan.new(3, [Rule.same_key(Grouping.by(people, person => person))]))
+    == "0-1/0"
 }
 
 data Address { zip: Text? }
@@ -195,35 +191,36 @@ test "a none inside a some is a value, and matches the others" {
   people = [no_zip, no_zip, Resident { address: none }]
   nested = Grouping.by(people, person => person.address.map(address => address.zip))
   flat = Grouping.by(people, person => person.address?.zip)
-  expect listed(Plan.new(3, [Rule.same_key(nested)])) == "0-1/0"
-  expect listed(Plan.new(3, [Rule.same_key(flat)])) == ""
+  expect in_run_order(Plan.new(3, [Rule.same_key(nested)])) == "0-1/0"
+  expect in_run_order(Plan.new(3, [Rule.same_key(flat)])) == ""
 }
 
 test "an empty text is a value, alone or in a list" {
   email = Grouping.by(["", "A", ""], text => text)
-  expect listed(Plan.new(3, [Rule.same_key(email)])) == "0-2/0"
+  expect in_run_order(Plan.new(3, [Rule.same_key(email)])) == "0-2/0"
 
   phones: List<List<Text>> = [["1", ""], ["2", ""], []]
-  expect listed(Plan.new(3, [Rule.same_key(Grouping.by_each(phones, list => list))])) == "0-1/0"
+  expect in_run_order(Plan.new(3, [Rule.same_key(Grouping.by_each(phones, list => list))]))
+    == "0-1/0"
 }
 
 test "texts are compared as they're given, and capitals sort first" {
   surnames = ["adams", "Baker", "Zane", "Adams"]
-  expect listed(Plan.new(4, [Rule.same_key(Grouping.by(surnames, surname => surname))])) == ""
-  expect listed(Plan.new(4, [window(surnames, 2)])) == "1-3/0 1-2/0 0-2/0"
+  expect in_run_order(Plan.new(4, [Rule.same_key(Grouping.by(surnames, surname => surname))])) == ""
+  expect in_run_order(Plan.new(4, [window(surnames, 2)])) == "1-3/0 1-2/0 0-2/0"
 }
 
 test "a group at the limit is paired, and one over it is reported" {
   words = ["a", "b", "a", "b", "b"]
   (plan, skipped) = Plan.skipping_oversized(5, [Rule.same_key_up_to(letter(words, 0), 2)])
-  expect listed(plan) == "0-2/0"
+  expect in_run_order(plan) == "0-2/0"
   expect skipped == [OversizedGroup { rule: 0, items: [1, 3, 4] }]
 }
 
 test "a later rule yields a pair that an earlier one skipped" {
   words = ["ax", "ax", "ay"]
   rules = [Rule.same_key_up_to(letter(words, 0), 2), Rule.same_key(letter(words, 1))]
-  expect listed(Plan.skipping_oversized(3, rules).0) == "0-1/1"
+  expect in_run_order(Plan.skipping_oversized(3, rules).0) == "0-1/1"
 }
 
 test "a refusal names the limit and the largest group" {
@@ -243,18 +240,18 @@ fn subdividing(words: [Str], max_group: pairs.GroupSize) -> Rule {
 
 test "only a group that's too large is subdivided, and only until it fits" {
   words = ["axp", "ayq", "bxp", "bxq", "byp", "byp", "byq", "bzp"]
-  expect listed(Plan.new(8, [subdividing(words, 2)])) == "0-1/0 2-3/0 4-5/0"
+  expect in_run_order(Plan.new(8, [subdividing(words, 2)])) == "0-1/0 2-3/0 4-5/0"
 }
 
 test "a part that's still too large after the last key is reported" {
   words = ["axp", "axq", "axp", "axp", "axq"]
   (plan, skipped) = Plan.skipping_oversized(5, [subdividing(words, 2)])
-  expect listed(plan) == "1-4/0"
+  expect in_run_order(plan) == "1-4/0"
   expect skipped == [OversizedGroup { rule: 0, items: [0, 2, 3] }]
 }
 
 test "items that lack a further key stay together, and aren't dropped" {
-  expect listed(Plan.new(3, [subdividing(["a__", "axp", "a__"], 2)])) == "0-2/0"
+  expect in_run_order(Plan.new(3, [subdividing(["a__", "axp", "a__"], 2)])) == "0-2/0"
 
   (_, skipped) = Plan.skipping_oversized(3, [subdividing(["a__", "a__", "a__"], 2)])
   expect skipped == [OversizedGroup { rule: 0, items: [0, 1, 2] }]
@@ -263,5 +260,5 @@ test "items that lack a further key stay together, and aren't dropped" {
 test "a later rule yields a pair that subdividing parted" {
   words = ["axp", "ayp", "ayq"]
   plan = Plan.new(3, [subdividing(words, 2), Rule.same_key(letter(words, 0))])
-  expect listed(plan) == "1-2/0 0-1/1 0-2/1"
+  expect in_run_order(plan) == "1-2/0 0-1/1 0-2/1"
 }

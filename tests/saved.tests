@@ -2,6 +2,7 @@ import bytes
 import codec
 import json
 import pairs { Grouping, Order, Pair, Piece, Plan, Rule, WrongPlan }
+import ./helpers { email_plan, plan_for }
 import ./model { Items, ModelRules }
 
 fn plan_of(words: [Str], window: pairs.WindowSize = 2) -> Plan {
@@ -14,8 +15,8 @@ fn plan_of(words: [Str], window: pairs.WindowSize = 2) -> Plan {
 const fruit = ["fig", "pear", "plum", "yam", "lime"]
 
 test "a saved piece runs on a plan that's made again" (items: Items, rules: ModelRules) {
-  (plan, _) = Plan.skipping_oversized(items.size, model.real_rules(items, rules))
-  (again, _) = Plan.skipping_oversized(items.size, model.real_rules(items, rules))
+  plan = plan_for(items, rules)
+  again = plan_for(items, rules)
   for piece in plan.pieces(3) {
     expect bytes.try_decode<Piece>(bytes.encode(piece)) == piece
     expect again.run(json.decode<Piece>(json.encode(piece))).list() == plan.run(piece).list()
@@ -23,7 +24,7 @@ test "a saved piece runs on a plan that's made again" (items: Items, rules: Mode
 }
 
 test "a single run can be saved after every pair, and resumed" (items: Items, rules: ModelRules) {
-  (plan, _) = Plan.skipping_oversized(items.size, model.real_rules(items, rules))
+  plan = plan_for(items, rules)
   var run = plan.pairs(), left = plan.pairs().list()
   while run.next() is some(pair) {
     expect left.remove(0) == pair
@@ -127,13 +128,9 @@ test "a refusal says that the piece is from another plan" {
   expect plan_of(fruit[..4]).run(plan_of(fruit).pieces(1)[0]) fails e and "{e}" == refusal
 }
 
-fn email_plan(emails: [Str], old_count: Size) -> Plan {
-  Plan.new(emails.size, [Rule.same_key(Grouping.by(emails, email => email))], old_count)
-}
-
 test "a plan of other items accepts a piece if it has the same pairs of indexes" {
-  saved = json.encode(email_plan(["A", "A", "B"], old_count: 0).pieces(1)[0])
-  expect email_plan(["C", "C", "D"], old_count: 0).run(json.decode<Piece>(saved)).list()
+  saved = json.encode(email_plan(["A", "A", "B"]).pieces(1)[0])
+  expect email_plan(["C", "C", "D"]).run(json.decode<Piece>(saved)).list()
     == [Pair { first: 0, second: 1, rule: 0 }]
 }
 
@@ -150,10 +147,6 @@ table Input | words: Str {
   old_count | "number of old items"
 }
 
-fn model_plan(items: Items, rules: ModelRules, old_count: Size) -> Plan {
-  Plan.skipping_oversized(items.size, model.real_rules(items, rules), old_count).0
-}
-
 test "whichever of a plan's inputs differs, a refusal names it" (
   items: Items,
   rules: ModelRules,
@@ -163,12 +156,12 @@ test "whichever of a plan's inputs differs, a refusal names it" (
 ) {
   (changed, old_count) = (each(Input.all), cut % (min(items.size, other_items.size) + 1))
   plan = match changed {
-    :items => model_plan(other_items, rules, old_count)
-    :rules => model_plan(items, other_rules, old_count)
-    :old_count => model_plan(items, rules, (old_count + 1) % (items.size + 1))
+    :items => plan_for(other_items, rules, old_count)
+    :rules => plan_for(items, other_rules, old_count)
+    :old_count => plan_for(items, rules, (old_count + 1) % (items.size + 1))
   }
 
-  _ = plan.run(model_plan(items, rules, old_count).pieces(1)[0]) catch e {
+  _ = plan.run(plan_for(items, rules, old_count).pieces(1)[0]) catch e {
     expect "{e}".contains(changed.words)
     return
   }

@@ -1,5 +1,6 @@
 import pairs { Grouping, Oversized, OversizedGroup, Plan, Rule, SetApart }
 import random
+import ./helpers { in_run_order }
 
 data Person { town: Text, year: Int? = none, initial: Char? = none }
 
@@ -11,10 +12,6 @@ fn town_then_year(people: [Person], max_group: pairs.GroupSize) -> Rule {
   Rule.same_key_up_to(town(people), max_group, split_by: [year(people)])
 }
 
-fn listed(plan: Plan) -> Text {
-  plan.pairs().map(pair => "{pair.first}-{pair.second}/{pair.rule}").join(" ")
-}
-
 const york = [
   Person { town: "York", year: 1980 },
   Person { town: "York" },
@@ -24,19 +21,19 @@ const york = [
 
 test "an item that lacks the key that subdivides its group is set apart" {
   plan = Plan.new(4, [town_then_year(york, 3)])
-  expect listed(plan) == "2-3/0"
+  expect in_run_order(plan) == "2-3/0"
   expect plan.set_apart == [SetApart { rule: 0, further_key: 0, items: [1] }]
 }
 
 test "a group that fits sets nothing apart" {
   plan = Plan.new(4, [town_then_year(york, 4)])
-  expect listed(plan) == "0-1/0 0-2/0 0-3/0 1-2/0 1-3/0 2-3/0"
+  expect in_run_order(plan) == "0-1/0 0-2/0 0-3/0 1-2/0 1-3/0 2-3/0"
   expect plan.set_apart.is_empty()
 }
 
 test "an item is set apart even if another rule has all its pairs" {
   plan = Plan.new(4, [Rule.same_key(town(york)), town_then_year(york, 3)])
-  expect listed(plan) == "0-1/0 0-2/0 0-3/0 1-2/0 1-3/0 2-3/0"
+  expect in_run_order(plan) == "0-1/0 0-2/0 0-3/0 1-2/0 1-3/0 2-3/0"
   expect plan.set_apart == [SetApart { rule: 1, further_key: 0, items: [1] }]
 }
 
@@ -48,7 +45,7 @@ test "a further key that the whole group lacks sets nothing apart" {
     Person { town: "York", initial: 'B' },
   ]
   plan = Plan.new(4, [Rule.same_key_up_to(town(people), 2, [year(people), initial(people)])])
-  expect listed(plan) == "0-1/0"
+  expect in_run_order(plan) == "0-1/0"
   expect plan.set_apart == [SetApart { rule: 0, further_key: 1, items: [2] }]
 }
 
@@ -69,7 +66,7 @@ test "one entry covers all of a rule's groups, and its items may be in an oversi
   expect Plan.new(9, rules) fails Oversized { groups } and groups == [oversized]
 
   (plan, skipped) = Plan.skipping_oversized(9, rules)
-  expect listed(plan) == "5-6/0 7-8/0" and skipped == [oversized]
+  expect in_run_order(plan) == "5-6/0 7-8/0" and skipped == [oversized]
   expect plan.set_apart == [SetApart { rule: 0, further_key: 0, items: [0, 1, 2, 4] }]
 }
 
@@ -83,7 +80,7 @@ test "a group's oversized parts are reported together, with its blanks first" {
     Person { town: "York" },
   ]
   (plan, skipped) = Plan.skipping_oversized(6, [town_then_year(people, 1)])
-  expect listed(plan) == ""
+  expect in_run_order(plan) == ""
   expect skipped.map(group => group.items) == [[3, 5], [0, 4], [1, 2]]
   expect plan.set_apart == [SetApart { rule: 0, further_key: 0, items: [3, 5] }]
 }
@@ -102,7 +99,7 @@ test "a batch leaves out an old item that's only parted from old ones, and an em
     Person { town: "Leeds" },
     Person { town: "Leeds", year: 1990 },
   ]
-  expect listed(batch_plan(people, 5)) == "3-6/0"
+  expect in_run_order(batch_plan(people, 5)) == "3-6/0"
   expect batch_plan(people, 5).set_apart == [SetApart { rule: 0, further_key: 0, items: [5] }]
   expect batch_plan(people, 0).set_apart == [SetApart { rule: 0, further_key: 0, items: [0, 5] }]
   expect batch_plan(people, 7).set_apart.is_empty()
@@ -113,7 +110,7 @@ test "an old item is listed if its blank parts it from a new one" {
   expect batch_plan(york[..2], 0).set_apart.is_empty()
 
   plan = batch_plan(york[..3], 2)
-  expect listed(plan) == ""
+  expect in_run_order(plan) == ""
   expect plan.set_apart == [SetApart { rule: 0, further_key: 0, items: [1] }]
 }
 
@@ -124,14 +121,14 @@ test "the old item's entry is the only sign, so filtering out old items hides a 
     Person { town: "York", year: 1980 },
   ]
   plan = batch_plan(people, 2)
-  expect listed(plan) == ""
+  expect in_run_order(plan) == ""
   expect plan.set_apart == [SetApart { rule: 0, further_key: 0, items: [0] }]
   expect plan.set_apart[0].items.filter(item => item >= plan.old_count).is_empty()
 }
 
 test "a new item that lacks the key too is listed, and paired with the old one, which isn't" {
   plan = batch_plan(york + [Person { town: "York" }], 4)
-  expect listed(plan) == "1-4/0"
+  expect in_run_order(plan) == "1-4/0"
   expect plan.set_apart == [SetApart { rule: 0, further_key: 0, items: [4] }]
 }
 

@@ -2,13 +2,7 @@
 import json
 import pairs { Grouping, Order, Oversized, OversizedGroup, Piece, Plan, Rule, SetApart }
 import random
-import ./model
-
-fn listed(plan: Plan) -> Text {
-  model.in_order(plan.pairs().list())
-    .map(pair => "{pair.first}-{pair.second}/{pair.rule}")
-    .join(" ")
-}
+import ./helpers { NotANumber, in_any_order, number_in }
 
 // Each text has one item's values, with spaces between them.
 fn words(texts: [Str]) -> Grouping { Grouping.by_each(texts, text => text.words().list()) }
@@ -17,7 +11,7 @@ fn same_phone(phones: [Str]) -> Plan { Plan.new(phones.size, [Rule.same_key(word
 
 test "two items are paired once if they have a value in common, and that doesn't chain" {
   plan = same_phone(["A B", "B A", "B C", "C C", ""])
-  expect listed(plan) == "0-1/0 0-2/0 1-2/0 2-3/0"
+  expect in_any_order(plan) == "0-1/0 0-2/0 1-2/0 2-3/0"
   expect plan.count() == 4
 }
 
@@ -27,13 +21,13 @@ test "a limit applies to each group, and groups with the same items are reported
   expect Plan.new(5, rules) fails Oversized { groups } and groups == [crowd]
 
   (plan, skipped) = Plan.skipping_oversized(5, rules)
-  expect listed(plan) == "0-1/0 3-4/0" and skipped == [crowd]
+  expect in_any_order(plan) == "0-1/0 3-4/0" and skipped == [crowd]
 }
 
 test "a group is oversized even if other groups pair all its items, and under each rule" {
   rule = Rule.same_key_up_to(words(["S A B", "S A C", "S B C"]), 2)
   (plan, skipped) = Plan.skipping_oversized(3, [rule, rule])
-  expect listed(plan) == "0-1/0 0-2/0 1-2/0"
+  expect in_any_order(plan) == "0-1/0 0-2/0 1-2/0"
   expect skipped == List.filled_by(2, index => OversizedGroup { rule: index, items: [0, 1, 2] })
   expect Plan.new(3, [rule]) fails Oversized { .. }
 }
@@ -42,7 +36,7 @@ test "subdividing a group leaves its items' other groups alone" {
   years: List<Int?> = [none, 1980, 1980, 1975, none, 1990]
   phone = words(["S T", "S", "S T", "T", "A", "A"])
   plan = Plan.new(6, [Rule.same_key_up_to(phone, 2, split_by: [Grouping.by(years, year => year)])])
-  expect listed(plan) == "1-2/0 4-5/0"
+  expect in_any_order(plan) == "1-2/0 4-5/0"
   expect plan.set_apart == [SetApart { rule: 0, further_key: 0, items: [0] }]
 }
 
@@ -51,7 +45,7 @@ test "an item goes in the part for each value of a further key" {
   town = Grouping.by(["York"; 5], each => each)
   (plan, skipped) = Plan.skipping_oversized(5, [Rule.same_key_up_to(town, 2, split_by: [name])])
   expect skipped == [OversizedGroup { rule: 0, items: [0, 1, 2] }]
-  expect listed(plan) == "0-1/0 2-3/0"
+  expect in_any_order(plan) == "0-1/0 2-3/0"
   expect plan.set_apart == [SetApart { rule: 0, further_key: 0, items: [4] }]
 }
 
@@ -67,8 +61,8 @@ test "a pair comes under the first rule that produces it, at any of its values" 
   surnames = ["Adams Young", "Baker", "Moss Moss", "Zane Young", ""]
   same = Rule.same_key(words(surnames))
   near = Rule.window(Order.by_each(surnames, text => text.words().list()), 2)
-  expect listed(Plan.new(5, [same, near])) == "0-1/1 0-2/1 0-3/0 1-2/1"
-  expect listed(Plan.new(5, [near, same])) == "0-1/0 0-2/0 0-3/0 1-2/0"
+  expect in_any_order(Plan.new(5, [same, near])) == "0-1/1 0-2/1 0-3/0 1-2/1"
+  expect in_any_order(Plan.new(5, [near, same])) == "0-1/0 0-2/0 0-3/0 1-2/0"
 }
 
 test "a saved piece runs on a plan whose values were reordered or repeated" {
@@ -82,7 +76,8 @@ test "a saved piece runs on a plan whose values were reordered or repeated" {
 
 test "a list is still one value for `by`" {
   lists: List<List<Int>> = [[1, 2], [2, 1], [1, 2], [], []]
-  expect listed(Plan.new(5, [Rule.same_key(Grouping.by(lists, list => list))])) == "0-2/0 3-4/0"
+  expect in_any_order(Plan.new(5, [Rule.same_key(Grouping.by(lists, list => list))]))
+    == "0-2/0 3-4/0"
 }
 
 type Contact = phone(Int) | email(Text)
@@ -95,14 +90,10 @@ test "the values needn't be sortable, and their list is computed once for each i
     contacts[index]
   })
 
-  expect listed(Plan.new(3, [Rule.same_key(key)])) == "0-1/0" and seen == [0, 1, 2]
+  expect in_any_order(Plan.new(3, [Rule.same_key(key)])) == "0-1/0" and seen == [0, 1, 2]
 }
 
-data NotANumber {}
-
-fn numbers(text: Str) -> List<Int> {
-  text.words().map(word => word.to_int() else fail NotANumber {})
-}
+fn numbers(text: Str) -> List<Int> { text.words().map(number_in) }
 
 test "a list's failure reaches the caller" {
   expect Grouping.by_each(["1 2", "3 x"], numbers) fails NotANumber {}

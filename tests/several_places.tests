@@ -1,15 +1,9 @@
 // Windows over an order in which an item has several values.
 import pairs { Order, Plan, Rule }
-import ./model
-
-fn listed(plan: Plan) -> Text {
-  model.in_order(plan.pairs().list())
-    .map(pair => "{pair.first}-{pair.second}/{pair.rule}")
-    .join(" ")
-}
+import ./helpers { in_any_order }
 
 fn in_window<K: Ordered + Copy>(lists: [List<K>], size: pairs.WindowSize) -> Text {
-  listed(Plan.new(lists.size, [Rule.window(Order.by_each(lists, values => values), size)]))
+  in_any_order(Plan.new(lists.size, [Rule.window(Order.by_each(lists, values => values), size)]))
 }
 
 const surnames: List<List<Text>> = [

@@ -1,6 +1,7 @@
 // A database may return an item's values in any order, and may repeat them.
-import pairs { OversizedGroup, Pair, Piece, Plan, SetApart }
+import pairs { OversizedGroup, Pair, Piece, SetApart }
 import random
+import ./helpers { by_items, plan_and_skipped }
 import ./model { Item, Items, ListedValue, ModelRule, ModelRules, Values }
 
 // All that a caller can see of a plan, in its order.
@@ -12,7 +13,7 @@ data Outcome {
 }
 
 fn outcome(items: [Item], rules: [ModelRule]) -> Outcome {
-  (plan, skipped) = Plan.skipping_oversized(items.size, model.real_rules(items, rules))
+  (plan, skipped) = plan_and_skipped(items, rules)
   Outcome { found: plan.pairs().list(), skipped, set_apart: plan.set_apart, pieces: plan.pieces(3) }
 }
 
@@ -64,7 +65,7 @@ test "a longer list agrees with the model, whatever the order of its values" {
     :same_key(4),
   ]
   real = outcome(items, rules)
-  expect model.in_order(real.found) == model.expected_pairs(items, rules)
+  expect by_items(real.found) == model.expected_pairs(items, rules)
   expect not real.skipped.is_empty()
   expect real.skipped.sorted_by(group => (group.rule, group.items[..]))
     == model.expected_skipped(items, rules)
