@@ -1,31 +1,15 @@
 // Times plans in which most items are old, and checks their counts and pieces. The argument is the
 // number of items, and is a million if it's left out.
 import pairs { Grouping, Order, Plan, Rule }
-import parallel
-
-const piece_count = 64
+import ./helpers { has_pairs, piece_count }
 
 // Item i has i, i + 1 and i + 2, so each new item is paired with the two before it.
 fn chain(count: Size, new_count: Size) -> Bool {
   lists = List<List<Int>>.filled_by(count, i => [i, i + 1, i + 2])
-  start = Clock.monotonic()
-  rule = Rule.same_key(Grouping.by_each(lists, list => list))
-  plan = Plan.new(count, [rule], old_count: count - new_count)
-  expected = 2 * new_count
-  sizes = parallel.map(plan.pieces(piece_count), piece => plan.run(piece).count())
-  is_right = plan.count() == expected
-    and plan.pairs().count() == expected
-    and sizes == List.filled_by(
-      piece_count,
-      at => expected / piece_count + Int(at < expected % piece_count),
-    )
-
-  Console.print("three values each: {(Clock.monotonic() - start).ms()} ms")
-  if not is_right {
-    Log.line("three values each: expected {expected} pairs, in even pieces")
-  }
-
-  is_right
+  has_pairs("three values each", 2 * new_count, () => {
+    rule = Rule.same_key(Grouping.by_each(lists, list => list))
+    Plan.new(count, [rule], old_count: count - new_count)
+  })
 }
 
 // The rule pairs every two items. The whole plan is counted and cut without looking at each pair,
@@ -45,12 +29,7 @@ fn crowd(name: Str, rule: Rule, count: Size, new_count: Size) -> Bool {
 }
 
 fn main() -> u8 {
-  count = if Env.args().first() is some(argument) { argument.to_int() else 0 } else { 1_000_000 }
-  if count < 100 {
-    Log.line("the number of items has to be 100 or more")
-    return 2
-  }
-
+  count = helpers.item_count(least: 100) else return 2
   new_count = count / 100
   numbers = List.filled_by(count, i => i)
   group = Rule.same_key(Grouping.by(numbers, _ => true))

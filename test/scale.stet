@@ -3,8 +3,7 @@
 import pairs { Grouping, Order, Plan, Rule, Run }
 import parallel
 import random
-
-const piece_count = 64
+import ./helpers { piece_count }
 
 data Record { email: Text, town: Int, year: Int, name: Text }
 
@@ -44,12 +43,7 @@ fn timed<T, E>(stage: Str, work: fn() -> T fails E) -> T fails E {
 }
 
 fn main() -> u8 {
-  count = if Env.args().first() is some(argument) { argument.to_int() else 0 } else { 1_000_000 }
-  if count < 1 {
-    Log.line("the number of records has to be 1 or more")
-    return 2
-  }
-
+  count = helpers.item_count(least: 1) else return 2
   items = records(count)
   rules = timed("rules", () => [
     Rule.same_key(Grouping.by(items, item => item.email[..])),

@@ -1,32 +1,7 @@
 // Times plans whose items have several values, and checks their counts and pieces. The argument is
 // the number of items, and is a million if it's left out.
 import pairs { Grouping, Order, Plan, Rule }
-import parallel
-
-const piece_count = 64
-
-// Whether the rules have this many pairs, however they're counted, and cut them evenly.
-fn has_pairs(name: Str, item_count: Size, expected: Int, rules: fn() -> List<Rule>) -> Bool {
-  start = Clock.monotonic()
-  plan = Plan.new(item_count, rules())
-  planned = Clock.monotonic()
-  sizes = parallel.map(plan.pieces(piece_count), piece => plan.run(piece).count())
-  is_right = plan.count() == expected
-    and plan.pairs().count() == expected
-    and sizes == List.filled_by(
-      piece_count,
-      at => expected / piece_count + Int(at < expected % piece_count),
-    )
-
-  Console.print(
-    "{name}: {(planned - start).ms()} ms to plan, {(Clock.monotonic() - planned).ms()} ms to cut, count and run twice"
-  )
-  if not is_right {
-    Log.line("{name}: expected {expected} pairs, in even pieces")
-  }
-
-  is_right
-}
+import ./helpers { has_pairs }
 
 fn same(lists: [List<Int>]) -> Rule { Rule.same_key(Grouping.by_each(lists, list => list)) }
 
@@ -38,11 +13,11 @@ fn near(lists: [List<Int>], size: pairs.WindowSize) -> Rule {
 // later ones that a window of 4 holds it with.
 fn chain(count: Size) -> Bool {
   lists = List<List<Int>>.filled_by(count, i => [i, i + 1, i + 2])
-  has_pairs("three values each", count, 2 * count - 3, () => [same(lists)])
-    and has_pairs("a window, then the same value", count, 2 * count - 3, () => [
-      near(lists, 4),
-      same(lists),
-    ])
+  expected = 2 * count - 3
+  has_pairs("three values each", expected, () => Plan.new(count, [same(lists)]))
+    and has_pairs("a window, then the same value", expected, () => {
+      Plan.new(count, [near(lists, 4), same(lists)])
+    })
 }
 
 // The first item shares a value with each of the others. That mustn't take time for all its values
@@ -50,7 +25,9 @@ fn chain(count: Size) -> Bool {
 fn hub(count: Size) -> Bool {
   var lists = List<List<Int>>.filled_by(count, i => [i])
   lists[0] = List.filled_by(count, i => i)
-  has_pairs("one item with every value", count, count - 1, () => [same(lists), near(lists, 2)])
+  has_pairs("one item with every value", count - 1, () => {
+    Plan.new(count, [same(lists), near(lists, 2)])
+  })
 }
 
 // Two items with many values, who meet only in the last half of them. Each meeting mustn't look
@@ -64,15 +41,10 @@ fn late_twins(count: Size) -> Bool {
     List.filled_by(count, i => if i < count / 2 { i * 4 + item * 2 } else { i * 4 })
   })
 
-  has_pairs("two items that meet late", 4, 5, () => [near(lists, 2), near(lists, 2)])
+  has_pairs("two items that meet late", 5, () => Plan.new(4, [near(lists, 2), near(lists, 2)]))
 }
 
 fn main() -> u8 {
-  count = if Env.args().first() is some(argument) { argument.to_int() else 0 } else { 1_000_000 }
-  if count < 4 {
-    Log.line("the number of items has to be 4 or more")
-    return 2
-  }
-
+  count = helpers.item_count(least: 4) else return 2
   if chain(count) and hub(count) and late_twins(count) { 0 } else { 1 }
 }

@@ -45,6 +45,20 @@ pub fn strict_plan_for(items: [Item], rules: [ModelRule], old_count: Size = 0) -
   Plan.new(items.size, model.real_rules(items, rules), old_count)
 }
 
+// Generated lists are mostly short, and seldom have a group that's subdivided twice. This compares
+// a longer list's pairs and both its reports with the model's. So that the list is known to be
+// crowded enough, a group has to be skipped, and four further keys have to set something apart.
+pub fn expect_long_list_agrees(items: [Item], rules: [ModelRule], old_count: Size = 0) {
+  (plan, skipped) = plan_and_skipped(items, rules, old_count)
+  expect sorted_pairs(plan) == model.expected_pairs(items, rules, old_count)
+  expect skipped.sorted_by(group => (group.rule, group.items[..]))
+    == model.expected_skipped(items, rules)
+  expect plan.set_apart == model.expected_set_apart(items, rules, old_count)
+
+  expect not skipped.is_empty()
+  if old_count == 0 { expect plan.set_apart.size == 4 }
+}
+
 // A caller's own failure.
 pub data NotANumber {}
 

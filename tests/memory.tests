@@ -1,6 +1,7 @@
 import pairs { Grouping, Order, Plan, Rule }
 import sim
 import tasks
+import ./helpers { piece_sizes }
 
 const item_count = 1500
 const pair_count = item_count * (item_count - 1) / 2
@@ -24,24 +25,24 @@ fn crowded_plan(old_count: Size = 0) -> Plan {
   )
 }
 
-test "planning, counting, cutting and running take less than a byte for each pair" {
+// Makes the plan within the limits, and finds its number of pairs in each of the three ways.
+fn expect_pairs_within_limits(expected: Int, make_plan: fn() -> Plan) {
   totals = tasks.isolated(limits, () => {
-    plan = crowded_plan()
-    (plan.count(), plan.pairs().count(), plan.pieces(7).sum(piece => plan.run(piece).count()))
+    plan = make_plan()
+    (plan.count(), plan.pairs().count(), piece_sizes(plan, 7).sum())
   })
 
-  expect totals == (pair_count, pair_count, pair_count)
+  expect totals == (expected, expected, expected)
+}
+
+test "planning, counting, cutting and running take less than a byte for each pair" {
+  expect_pairs_within_limits(pair_count, () => crowded_plan())
 }
 
 test "a batch takes less than a byte for each pair too" {
   old_count = each(1, 500)
-  totals = tasks.isolated(limits, () => {
-    plan = crowded_plan(old_count)
-    (plan.count(), plan.pairs().count(), plan.pieces(7).sum(piece => plan.run(piece).count()))
-  })
-
-  expected = pair_count - old_count * (old_count - 1) / 2
-  expect totals == (expected, expected, expected)
+  old_pair_count = old_count * (old_count - 1) / 2
+  expect_pairs_within_limits(pair_count - old_pair_count, () => crowded_plan(old_count))
 }
 
 test "the same limit stops a caller who keeps the pairs" {
@@ -54,15 +55,11 @@ test "the same limit stops a caller who keeps the pairs" {
 
 // Each item has two of three values, so every two items have one in common, and many have both.
 test "several values take less than a byte for each pair too" {
-  totals = tasks.isolated(limits, () => {
+  expect_pairs_within_limits(pair_count, () => {
     numbers = List.filled_by(item_count, index => index)
-    plan = Plan.new(item_count, [
+    Plan.new(item_count, [
       Rule.window(Order.by_each(numbers, number => [number, number + 1]), 100),
       Rule.same_key(Grouping.by_each(numbers, number => [number % 3, (number + 1) % 3])),
     ])
-
-    (plan.count(), plan.pairs().count(), plan.pieces(7).sum(piece => plan.run(piece).count()))
   })
-
-  expect totals == (pair_count, pair_count, pair_count)
 }

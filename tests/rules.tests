@@ -1,7 +1,8 @@
 import pairs { Grouping, Order, Oversized, OversizedGroup, Pair, Plan, Rule }
 import random
 import ./helpers {
-  NotANumber, in_run_order, number_in, plan_and_skipped, plan_for, sorted_pairs, strict_plan_for,
+  NotANumber, expect_long_list_agrees, in_run_order, number_in, plan_and_skipped, plan_for,
+  sorted_pairs, strict_plan_for,
 }
 import ./model { Item, Items, ModelRule, ModelRules, Value }
 
@@ -63,7 +64,6 @@ fn are_parted(a: Set<Int>, b: Set<Int>) -> Bool { a != b and not a.has_any(b) }
 
 fn random_value(edit rng: random.Rng) -> Value? { Value.of(rng.below(4)) }
 
-// Generated lists are mostly short, and seldom have a group that's subdivided twice.
 test "a longer list agrees with the model under every kind of rule" {
   var rng = random.new(each(0..6))
   items = List.filled_by(90, _ => Item {
@@ -76,14 +76,7 @@ test "a longer list agrees with the model under every kind of rule" {
     :limited(2, 5, [0, 1]),
     :same_key(1),
   ]
-  old_count = each(0, 80)
-  (plan, skipped) = plan_and_skipped(items, rules, old_count)
-  expect sorted_pairs(plan) == model.expected_pairs(items, rules, old_count)
-  expect not skipped.is_empty()
-  expect skipped.sorted_by(group => (group.rule, group.items[..]))
-    == model.expected_skipped(items, rules)
-  expect plan.set_apart == model.expected_set_apart(items, rules, old_count)
-  if old_count == 0 { expect plan.set_apart.size == 4 }
+  expect_long_list_agrees(items, rules, old_count: each(0, 80))
 }
 
 // A rule's key here is one letter of a word, and "_" is a missing key.

@@ -1,7 +1,7 @@
 // A database may return an item's values in any order, and may repeat them.
 import pairs { OversizedGroup, Pair, Piece, SetApart }
 import random
-import ./helpers { by_items, plan_and_skipped }
+import ./helpers { expect_long_list_agrees, plan_and_skipped }
 import ./model { Item, Items, ListedValue, ModelRule, ModelRules, Values }
 
 // All that a caller can see of a plan, in its order.
@@ -50,7 +50,6 @@ fn random_list(edit rng: random.Rng) -> Values {
   List.filled_by(rng.below(4), _ => ListedValue(rng.below(6)))
 }
 
-// Generated lists are mostly short, and seldom have a group that's subdivided twice.
 test "a longer list agrees with the model, whatever the order of its values" {
   var rng = random.new(each(0..6))
   items = List.filled_by(70, _ => Item {
@@ -64,11 +63,6 @@ test "a longer list agrees with the model, whatever the order of its values" {
     :limited(5, 4, [0, 3]),
     :same_key(4),
   ]
-  real = outcome(items, rules)
-  expect by_items(real.found) == model.expected_pairs(items, rules)
-  expect not real.skipped.is_empty()
-  expect real.skipped.sorted_by(group => (group.rule, group.items[..]))
-    == model.expected_skipped(items, rules)
-  expect real.set_apart.size == 4 and real.set_apart == model.expected_set_apart(items, rules)
-  expect outcome(all_jumbled(items, edit rng), rules) == real
+  expect_long_list_agrees(items, rules)
+  expect outcome(all_jumbled(items, edit rng), rules) == outcome(items, rules)
 }
