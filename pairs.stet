@@ -61,7 +61,7 @@ pub fn Plan.new(item_count: Size, rules: [Rule], old_count: Size = 0) -> Plan fa
 
   claim if succeeds { result.old_count == old_count and result.follows(rules, []) }
   claim if fails Oversized { groups: refused } {
-    not refused.is_empty() and are_too_large(rules, refused) and are_skipped_by(rules, refused)
+    not refused.is_empty() and are_skipped_by(rules, refused)
   }
 
   (plan, groups) = Plan.skipping_oversized(item_count, rules, old_count)
@@ -83,7 +83,7 @@ pub fn Plan.skipping_oversized(
   var layouts = List<Layout>(), skipped = List<OversizedGroup>(), set_apart = List<SetApart>()
   for index, each in rules {
     invariant layouts.size == index
-    invariant every i in 0..index { rules[i].is_kept_by(layouts[i], i, skipped) }
+    invariant every i in 0..index { rules[i].is_laid_out_in(layouts[i]) }
     invariant are_skipped_by(rules[..index], skipped)
     invariant are_set_apart_by(rules[..index], set_apart, old_count)
 
@@ -273,8 +273,7 @@ pub spec fn Plan.has_in(self, piece: Piece, pair: Pair) -> Bool {
 // `skipped` has what they skip.
 pub spec fn Plan.follows(self, rules: [Rule], skipped: [OversizedGroup]) -> Bool {
   @layouts.size == rules.size
-    and (every i in 0..rules.size { rules[i].is_kept_by(@layouts[i], i, skipped) })
-    and are_too_large(rules, skipped)
+    and (every i in 0..rules.size { rules[i].is_laid_out_in(@layouts[i]) })
     and are_skipped_by(rules, skipped)
     and are_set_apart_by(rules, @set_apart, @old_count)
 }
@@ -297,11 +296,17 @@ pub spec fn are_set_apart_by(rules: [Rule], entries: [SetApart], old_count: Size
 
 // Whether these are all the groups that the rules skip, and no others.
 pub spec fn are_skipped_by(rules: [Rule], groups: [OversizedGroup]) -> Bool {
-  every group: OversizedGroup {
-    groups.has(group) == (group.rule < rules.size and rules[group.rule].skips(group.items))
-  }
+  (every group in groups {
+    group.rule < rules.size and rules[group.rule].skips(group.items)
+  })
+    and every index in 0..rules.size {
+      every items: List<Size> {
+        if rules[index].skips(items) { groups.has(OversizedGroup { rule: index, items }) }
+      }
+    }
 }
 
+// A loose bound on `are_skipped_by`, for a law in proved.stet.
 pub spec fn are_too_large(rules: [Rule], groups: [OversizedGroup]) -> Bool {
   every group in groups {
     group.rule < rules.size and rules[group.rule].is_too_large(group.items)

@@ -223,6 +223,12 @@ pub proof fn batch_keeps_reports(
   }
 }
 
+// No group that fits its rule's limit is reported, whether by a plan or by `Plan.new`'s failure.
+pub proof fn no_small_group_is_skipped(rules: [Rule], skipped: [OversizedGroup]) {
+  require pairs.are_skipped_by(rules, skipped)
+  claim pairs.are_too_large(rules, skipped)
+}
+
 // A report holds no unrelated item and leaves out no related one, so it can't excuse a lost pair.
 pub proof fn reports_are_whole_groups(
   plan: Plan,

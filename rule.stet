@@ -1,7 +1,7 @@
 // The rules that a caller can ask for, and how each becomes a layout.
 part proofs/rule
 
-import ./grouping { Grouping, ascends, has_groups, has_part, together }
+import ./grouping { Grouping, ascends, has_groups, has_part }
 import ./layout { Layout, share_window }
 import ./order { Order }
 
@@ -27,18 +27,21 @@ type KeyRule { key: Grouping, max_group: GroupSize, split_by: List<Grouping> }
 
 // Pairs every two items that have a value of the key in common, however many do.
 pub fn Rule.same_key(take key: Grouping) -> Rule {
-  claim every a: Size, b: Size {
-    result.may_pair(a, b) == (old key).matches(a, b)
-      and result.must_pair(a, b) == (old key).matches(a, b)
-      and result.produces(a, b) == (old key).matches(a, b)
-  }
-
-  claim every group: List<Size> { not result.is_too_large(group) and not result.skips(group) }
+  claim every a: Size, b: Size { result.produces(a, b) == (old key).matches(a, b) }
+  claim every group: List<Size> { not result.skips(group) }
   claim every depth: Size, item: Size, old_count: Size {
     not result.sets_apart(depth, item, old_count)
   }
 
   claim every count: Size { result.is_for(count) == ((old key).item_count() == count) }
+
+  // With no limit, the bounds are exact.
+  claim every a: Size, b: Size {
+    result.may_pair(a, b) == (old key).matches(a, b)
+      and result.must_pair(a, b) == (old key).matches(a, b)
+  }
+
+  claim every group: List<Size> { not result.is_too_large(group) }
 
   proof has_groups(key)
   Rule.same_key_up_to(key, Int.max_value())
@@ -60,12 +63,6 @@ pub fn Rule.same_key_up_to(
   max_group: GroupSize,
   take split_by: List<Grouping> = [],
 ) -> Rule {
-  claim every a: Size, b: Size {
-    result.may_pair(a, b) == (old key).matches(a, b)
-      and result.must_pair(a, b)
-        == ((old key).matches(a, b) and every next in old split_by { next.agree(a, b) })
-  }
-
   // A group that fits is paired whole, whatever the further keys are.
   claim every group: List<Size> {
     if (old key).is_group(group) and group.size <= max_group {
@@ -86,13 +83,21 @@ pub fn Rule.same_key_up_to(
     result.meets_blank(depth, a, b) == asked.meets_blank(depth, a, b)
   }
 
-  claim every group: List<Size> { result.is_too_large(group) == (group.size > max_group) }
   claim result.has_lists() == asked.has_lists()
   claim every count: Size {
     result.is_for(count)
       == ((old key).item_count() == count
         and every next in old split_by { next.item_count() == count })
   }
+
+  // This is what the bounds mean for such a rule.
+  claim every a: Size, b: Size {
+    result.may_pair(a, b) == (old key).matches(a, b)
+      and result.must_pair(a, b)
+        == ((old key).matches(a, b) and every next in old split_by { next.agree(a, b) })
+  }
+
+  claim every group: List<Size> { result.is_too_large(group) == (group.size > max_group) }
 
   Rule { kind: :same_key(KeyRule { key, max_group, split_by }) }
 }
@@ -105,9 +110,7 @@ pub fn Rule.same_key_up_to(
 // than it holds, and nothing reports that. To find them, add `Rule.same_key` on that key.
 pub fn Rule.window(take order: Order, size: WindowSize) -> Rule {
   claim every a: Size, b: Size {
-    result.may_pair(a, b) == share_window((old order).sorted, size, a, b)
-      and result.must_pair(a, b) == result.may_pair(a, b)
-      and result.produces(a, b) == result.may_pair(a, b)
+    result.produces(a, b) == share_window((old order).sorted, size, a, b)
   }
 
   claim every group: List<Size> { not result.skips(group) }
@@ -116,6 +119,12 @@ pub fn Rule.window(take order: Order, size: WindowSize) -> Rule {
   }
 
   claim every count: Size { result.is_for(count) == ((old order).item_count == count) }
+
+  // A window skips nothing, so the bounds are exact.
+  claim every a: Size, b: Size {
+    result.may_pair(a, b) == result.produces(a, b)
+      and result.must_pair(a, b) == result.produces(a, b)
+  }
 
   Rule { kind: :window(order, size) }
 }
@@ -138,20 +147,8 @@ internal fn Rule.lay_out(
   old_count: Size,
 ) -> (Layout, List<List<Size>>, List<SetApart>) {
   proved require @is_for(item_count)
-  claim every a: Size, b: Size {
-    if a != b { result.0.overlaps(a, b) == @produces(a, b) }
-  }
-
-  claim every a: Size, b: Size {
-    if a != b and result.0.overlaps(a, b) { @may_pair(a, b) }
-  }
-
-  claim every a: Size, b: Size {
-    if a != b and @must_pair(a, b) { result.0.overlaps(a, b) or together(result.1, a, b) }
-  }
-
+  claim @is_laid_out_in(result.0)
   claim result.0.spans.item_count() == item_count and result.0.old_count == old_count
-  claim every group in result.1 { @is_too_large(group) }
   claim every group: List<Size> { result.1.has(group) == @skips(group) }
   claim every entry in result.2 { entry.rule == index and @is_listed_in(entry, old_count) }
   claim are_in_order(result.2)
@@ -180,10 +177,6 @@ fn lay_out_groups(
   old_count: Size,
 ) -> (Layout, List<List<Size>>) {
   claim every a: Size, b: Size {
-    together(old groups, a, b) == (result.0.overlaps(a, b) or together(result.1, a, b))
-  }
-
-  claim every a: Size, b: Size {
     result.0.overlaps(a, b) == fit_together(old groups, max_group, a, b)
   }
 
@@ -205,14 +198,6 @@ fn lay_out_groups(
 // what that set apart.
 fn KeyRule.groups(self, index: Size, old_count: Size) -> (List<List<Size>>, List<SetApart>) {
   proved require every key in @split_by { key.item_count() == @key.item_count() }
-  claim every a: Size, b: Size {
-    if a != b and together(result.0, a, b) { @key.matches(a, b) }
-  }
-
-  claim every a: Size, b: Size {
-    if a != b and @shares_every_key(a, b) { together(result.0, a, b) }
-  }
-
   claim every a: Size, b: Size {
     if a != b { fit_together(result.0, @max_group, a, b) == @produces(a, b) }
   }
@@ -247,7 +232,6 @@ fn KeyRule.groups(self, index: Size, old_count: Size) -> (List<List<Size>>, List
   }
 
   proof pairs_what_fits(self, groups)
-  proof keeps_what_must_pair(self, groups)
   (groups, set_apart)
 }
 
@@ -320,7 +304,8 @@ fn without_repeats(groups: [List<Size>]) -> List<List<Size>> {
   Set.of(groups).keys()
 }
 
-// The claims are written in terms of these definitions, which are never compiled.
+// The claims are written in terms of these definitions, which are never compiled. A rule's
+// contract is `produces`, `skips` and `sets_apart`, which say exactly what it does.
 
 // Whether the rule would pair two different items if it were the only rule.
 pub spec fn Rule.produces(self, a: Size, b: Size) -> Bool {
@@ -400,36 +385,10 @@ spec fn KeyRule.is_group(self, depth: Int, group: [Size]) -> Bool {
   }
 }
 
-// `may_pair` and `must_pair` are bounds on `produces` that don't depend on any group's size.
-pub spec fn Rule.may_pair(self, a: Size, b: Size) -> Bool {
-  match @kind {
-    :same_key(rule) => rule.key.matches(a, b)
-    :window(order, size) => share_window(order.sorted, size, a, b)
-  }
-}
-
-// Whether the rule has to pair the two items, or else report a group that has both.
-pub spec fn Rule.must_pair(self, a: Size, b: Size) -> Bool {
-  match @kind {
-    :same_key(rule) => rule.shares_every_key(a, b)
-    :window(order, size) => share_window(order.sorted, size, a, b)
-  }
-}
-
-// Whether the layout has just the pairs that this rule produces. Those are all pairs that it may
-// make, and all that it must, apart from those in a group that's reported under its index.
-internal spec fn Rule.is_kept_by(
-  self,
-  layout: Layout,
-  index: Int,
-  skipped: [OversizedGroup],
-) -> Bool {
+// Whether the layout has just the pairs that this rule produces.
+internal spec fn Rule.is_laid_out_in(self, layout: Layout) -> Bool {
   every a: Size, b: Size {
-    if a != b {
-      layout.overlaps(a, b) == @produces(a, b)
-        and (not layout.overlaps(a, b) or @may_pair(a, b))
-        and (not @must_pair(a, b) or layout.overlaps(a, b) or is_reported(skipped, index, a, b))
-    }
+    if a != b { layout.overlaps(a, b) == @produces(a, b) }
   }
 }
 
@@ -468,10 +427,36 @@ pub spec fn is_set_apart(entries: [SetApart], rule: Int, further_key: Int, item:
 // Whether the rule has a key for which an item may have several values.
 pub spec fn Rule.has_lists(self) -> Bool { @kind is :same_key(rule) and rule.has_lists() }
 
-pub spec fn Rule.is_too_large(self, group: [Size]) -> Bool {
-  @kind is :same_key(rule) and group.size > rule.max_group
+// The next three are loose bounds, which don't follow the subdividing. They aren't the contract,
+// and no code is proved against them. Each claims how it bounds `produces` or `skips`, so that the
+// laws in proved.stet would show a mistake in those definitions.
+
+// Whether two items have enough in common for the rule to pair them.
+pub spec fn Rule.may_pair(self, a: Size, b: Size) -> Bool {
+  claim if @produces(a, b) { result } by { produced_items_match(self, a, b) }
+
+  match @kind {
+    :same_key(rule) => rule.key.matches(a, b)
+    :window(order, size) => share_window(order.sorted, size, a, b)
+  }
 }
 
-spec fn KeyRule.shares_every_key(self, a: Size, b: Size) -> Bool {
-  @key.matches(a, b) and every key in @split_by { key.agree(a, b) }
+// Whether the rule has to pair the two items, or else skip a group that has both.
+pub spec fn Rule.must_pair(self, a: Size, b: Size) -> Bool {
+  claim if result {
+    @produces(a, b) or any group: List<Size> { @skips(group) and group.has(a) and group.has(b) }
+  } by {
+    sharers_are_paired_or_skipped(self, a, b)
+  }
+
+  match @kind {
+    :same_key(rule) => rule.shares_keys(rule.split_by.size, a, b)
+    :window(order, size) => share_window(order.sorted, size, a, b)
+  }
+}
+
+pub spec fn Rule.is_too_large(self, group: [Size]) -> Bool {
+  claim if @skips(group) { result }
+
+  @kind is :same_key(rule) and group.size > rule.max_group
 }

@@ -48,6 +48,9 @@ pub proof fn same_items(a: [Size], b: [Size]) {
 // Two items that agree are in some part together.
 pub proof fn has_part(key: Grouping, items: List<Size>, a: Size, b: Size) {
   require ascends(items), items.has(a), items.has(b), key.agree(a, b)
+
+  // Without this, the lemma isn't proved when a caller's own claim relies on it.
+  require items.size <= Size.max_items()
   claim any part: List<Size> { key.is_part_of(items, part) and part.has(a) and part.has(b) }
 
   prove every number: Int {

@@ -96,24 +96,26 @@ proof fn pairs_what_fits(rule: KeyRule, groups: [List<Size>]) {
   }
 }
 
-proof fn keeps_what_must_pair(rule: KeyRule, groups: [List<Size>]) {
-  require rule.is_divided_to(rule.split_by.size, groups)
-  claim every a: Size, b: Size {
-    if a != b and together(groups, a, b) { rule.key.matches(a, b) }
-  } by {
-    prove every group in groups {
-      every depth in 0..=rule.split_by.size {
-        if rule.is_group(depth, group) and group.has(a) and group.has(b) { rule.key.matches(a, b) }
-      }
+proof fn produced_items_match(rule: Rule, a: Size, b: Size) {
+  claim if rule.kind is :same_key(keys) and keys.produces(a, b) { keys.key.matches(a, b) }
+
+  if rule.kind is :same_key(keys) {
+    prove every depth: Int, group: List<Size> {
+      if keys.is_group(depth, group) and group.has(a) and group.has(b) { keys.key.matches(a, b) }
     } by {
-      members_share_keys(rule, depth, group, a, b)
+      members_share_keys(keys, depth, group, a, b)
     }
   }
+}
 
-  claim every a: Size, b: Size {
-    if a != b and rule.shares_every_key(a, b) { together(groups, a, b) }
-  } by {
-    stay_together(rule, rule.split_by.size, a, b)
+proof fn sharers_are_paired_or_skipped(rule: Rule, a: Size, b: Size) {
+  claim if rule.kind is :same_key(keys) and keys.shares_keys(keys.split_by.size, a, b) {
+    keys.produces(a, b)
+      or any group: List<Size> { keys.skips(group) and group.has(a) and group.has(b) }
+  }
+
+  if rule.kind is :same_key(keys) and keys.shares_keys(keys.split_by.size, a, b) {
+    stay_together(keys, keys.split_by.size, a, b)
   }
 }
 
