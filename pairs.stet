@@ -10,9 +10,11 @@ import ./fingerprint { Fingerprint }
 import ./grouping
 import ./layout { Layout, are_plain, are_same_size }
 import ./order
-import ./rule { are_in_order, is_set_apart }
+import ./rule { Outcome, oversized_entries, set_apart_entries }
 import ./walk { Position }
 
+// A caller that saves one of these types records the name of the module that declares it. So moving
+// one to another module can stop that caller from building.
 pub type Grouping = grouping.Grouping
 pub type GroupSize = rule.GroupSize
 pub type Order = order.Order
@@ -87,10 +89,10 @@ pub fn Plan.skipping_oversized(
     invariant are_skipped_by(rules[..index], skipped)
     invariant are_set_apart_by(rules[..index], set_apart, old_count)
 
-    (laid_out, oversized, apart) = each.lay_out(index, item_count, old_count)
-    layouts.push(laid_out)
-    skipped.append(oversized.map(items => OversizedGroup { rule: index, items }))
-    set_apart.append(apart)
+    Outcome { layout, oversized, set_apart: by_key } = each.lay_out(item_count, old_count)
+    layouts.push(layout)
+    skipped.append(oversized_entries(index, oversized))
+    set_apart.append(set_apart_entries(index, by_key))
   }
 
   (Plan { fingerprint: fingerprint.of(layouts, old_count), layouts, old_count, set_apart }, skipped)
@@ -278,39 +280,18 @@ pub spec fn Plan.follows(self, rules: [Rule], skipped: [OversizedGroup]) -> Bool
     and are_set_apart_by(rules, @set_apart, @old_count)
 }
 
-// Whether there's one entry, in order, for each rule and further key that set anything apart, and
-// it lists just those items.
-pub spec fn are_set_apart_by(rules: [Rule], entries: [SetApart], old_count: Size) -> Bool {
-  (every entry in entries {
-    entry.rule < rules.size and rules[entry.rule].is_listed_in(entry, old_count)
-  })
-    and are_in_order(entries)
-    and every index in 0..rules.size {
-      every depth: Size, item: Size {
-        if rules[index].sets_apart(depth, item, old_count) {
-          is_set_apart(entries, index, depth, item)
-        }
-      }
-    }
-}
+// The next three let a caller's claims name the definitions in reports.stet.
 
-// Whether these are all the groups that the rules skip, and no others.
 pub spec fn are_skipped_by(rules: [Rule], groups: [OversizedGroup]) -> Bool {
-  (every group in groups {
-    group.rule < rules.size and rules[group.rule].skips(group.items)
-  })
-    and every index in 0..rules.size {
-      every items: List<Size> {
-        if rules[index].skips(items) { groups.has(OversizedGroup { rule: index, items }) }
-      }
-    }
+  rule.are_skipped_by(rules, groups)
 }
 
-// A loose bound on `are_skipped_by`, for a law in proved.stet.
 pub spec fn are_too_large(rules: [Rule], groups: [OversizedGroup]) -> Bool {
-  every group in groups {
-    group.rule < rules.size and rules[group.rule].is_too_large(group.items)
-  }
+  rule.are_too_large(rules, groups)
+}
+
+pub spec fn are_set_apart_by(rules: [Rule], entries: [SetApart], old_count: Size) -> Bool {
+  rule.are_set_apart_by(rules, entries, old_count)
 }
 
 // How many pairs the plan has.

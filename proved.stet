@@ -4,8 +4,13 @@ import bytes
 import json
 import ./grouping { are_value_groups, ascends, same_numbering }
 import ./order { are_places }
-import ./pairs { Grouping, Order, OversizedGroup, Pair, Piece, PieceCount, Plan, Rule, Run }
-import ./rule { blank_is_paired_or_set_apart, is_reported, is_set_apart, skipped_items_share_keys }
+import ./pairs {
+  Grouping, Order, OversizedGroup, Pair, Piece, PieceCount, Plan, Rule, Run, are_skipped_by,
+  are_too_large,
+}
+import ./rule {
+  are_in_oversized, blank_is_paired_or_set_apart, is_in_set_apart, skipped_items_share_keys,
+}
 import ./walk
 
 // A single run ends, and yields each of the plan's pairs once, and nothing else. `count` says how
@@ -139,7 +144,7 @@ pub proof fn no_pair_is_invented(plan: Plan, rules: [Rule], skipped: [OversizedG
 pub proof fn no_pair_is_lost(plan: Plan, rules: [Rule], skipped: [OversizedGroup], pair: Pair) {
   require plan.follows(rules, skipped), pair.first < pair.second, pair.rule < rules.size
   require rules[pair.rule].must_pair(pair.first, pair.second), pair.second >= plan.old_count
-  claim is_reported(skipped, pair.rule, pair.first, pair.second)
+  claim are_in_oversized(skipped, pair.rule, pair.first, pair.second)
     or any earlier in 0..=pair.rule { plan.has(Pair { ..pair, rule: earlier }) }
 
   walk.some_rule_is_first(plan.layouts, pair)
@@ -160,7 +165,7 @@ pub proof fn no_pair_is_lost_to_a_blank(
   require plan.follows(rules, skipped), pair.rule < rules.size
   require pair.first == min(blank, other), pair.second == max(blank, other)
   require rules[pair.rule].meets_blank(further_key, blank, other), pair.second >= plan.old_count
-  claim is_set_apart(plan.set_apart, pair.rule, further_key, blank)
+  claim is_in_set_apart(plan.set_apart, pair.rule, further_key, blank)
     or any earlier in 0..=pair.rule { plan.has(Pair { ..pair, rule: earlier }) }
 
   blank_is_paired_or_set_apart(rules[pair.rule], further_key, blank, other, plan.old_count)
@@ -216,17 +221,17 @@ pub proof fn batch_keeps_reports(
   require batch.follows(rules, batch_skipped)
   claim every group: OversizedGroup { batch_skipped.has(group) == whole_skipped.has(group) }
   claim every index: Size, key: Size, item: Size {
-    if item >= batch.old_count or is_set_apart(batch.set_apart, index, key, item) {
-      is_set_apart(batch.set_apart, index, key, item)
-        == is_set_apart(whole.set_apart, index, key, item)
+    if item >= batch.old_count or is_in_set_apart(batch.set_apart, index, key, item) {
+      is_in_set_apart(batch.set_apart, index, key, item)
+        == is_in_set_apart(whole.set_apart, index, key, item)
     }
   }
 }
 
 // No group that fits its rule's limit is reported, whether by a plan or by `Plan.new`'s failure.
 pub proof fn no_small_group_is_skipped(rules: [Rule], skipped: [OversizedGroup]) {
-  require pairs.are_skipped_by(rules, skipped)
-  claim pairs.are_too_large(rules, skipped)
+  require are_skipped_by(rules, skipped)
+  claim are_too_large(rules, skipped)
 }
 
 // A report holds no unrelated item and leaves out no related one, so it can't excuse a lost pair.
