@@ -1,50 +1,46 @@
 // Finds where to cut the walk so that each piece has the same number of pairs.
-import ./layout { Layout }
-import ./walk { Pair, Position }
+import ./walk { Pair, Position, Walk, adds_row, adds_rule, start }
 
 // Returns `count + 1` positions, from the walk's start to its end. The pieces lie between them.
-pub fn even_cuts(layouts: [Layout], count: Size) -> List<Position> {
+pub fn even_cuts(walk: Walk, count: Size) -> List<Position> {
   require count >= 1
-  claim result.size == count + 1
-    and result[0] == walk.start
-    and result[count] == walk.end_of(layouts)
-  claim ascends_to(result, walk.end_of(layouts))
-  claim are_even(layouts, result, count)
+  claim result.size == count + 1 and result[0] == start and result[count] == walk.end()
+  claim ascends_to(result, walk.end())
+  claim are_even(walk, result, count)
 
-  sizes = List.filled_by(layouts.size, rule => walk.row_sizes(layouts, rule))
+  sizes = List.filled_by(walk.layouts.size, rule => walk.row_sizes(rule))
   total = sizes.sum(rows => rows.sum())
 
-  prove sizes.map(rows => rows.sum()) == range_list(0, layouts.size)
-    .map(rule => walk.count_in_rows(layouts, rule, walk.row_count(layouts, rule)))
-  prove total == walk.count_in_rules(layouts, layouts.size)
+  prove sizes.map(rows => rows.sum())
+    == range_list(0, walk.layouts.size).map(rule => walk.count_in_rows(rule, walk.row_count(rule)))
+  prove total == walk.count_in_rules(walk.layouts.size)
 
   // Only a row that has a cut in it is walked, and only as far as its last cut.
-  var cuts: List<Position> = [walk.start], passed = 0
+  var cuts: List<Position> = [start], passed = 0
   for rule, rows in sizes {
     // `passed` counts the pairs before this point, and the walk never passes the next cut's share.
-    invariant passed == walk.count_in_rules(layouts, rule)
-    invariant are_even(layouts, cuts, count) and 1 <= cuts.size <= count
+    invariant passed == walk.count_in_rules(rule)
+    invariant are_even(walk, cuts, count) and 1 <= cuts.size <= count
     invariant cuts.size == count or passed <= share_before(cuts.size, count, total)
 
     for row, size in rows {
-      invariant passed
-        == walk.count_in_rules(layouts, rule) + walk.count_in_rows(layouts, rule, row)
+      invariant passed == walk.count_in_rules(rule) + walk.count_in_rows(rule, row)
 
-      proof walk.adds_row(layouts, rule, row)
+      proof adds_row(walk, rule, row)
       row_end = passed + size
       next_row = Position { rule, row: row + 1, column: 0 }
       var at = Position { rule, row, column: 0 }
       while cuts.size < count and pairs_before(cuts.size, count, total) < row_end {
-        invariant passed == walk.rank(layouts, at) and row_end == walk.rank(layouts, next_row)
+        invariant passed == walk.rank(at) and row_end == walk.rank(next_row)
         invariant cuts.size == count or passed <= share_before(cuts.size, count, total)
 
         for done in passed..pairs_before(cuts.size, count, total) {
           invariant passed == done
-            and passed == walk.rank(layouts, at)
+            and passed == walk.rank(at)
             and at <= next_row
             and ascends_to(cuts, at)
 
-          _ = walk.next_pair(layouts, edit at, next_row)
+          _ = walk.next_pair(edit at, next_row)
           passed += 1
         }
 
@@ -54,10 +50,10 @@ pub fn even_cuts(layouts: [Layout], count: Size) -> List<Position> {
       passed = row_end
     }
 
-    proof walk.adds_rule(layouts, rule)
+    proof adds_rule(walk, rule)
   }
 
-  cuts.grow_to(count + 1, walk.end_of(layouts))
+  cuts.grow_to(count + 1, walk.end())
   cuts
 }
 
@@ -69,9 +65,9 @@ fn pairs_before(piece: Int, count: Int, total: Int) -> Int {
 }
 
 // Whether each cut has its share of the pairs before it.
-pub spec fn are_even(layouts: [Layout], cuts: [Position], count: Int) -> Bool {
-  total = walk.count_in_rules(layouts, layouts.size)
-  every piece, cut in cuts { walk.rank(layouts, cut) == share_before(piece, count, total) }
+pub spec fn are_even(walk: Walk, cuts: [Position], count: Int) -> Bool {
+  total = walk.count_in_rules(walk.layouts.size)
+  every piece, cut in cuts { walk.rank(cut) == share_before(piece, count, total) }
 }
 
 pub spec fn share_before(piece: Int, count: Int, total: Int) -> Int {
@@ -87,11 +83,11 @@ pub spec fn ascends_to(cuts: [Position], last: Position) -> Bool {
 }
 
 // Whatever lies between the first cut and the last lies between two neighboring cuts.
-pub proof fn leave_no_gap(layouts: [Layout], cuts: [Position], last: Int, pair: Pair) {
+pub proof fn leave_no_gap(walk: Walk, cuts: [Position], last: Int, pair: Pair) {
   require 0 <= last < cuts.size
-  claim if walk.lies_between(layouts, cuts[0], cuts[last], pair) {
-    any i in 0..last { walk.lies_between(layouts, cuts[i], cuts[i + 1], pair) }
+  claim if walk.lies_between(cuts[0], cuts[last], pair) {
+    any i in 0..last { walk.lies_between(cuts[i], cuts[i + 1], pair) }
   }
 
-  if last > 0 { leave_no_gap(layouts, cuts, last - 1, pair) }
+  if last > 0 { leave_no_gap(walk, cuts, last - 1, pair) }
 }

@@ -9,13 +9,8 @@ part proofs/layout
 
 import ./spans { Span, Spans, any_overlap, are_in_order, overlap, up_to }
 
-// `line` has the item at each place. The items before `old_count` are old, and have places and
-// spans like any others, but the walk passes over a pair of them.
-pub type Layout {
-  pub readonly line: List<Size>,
-  pub readonly spans: Spans,
-  pub readonly old_count: Size,
-}
+// `line` has the item at each place.
+pub type Layout { pub readonly line: List<Size>, pub readonly spans: Spans }
   claim every place, item in @line {
     item < @spans.item_count() and any span in @spans.listed(item) { span.start == place }
   }
@@ -25,11 +20,11 @@ pub type Layout {
     }
   }
 
-pub fn Layout.new(item_count: Size, old_count: Size) -> Layout {
+pub fn Layout.new(item_count: Size) -> Layout {
   claim every a: Size, b: Size { not result.overlaps(a, b) }
-  claim result.spans.item_count() == item_count and result.old_count == old_count
+  claim result.spans.item_count() == item_count
 
-  Layout { line: [], spans: Spans.new(item_count), old_count }
+  Layout { line: [], spans: Spans.new(item_count) }
 }
 
 // Adds a place for each of these items, and pairs those that fit in a window of this size. A group
@@ -54,8 +49,6 @@ pub fn Layout.add(edit self, items: [Size], window: Int) {
 
 // Whether no item has two places, so that every meeting is a first.
 pub fn Layout.is_plain(self) -> Bool { @spans.is_plain() }
-
-pub fn Layout.has_new_item(self, a: Size, b: Size) -> Bool { max(a, b) >= @old_count }
 
 // The next three functions run for each pair. A caller that knows that the layout is plain can pass
 // a literal `true`, so that only the quick half of each is compiled into it.

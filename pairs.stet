@@ -11,7 +11,7 @@ import ./grouping
 import ./layout { Layout, are_plain, are_same_size }
 import ./order
 import ./rule { Outcome, oversized_entries, set_apart_entries }
-import ./walk { Position }
+import ./walk { Position, Walk }
 
 // A caller that saves one of these types records the name of the module that declares it. So moving
 // one to another module can stop that caller from building.
@@ -35,7 +35,8 @@ pub type Plan {
   pub readonly set_apart: List<SetApart>,
 }
   claim are_same_size(@layouts)
-  claim every layout in @layouts { layout.old_count == @old_count }
+
+internal fn Plan.walk(self) -> Walk { Walk.new(@layouts, @old_count) }
 
 // `Plan.new` would have had to skip these groups.
 pub data Oversized { groups: List<OversizedGroup> }
@@ -95,7 +96,8 @@ pub fn Plan.skipping_oversized(
     set_apart.append(set_apart_entries(index, by_key))
   }
 
-  (Plan { fingerprint: fingerprint.of(layouts, old_count), layouts, old_count, set_apart }, skipped)
+  checksum = fingerprint.of(Walk.new(layouts, old_count))
+  (Plan { layouts, fingerprint: checksum, old_count, set_apart }, skipped)
 }
 
 // Returns a single run of all the pairs, rule by rule.
@@ -106,21 +108,14 @@ pub fn Plan.pairs(self) -> Run {
   // It can be stopped and resumed like any piece.
   claim result.is_of(self) and @owns(result.rest)
 
-  Run {
-    layouts: @layouts,
-    is_plain: are_plain(@layouts),
-    rest: Piece { plan: @fingerprint, from: walk.start, to: walk.end_of(@layouts) },
-  }
+  @run_of(@piece(walk.start, @walk().end()))
 }
 
 // Returns how many pairs a single run yields. It's quicker than the run, and uses every core.
 pub fn Plan.count(self) -> Int {
   claim result == @size()
 
-  var total = 0
-  for index in 0..@layouts.size { total += walk.row_sizes(@layouts, index).sum() }
-
-  total
+  @walk().count()
 }
 
 // A stretch of a plan's pairs. It can be saved or sent, and then run on any plan that was made from
@@ -186,19 +181,18 @@ pub fn Plan.pieces(self, count: Size) -> List<Piece> {
   if count == 0 {
     // As a `require`, this would draw a slow-guard warning wherever a caller works out the count.
     if @count() > 0 { panic("a plan that has pairs can't be cut into no pieces") }
-    prove every pair: Pair { not @has(pair) } by { walk.candidate_is_counted(@layouts, pair) }
+    prove every pair: Pair { not @has(pair) } by { walk.candidate_is_counted(@walk(), pair) }
     return []
   }
 
-  bounds = cuts.even_cuts(@layouts, count)
-  pieces =
-    List.filled_by(count, at => Piece { plan: @fingerprint, from: bounds[at], to: bounds[at + 1] })
+  bounds = cuts.even_cuts(@walk(), count)
+  pieces = List.filled_by(count, at => @piece(bounds[at], bounds[at + 1]))
   prove every pair: Pair {
     if @has(pair) {
       any i in 0..count { @has_in(pieces[i], pair) }
     }
   } by {
-    cuts.leave_no_gap(@layouts, bounds, count, pair)
+    cuts.leave_no_gap(@walk(), bounds, count, pair)
   }
 
   pieces
@@ -216,13 +210,23 @@ pub fn Plan.run(self, piece: Piece) -> Run fails WrongPlan {
   }
 
   if piece.plan != @fingerprint { fail WrongPlan {} }
-  Run { layouts: @layouts, is_plain: are_plain(@layouts), rest: piece }
+  @run_of(piece)
+}
+
+fn Plan.piece(self, from: Position, to: Position) -> Piece {
+  Piece { plan: @fingerprint, from, to }
+}
+
+fn Plan.run_of(self, piece: Piece) -> Run {
+  from self
+
+  Run { walk: @walk(), is_plain: are_plain(@layouts), rest: piece }
 }
 
 // An iterator over pairs. `rest` is the piece that it has yet to yield, which a later run can
 // resume. It's unique, since running a copy would leave `rest` behind, and repeat pairs.
-pub unique type Run { layouts: [Layout], is_plain: Bool, pub readonly rest: Piece }
-  claim are_same_size(@layouts) and @is_plain == are_plain(@layouts)
+pub unique type Run { walk: Walk, is_plain: Bool, pub readonly rest: Piece }
+  claim @is_plain == are_plain(@walk.layouts)
 
 pub Run is Iterator {
   fn next(edit self) -> Pair? {
@@ -245,18 +249,18 @@ pub Run is Iterator {
 
     claim (result is none) == ((old self).count_left() == 0)
     claim @count_left() == (old self).count_left() - Int(result is not none)
-    claim identical(@layouts, old @layouts) and @rest.plan == old @rest.plan
+    claim identical(@walk, old @walk) and @rest.plan == old @rest.plan
 
-    proof walk.rank_ascends(@layouts, @rest.to, @rest.from)
+    proof walk.rank_ascends(@walk, @rest.to, @rest.from)
     pair = if @is_plain {
-      walk.next_pair(@layouts, edit @rest.from, @rest.to, known_plain: true)
+      @walk.next_pair(edit @rest.from, @rest.to, known_plain: true)
     } else {
-      (found, at) = walk.next_pair_out_of_line(@layouts, @rest.from, @rest.to)
+      (found, at) = @walk.next_pair_out_of_line(@rest.from, @rest.to)
       @rest.from = at
       found
     }
 
-    proof walk.rank_ascends(@layouts, @rest.from, @rest.to)
+    proof walk.rank_ascends(@walk, @rest.from, @rest.to)
     pair
   }
 }
@@ -265,10 +269,10 @@ pub Run is Iterator {
 
 // Whether the pair is of two different items, of which the later is new, and names the first rule
 // that pairs them.
-pub spec fn Plan.has(self, pair: Pair) -> Bool { walk.is_candidate(@layouts, pair) }
+pub spec fn Plan.has(self, pair: Pair) -> Bool { @walk().is_candidate(pair) }
 
 pub spec fn Plan.has_in(self, piece: Piece, pair: Pair) -> Bool {
-  walk.lies_between(@layouts, piece.from, piece.to, pair)
+  @walk().lies_between(piece.from, piece.to, pair)
 }
 
 // Whether the plan has just the pairs that the rules produce and the items that they set apart, and
@@ -295,19 +299,17 @@ pub spec fn are_set_apart_by(rules: [Rule], entries: [SetApart], old_count: Size
 }
 
 // How many pairs the plan has.
-pub spec fn Plan.size(self) -> Int { walk.count_in_rules(@layouts, @layouts.size) }
+pub spec fn Plan.size(self) -> Int { @walk().count_in_rules(@layouts.size) }
 
-pub spec fn Plan.size_of(self, piece: Piece) -> Int {
-  walk.count_between(@layouts, piece.from, piece.to)
-}
+pub spec fn Plan.size_of(self, piece: Piece) -> Int { @walk().count_between(piece.from, piece.to) }
 
 pub spec fn Plan.owns(self, piece: Piece) -> Bool { piece.plan == @fingerprint }
 
-pub spec fn Run.is_of(self, plan: Plan) -> Bool { identical(@layouts, plan.layouts) }
+pub spec fn Run.is_of(self, plan: Plan) -> Bool { identical(@walk, plan.walk()) }
 
 pub spec fn Run.has_left(self, pair: Pair) -> Bool {
-  walk.lies_between(@layouts, @rest.from, @rest.to, pair)
+  @walk.lies_between(@rest.from, @rest.to, pair)
 }
 
 // How many pairs the run has yet to yield.
-pub spec fn Run.count_left(self) -> Int { walk.count_between(@layouts, @rest.from, @rest.to) }
+pub spec fn Run.count_left(self) -> Int { @walk.count_between(@rest.from, @rest.to) }

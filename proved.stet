@@ -147,7 +147,7 @@ pub proof fn no_pair_is_lost(plan: Plan, rules: [Rule], skipped: [OversizedGroup
   claim are_in_oversized(skipped, pair.rule, pair.first, pair.second)
     or any earlier in 0..=pair.rule { plan.has(Pair { ..pair, rule: earlier }) }
 
-  walk.some_rule_is_first(plan.layouts, pair)
+  walk.some_rule_is_first(plan.walk(), pair)
 }
 
 // A blank isn't a different value. Two items that a rule can only tell apart by one's blank come
@@ -169,7 +169,7 @@ pub proof fn no_pair_is_lost_to_a_blank(
     or any earlier in 0..=pair.rule { plan.has(Pair { ..pair, rule: earlier }) }
 
   blank_is_paired_or_set_apart(rules[pair.rule], further_key, blank, other, plan.old_count)
-  walk.some_rule_is_first(plan.layouts, pair)
+  walk.some_rule_is_first(plan.walk(), pair)
 }
 
 // A plan has a pair exactly when it has a new item, its rule produces it and no earlier rule does.

@@ -138,7 +138,7 @@ internal data Outcome { layout: Layout, oversized: List<List<Size>>, set_apart: 
 internal fn Rule.lay_out(self, item_count: Size, old_count: Size) -> Outcome {
   proved require @is_for(item_count)
   claim @is_laid_out_in(result.layout)
-  claim result.layout.spans.item_count() == item_count and result.layout.old_count == old_count
+  claim result.layout.spans.item_count() == item_count
   claim every group: List<Size> { result.oversized.has(group) == @skips(group) }
   claim every items in result.set_apart { ascends(items) }
   claim every depth: Size, item: Size {
@@ -149,12 +149,12 @@ internal fn Rule.lay_out(self, item_count: Size, old_count: Size) -> Outcome {
   match @kind {
     :same_key(rule) => {
       Division { groups, set_apart } = rule.divide(old_count)
-      var layout = Layout.new(item_count, old_count)
+      var layout = Layout.new(item_count)
       oversized = add_groups(edit layout, groups, rule.max_group)
       Outcome { layout, oversized, set_apart }
     }
     :window(order, size) => {
-      var layout = Layout.new(item_count, old_count)
+      var layout = Layout.new(item_count)
       layout.add(order.sorted, size)
       Outcome { layout, oversized: [], set_apart: [] }
     }

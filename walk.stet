@@ -3,7 +3,7 @@
 part proofs/walk
 
 import parallel
-import ./layout { Layout, are_plain }
+import ./layout { Layout, are_plain, are_same_size }
 
 // Two items, by their indexes in the caller's list, and the index of the first rule that pairs
 // them. `first` is less than `second`.
@@ -15,49 +15,57 @@ pub data Pair { first: Size, second: Size, rule: Size }
 pub data Position { rule: Size, row: Size, column: Size }
 Position is Ordered
 
+// All that decides a plan's pairs and their order: a layout for each rule, and how many items at
+// the start of the list are old. Old items have places in a layout like any others, so only the
+// walk tells them apart.
+pub type Walk { pub readonly layouts: [Layout], pub readonly old_count: Size }
+  claim are_same_size(@layouts)
+
+pub fn Walk.new(layouts: [Layout], old_count: Size) -> Walk {
+  proved require are_same_size(layouts)
+
+  Walk { layouts, old_count }
+}
+
 pub const start = Position { rule: 0, row: 0, column: 0 }
 
 // A position that comes after every pair.
-pub fn end_of(layouts: [Layout]) -> Position { Position { rule: layouts.size, row: 0, column: 0 } }
+pub fn Walk.end(self) -> Position { Position { rule: @layouts.size, row: 0, column: 0 } }
 
 // Returns the first pair that's at or after `at` and before `stop`, and moves `at` just past it. If
 // there's none, it moves `at` to `stop`. `known_plain` only makes it faster.
-pub inline fn next_pair(
-  layouts: [Layout],
+pub inline fn Walk.next_pair(
+  self,
   edit at: Position,
   stop: Position,
   known_plain: Bool = false,
 ) -> Pair? {
-  proved require if known_plain { are_plain(layouts) }
+  proved require if known_plain { are_plain(@layouts) }
   claim every pair: Pair {
-    lies_between(layouts, old at, stop, pair)
-      == (result == pair or lies_between(layouts, at, stop, pair))
+    @lies_between(old at, stop, pair) == (result == pair or @lies_between(at, stop, pair))
   }
 
-  claim if result is some(pair) { not lies_between(layouts, at, stop, pair) }
+  claim if result is some(pair) { not @lies_between(at, stop, pair) }
   claim if result is none {
-    every pair: Pair { not lies_between(layouts, at, stop, pair) }
+    every pair: Pair { not @lies_between(at, stop, pair) }
   }
 
   claim if old at <= stop { old at <= at <= stop }
-  claim if old at <= stop {
-    rank(layouts, at) == rank(layouts, old at) + Int(result is not none)
-  }
-
+  claim if old at <= stop { @rank(at) == @rank(old at) + Int(result is not none) }
   claim if result is none { at == stop } else { old at < stop }
   claim terminates
 
-  while at < stop and at.rule < layouts.size {
-    decreases (layouts.size - at.rule, max(layouts[at.rule].line.size - at.row, 0))
+  while at < stop and at.rule < @layouts.size {
+    decreases (@layouts.size - at.rule, max(@layouts[at.rule].line.size - at.row, 0))
     invariant every pair: Pair {
-      lies_between(layouts, old at, stop, pair) == lies_between(layouts, at, stop, pair)
+      @lies_between(old at, stop, pair) == @lies_between(at, stop, pair)
     }
 
-    invariant rank(layouts, min(at, stop)) == rank(layouts, min(old at, stop))
+    invariant @rank(min(at, stop)) == @rank(min(old at, stop))
 
-    layout = layouts[at.rule]
+    layout = @layouts[at.rule]
     if at.row >= layout.line.size {
-      proof passes_rule(layouts, at, stop)
+      proof passes_rule(self, at, stop)
       at = Position { rule: at.rule + 1, row: 0, column: 0 }
       continue
     }
@@ -67,20 +75,20 @@ pub inline fn next_pair(
     end = if at.rule == stop.rule and at.row == stop.row { min(reach, stop.column) } else { reach }
     for column in max(at.column, at.row + 1)..end {
       invariant every passed in max(at.column, at.row + 1)..column {
-        not has_pair_at(layouts, at.rule, at.row, passed)
+        not @has_pair_at(at.rule, at.row, passed)
       }
 
       b = layout.line[column]
-      if layout.has_new_item(a, b)
+      if @has_new_item(a, b)
           and layout.is_first_meeting(at.row, column, known_plain)
-          and is_free(layouts[..at.rule], a, b, known_plain) {
-        proof finds_pair(layouts, at, column)
+          and is_free(@layouts[..at.rule], a, b, known_plain) {
+        proof finds_pair(self, at, column)
         at.column = column + 1
         return Pair { first: min(a, b), second: max(a, b), rule: at.rule }
       }
     }
 
-    proof passes_row(layouts, at, stop, end)
+    proof passes_row(self, at, stop, end)
     at = Position { rule: at.rule, row: at.row + 1, column: 0 }
   }
 
@@ -90,75 +98,80 @@ pub inline fn next_pair(
 
 // Returns what `next_pair` does, and where it stops. Runs of layouts that aren't plain call this,
 // so that the loop for plain ones stays small, and can keep its position in registers.
-pub fn next_pair_out_of_line(
-  layouts: [Layout],
-  from: Position,
-  stop: Position,
-) -> (Pair?, Position) {
+pub fn Walk.next_pair_out_of_line(self, from: Position, stop: Position) -> (Pair?, Position) {
   var at = from
-  pair = next_pair(layouts, edit at, stop)
+  pair = @next_pair(edit at, stop)
   (pair, at)
 }
 
-// Returns how many pairs the walk finds in each row of one rule.
-pub fn row_sizes(layouts: [Layout], rule: Size) -> List<Int> {
-  claim rule < layouts.size and result.size == layouts[rule].line.size
-  claim every row, size in result { size == count_in_row(layouts, rule, row, result.size) }
-  claim result.sum() == count_in_rows(layouts, rule, result.size)
+pub fn Walk.count(self) -> Int {
+  claim result == @count_in_rules(@layouts.size)
 
-  layout = layouts[rule]
+  var total = 0
+  for rule in 0..@layouts.size { total += @row_sizes(rule).sum() }
+
+  total
+}
+
+// Returns how many pairs the walk finds in each row of one rule.
+pub fn Walk.row_sizes(self, rule: Size) -> List<Int> {
+  claim rule < @layouts.size and result.size == @layouts[rule].line.size
+  claim every row, size in result { size == @count_in_row(rule, row, result.size) }
+  claim result.sum() == @count_in_rows(rule, result.size)
+
+  layout = @layouts[rule]
   if rule > 0 or not layout.is_plain() {
-    return parallel.filled_by(layout.line.size, row => row_size(layouts, rule, row))
+    return parallel.filled_by(layout.line.size, row => @row_size(rule, row))
   }
 
-  new_before = if layout.old_count == 0 { List<Int>() } else { new_places_before(layout) }
-  parallel.filled_by(layout.line.size, row => quick_row_size(layouts, new_before, row))
+  new_before = if @old_count == 0 { List<Int>() } else { @new_places_before(layout) }
+  parallel.filled_by(layout.line.size, row => @quick_row_size(new_before, row))
 }
 
 // In a first rule that's plain, two items that meet are a pair unless both are old. So a row is
 // counted without looking at its pairs, however large its group or window is.
-inline fn quick_row_size(layouts: [Layout], new_before: [Int], row: Size) -> Int {
-  proved require layouts.size > 0 and layouts[0].is_plain()
-  proved require every place, count in new_before { count == count_new(layouts[0], place) }
-  claim result == count_in_row(layouts, 0, row, row_count(layouts, 0))
+inline fn Walk.quick_row_size(self, new_before: [Int], row: Size) -> Int {
+  proved require @layouts.size > 0 and @layouts[0].is_plain()
+  proved require every place, count in new_before { count == @count_new(@layouts[0], place) }
+  claim result == @count_in_row(0, row, @row_count(0))
 
-  layout = layouts[0]
+  layout = @layouts[0]
   reach = layout.reach(row)
-  proof counts_first_row(layouts, row, reach)
-  if layout.line[row] >= layout.old_count { return reach - row - 1 }
+  proof counts_first_row(self, row, reach)
+  if layout.line[row] >= @old_count { return reach - row - 1 }
   new_before[reach] - new_before[row + 1]
 }
 
 // Returns how many new items' places come before each place, and before the end of the line.
-fn new_places_before(layout: Layout) -> List<Int> {
+fn Walk.new_places_before(self, layout: Layout) -> List<Int> {
   claim result.size == layout.line.size + 1
-  claim every place, count in result { count == count_new(layout, place) }
+  claim every place, count in result { count == @count_new(layout, place) }
 
   var counts = List.filled(layout.line.size + 1, 0)
-  for place, item in layout.line {
-    counts[place + 1] = counts[place] + Int(item >= layout.old_count)
-  }
+  for place, item in layout.line { counts[place + 1] = counts[place] + Int(item >= @old_count) }
 
   counts
 }
 
-inline fn row_size(layouts: [Layout], rule: Size, row: Size) -> Int {
-  claim result == count_in_row(layouts, rule, row, row_count(layouts, rule))
+inline fn Walk.row_size(self, rule: Size, row: Size) -> Int {
+  claim result == @count_in_row(rule, row, @row_count(rule))
 
-  layout = layouts[rule]
-  earlier = layouts[..rule]
+  layout = @layouts[rule]
+  earlier = @layouts[..rule]
   a = layout.line[row]
   reach = layout.reach(row)
   var size = 0
   for column in row + 1..reach {
     b = layout.line[column]
     size += Int(
-      layout.has_new_item(a, b) and layout.is_first_meeting(row, column) and is_free(earlier, a, b)
+      @has_new_item(a, b) and layout.is_first_meeting(row, column) and is_free(earlier, a, b)
     )
   }
 
   size
 }
+
+fn Walk.has_new_item(self, a: Size, b: Size) -> Bool { max(a, b) >= @old_count }
 
 inline fn is_free(earlier: [Layout], a: Size, b: Size, known_plain: Bool = false) -> Bool {
   proved require if known_plain { are_plain(earlier) }
@@ -167,89 +180,87 @@ inline fn is_free(earlier: [Layout], a: Size, b: Size, known_plain: Bool = false
 }
 
 // Whether a rule before this one pairs the two items.
-pub spec fn is_taken(layouts: [Layout], rule: Int, a: Int, b: Int) -> Bool {
-  any earlier in 0..min(rule, layouts.size) { layouts[earlier].overlaps(a, b) }
+pub spec fn Walk.is_taken(self, rule: Int, a: Int, b: Int) -> Bool {
+  any earlier in 0..min(rule, @layouts.size) { @layouts[earlier].overlaps(a, b) }
 }
 
 // Whether the pair is of two different items, of which the later is new, and names the first rule
 // that pairs them.
-pub spec fn is_candidate(layouts: [Layout], pair: Pair) -> Bool {
+pub spec fn Walk.is_candidate(self, pair: Pair) -> Bool {
   pair.first < pair.second
-    and pair.rule < layouts.size
-    and pair.second >= layouts[pair.rule].old_count
-    and layouts[pair.rule].overlaps(pair.first, pair.second)
-    and not is_taken(layouts, pair.rule, pair.first, pair.second)
+    and pair.rule < @layouts.size
+    and pair.second >= @old_count
+    and @layouts[pair.rule].overlaps(pair.first, pair.second)
+    and not @is_taken(pair.rule, pair.first, pair.second)
 }
 
 // Whether the pair is a candidate whose position is at or after `from`, and before `to`.
-pub spec fn lies_between(layouts: [Layout], from: Position, to: Position, pair: Pair) -> Bool {
-  if not is_candidate(layouts, pair) { return false }
-  a = layouts[pair.rule].first_place(pair.first, pair.second)
-  b = layouts[pair.rule].first_place(pair.second, pair.first)
+pub spec fn Walk.lies_between(self, from: Position, to: Position, pair: Pair) -> Bool {
+  if not @is_candidate(pair) { return false }
+  a = @layouts[pair.rule].first_place(pair.first, pair.second)
+  b = @layouts[pair.rule].first_place(pair.second, pair.first)
   position = Position { rule: pair.rule, row: min(a, b), column: max(a, b) }
   from <= position < to
 }
 
-pub spec fn count_between(layouts: [Layout], from: Position, to: Position) -> Int {
-  max(rank(layouts, to) - rank(layouts, from), 0)
+pub spec fn Walk.count_between(self, from: Position, to: Position) -> Int {
+  max(@rank(to) - @rank(from), 0)
 }
 
 // How many pairs come before this position.
-pub spec fn rank(layouts: [Layout], at: Position) -> Int {
-  count_in_rules(layouts, at.rule)
-    + count_in_rows(layouts, at.rule, at.row)
-    + count_in_row(layouts, at.rule, at.row, at.column)
+pub spec fn Walk.rank(self, at: Position) -> Int {
+  @count_in_rules(at.rule)
+    + @count_in_rows(at.rule, at.row)
+    + @count_in_row(at.rule, at.row, at.column)
 }
 
 // How many pairs the rules before `end` have.
-pub spec fn count_in_rules(layouts: [Layout], end: Int) -> Int {
+pub spec fn Walk.count_in_rules(self, end: Int) -> Int {
   claim result >= 0
 
-  range_list(0, min(end, layouts.size))
-    .sum(rule => count_in_rows(layouts, rule, row_count(layouts, rule)))
+  range_list(0, min(end, @layouts.size)).sum(rule => @count_in_rows(rule, @row_count(rule)))
 }
 
 // How many pairs a rule has in the rows before `end`.
-pub spec fn count_in_rows(layouts: [Layout], rule: Int, end: Int) -> Int {
+pub spec fn Walk.count_in_rows(self, rule: Int, end: Int) -> Int {
   claim result >= 0
 
-  rows = row_count(layouts, rule)
-  range_list(0, min(end, rows)).sum(row => count_in_row(layouts, rule, row, rows))
+  rows = @row_count(rule)
+  range_list(0, min(end, rows)).sum(row => @count_in_row(rule, row, rows))
 }
 
 // How many pairs a row has in the columns before `end`.
-pub spec fn count_in_row(layouts: [Layout], rule: Int, row: Int, end: Int) -> Int {
+pub spec fn Walk.count_in_row(self, rule: Int, row: Int, end: Int) -> Int {
   claim result >= 0
 
-  if not (0 <= row < row_count(layouts, rule)) { return 0 }
-  range_list(row + 1, min(end, layouts[rule].end_at(row)))
-    .count(column => has_pair_at(layouts, rule, row, column))
+  if not (0 <= row < @row_count(rule)) { return 0 }
+  range_list(row + 1, min(end, @layouts[rule].end_at(row)))
+    .count(column => @has_pair_at(rule, row, column))
 }
 
 // Whether two items first meet at these places, they aren't both old, and no earlier rule pairs
 // them.
-pub spec fn has_pair_at(layouts: [Layout], rule: Int, row: Int, column: Int) -> Bool {
-  0 <= rule < layouts.size
-    and layouts[rule].meets_first(row, column)
-    and max(layouts[rule].line[row], layouts[rule].line[column]) >= layouts[rule].old_count
-    and not is_taken(layouts, rule, layouts[rule].line[row], layouts[rule].line[column])
+pub spec fn Walk.has_pair_at(self, rule: Int, row: Int, column: Int) -> Bool {
+  0 <= rule < @layouts.size
+    and @layouts[rule].meets_first(row, column)
+    and max(@layouts[rule].line[row], @layouts[rule].line[column]) >= @old_count
+    and not @is_taken(rule, @layouts[rule].line[row], @layouts[rule].line[column])
 }
 
-pub spec fn row_count(layouts: [Layout], rule: Int) -> Int {
-  if 0 <= rule < layouts.size { layouts[rule].line.size } else { 0 }
+pub spec fn Walk.row_count(self, rule: Int) -> Int {
+  if 0 <= rule < @layouts.size { @layouts[rule].line.size } else { 0 }
 }
 
 // If a rule pairs two items, and one is new, then some rule is the first to.
-pub proof fn some_rule_is_first(layouts: [Layout], pair: Pair) {
-  require pair.first < pair.second, pair.rule < layouts.size
-  require every layout in layouts { pair.second >= layout.old_count }
+pub proof fn some_rule_is_first(walk: Walk, pair: Pair) {
+  require pair.first < pair.second, pair.second >= walk.old_count, pair.rule < walk.layouts.size
   decreases pair.rule
-  claim if layouts[pair.rule].overlaps(pair.first, pair.second) {
-    any rule in 0..=pair.rule { is_candidate(layouts, Pair { ..pair, rule }) }
+  claim if walk.layouts[pair.rule].overlaps(pair.first, pair.second) {
+    any rule in 0..=pair.rule { walk.is_candidate(Pair { ..pair, rule }) }
   }
 
-  if layouts[..pair.rule].find_where(layout => layout.overlaps(pair.first, pair.second))
+  if walk.layouts[..pair.rule].find_where(layout => layout.overlaps(pair.first, pair.second))
       is some(rule) {
-    some_rule_is_first(layouts, Pair { ..pair, rule })
+    some_rule_is_first(walk, Pair { ..pair, rule })
   }
 }

@@ -11,8 +11,8 @@ data Stretch { items: Items, window: Width }
 type Stretches = List<Stretch> where it.size <= 4
 type Rules = List<Stretches> where it.size <= 3
 
-fn laid_out(stretches: [Stretch], old_count: Size = 0) -> Layout {
-  var layout = Layout.new(item_count, old_count)
+fn laid_out(stretches: [Stretch]) -> Layout {
+  var layout = Layout.new(item_count)
   for stretch in stretches {
     layout.add(stretch.items.map(item => Size(item)), stretch.window)
   }
@@ -20,9 +20,9 @@ fn laid_out(stretches: [Stretch], old_count: Size = 0) -> Layout {
   layout
 }
 
-fn walked(layouts: [Layout]) -> List<Pair> {
+fn walked(walk: Walk) -> List<Pair> {
   var at = start, found = List<Pair>()
-  while next_pair(layouts, edit at, end_of(layouts)) is some(pair) { found.push(pair) }
+  while walk.next_pair(edit at, walk.end()) is some(pair) { found.push(pair) }
   found
 }
 
@@ -45,15 +45,16 @@ fn remembered(rules: [Stretches]) -> List<Pair> {
 
 test "the walk finds each pair just where its items first meet" (rules: Rules) {
   old_count = each(0..=item_count)
-  layouts = rules.map(stretches => laid_out(stretches, old_count))
+  layouts = rules.map(laid_out)
+  walk = Walk.new(layouts, old_count)
   expected = remembered(rules).filter(pair => pair.second >= old_count)
-  expect walked(layouts) == expected
+  expect walked(walk) == expected
   for rule in 0..rules.size {
-    expect row_sizes(layouts, rule).sum() == expected.count(pair => pair.rule == rule)
+    expect walk.row_sizes(rule).sum() == expected.count(pair => pair.rule == rule)
   }
 }
 
 test "an item that meets itself isn't a pair" {
   layout = laid_out([Stretch { items: [0, 0, 1, 0, 1], window: 3 }])
-  expect walked([layout]) == [Pair { first: 0, second: 1, rule: 0 }]
+  expect walked(Walk.new([layout], old_count: 0)) == [Pair { first: 0, second: 1, rule: 0 }]
 }

@@ -1,111 +1,132 @@
 // How each move of the walk changes its rank.
 part of walk
 
-pub proof fn rank_ascends(layouts: [Layout], from: Position, to: Position) {
-  claim if from <= to { rank(layouts, from) <= rank(layouts, to) }
+pub proof fn rank_ascends(walk: Walk, from: Position, to: Position) {
+  claim if from <= to { walk.rank(from) <= walk.rank(to) }
 
-  rows = row_count(layouts, from.rule)
-  row_count_ascends(layouts, from.rule, from.row, from.column, to.column)
-  row_count_ascends(layouts, from.rule, from.row, from.column, rows)
-  rows_count_ascends(layouts, from.rule, from.row + 1, to.row)
-  rows_count_ascends(layouts, from.rule, from.row + 1, rows)
+  rows = walk.row_count(from.rule)
+  row_count_ascends(walk, from.rule, from.row, from.column, to.column)
+  row_count_ascends(walk, from.rule, from.row, from.column, rows)
+  rows_count_ascends(walk, from.rule, from.row + 1, to.row)
+  rows_count_ascends(walk, from.rule, from.row + 1, rows)
 }
 
-proof fn row_count_ascends(layouts: [Layout], rule: Int, row: Int, from: Int, to: Int) {
-  claim if from <= to or row_count(layouts, rule) <= to {
-    count_in_row(layouts, rule, row, from) <= count_in_row(layouts, rule, row, to)
+proof fn row_count_ascends(walk: Walk, rule: Int, row: Int, from: Int, to: Int) {
+  claim if from <= to or walk.row_count(rule) <= to {
+    walk.count_in_row(rule, row, from) <= walk.count_in_row(rule, row, to)
   }
 }
 
-proof fn rows_count_ascends(layouts: [Layout], rule: Int, from: Int, to: Int) {
-  claim if from <= to or row_count(layouts, rule) <= to {
-    count_in_rows(layouts, rule, from) <= count_in_rows(layouts, rule, to)
+proof fn rows_count_ascends(walk: Walk, rule: Int, from: Int, to: Int) {
+  claim if from <= to or walk.row_count(rule) <= to {
+    walk.count_in_rows(rule, from) <= walk.count_in_rows(rule, to)
   }
 }
 
-pub proof fn adds_row(layouts: [Layout], rule: Int, row: Size) {
-  claim count_in_rows(layouts, rule, row + 1)
-    == count_in_rows(layouts, rule, row)
-      + count_in_row(layouts, rule, row, row_count(layouts, rule))
+pub proof fn adds_row(walk: Walk, rule: Int, row: Size) {
+  claim walk.count_in_rows(rule, row + 1)
+    == walk.count_in_rows(rule, row) + walk.count_in_row(rule, row, walk.row_count(rule))
 }
 
-pub proof fn adds_rule(layouts: [Layout], rule: Size) {
-  claim count_in_rules(layouts, rule + 1)
-    == count_in_rules(layouts, rule) + count_in_rows(layouts, rule, row_count(layouts, rule))
+pub proof fn adds_rule(walk: Walk, rule: Size) {
+  claim walk.count_in_rules(rule + 1)
+    == walk.count_in_rules(rule) + walk.count_in_rows(rule, walk.row_count(rule))
 }
 
 // So a walk whose count is 0 has no pair to lose.
-pub proof fn candidate_is_counted(layouts: [Layout], pair: Pair) {
-  claim if is_candidate(layouts, pair) { count_in_rules(layouts, layouts.size) >= 1 }
+pub proof fn candidate_is_counted(walk: Walk, pair: Pair) {
+  claim if walk.is_candidate(pair) { walk.count_in_rules(walk.layouts.size) >= 1 }
 
-  if not is_candidate(layouts, pair) { return }
-  a = layouts[pair.rule].first_place(pair.first, pair.second)
-  b = layouts[pair.rule].first_place(pair.second, pair.first)
+  if not walk.is_candidate(pair) { return }
+  a = walk.layouts[pair.rule].first_place(pair.first, pair.second)
+  b = walk.layouts[pair.rule].first_place(pair.second, pair.first)
   (row, column) = (min(a, b), max(a, b))
   at = Position { rule: pair.rule, row, column }
-  finds_pair(layouts, at, column)
-  rank_ascends(layouts, Position { ..at, column: column + 1 }, end_of(layouts))
+  finds_pair(walk, at, column)
+  rank_ascends(walk, Position { ..at, column: column + 1 }, walk.end())
 }
 
 // Whether the row has no pair from this position up to the column `end`.
-spec fn is_empty_until(layouts: [Layout], at: Position, end: Int) -> Bool {
-  at.row < row_count(layouts, at.rule)
-    and end <= layouts[at.rule].end_at(at.row)
+spec fn Walk.is_empty_until(self, at: Position, end: Int) -> Bool {
+  at.row < @row_count(at.rule)
+    and end <= @layouts[at.rule].end_at(at.row)
     and every column in max(at.column, at.row + 1)..end {
-      not has_pair_at(layouts, at.rule, at.row, column)
+      not @has_pair_at(at.rule, at.row, column)
     }
 }
 
-proof fn passes_columns(layouts: [Layout], at: Position, end: Int) {
-  require is_empty_until(layouts, at, end)
-  claim count_in_row(layouts, at.rule, at.row, max(at.column, end))
-    == count_in_row(layouts, at.rule, at.row, at.column)
+proof fn passes_columns(walk: Walk, at: Position, end: Int) {
+  require walk.is_empty_until(at, end)
+  claim walk.count_in_row(at.rule, at.row, max(at.column, end))
+    == walk.count_in_row(at.rule, at.row, at.column)
 }
 
-proof fn finds_pair(layouts: [Layout], at: Position, column: Size) {
-  require is_empty_until(layouts, at, column)
-  require max(at.column, at.row + 1) <= column < layouts[at.rule].end_at(at.row)
-  require has_pair_at(layouts, at.rule, at.row, column)
-  claim rank(layouts, Position { ..at, column: column + 1 }) == rank(layouts, at) + 1
-}
+proof fn finds_pair(walk: Walk, at: Position, column: Size) {
+  require walk.is_empty_until(at, column)
+  require max(at.column, at.row + 1) <= column < walk.layouts[at.rule].end_at(at.row)
+  require walk.has_pair_at(at.rule, at.row, column)
+  claim walk.rank(Position { ..at, column: column + 1 }) == walk.rank(at) + 1
 
-proof fn passes_row(layouts: [Layout], at: Position, stop: Position, end: Int) {
-  require at < stop, is_empty_until(layouts, at, end)
-  require end == layouts[at.rule].end_at(at.row)
-    or (at.rule == stop.rule and at.row == stop.row and end == stop.column)
-  claim rank(layouts, min(Position { rule: at.rule, row: at.row + 1, column: 0 }, stop))
-    == rank(layouts, at)
-
-  if at.rule == stop.rule and at.row == stop.row {
-    passes_columns(layouts, at, min(end, stop.column))
+  // The one pair that it passes is that of the two items there.
+  spec a = walk.layouts[at.rule].line[at.row]
+  spec b = walk.layouts[at.rule].line[column]
+  claim every pair: Pair {
+    walk.lies_between(at, Position { ..at, column: column + 1 }, pair)
+      == (pair == Pair { first: min(a, b), second: max(a, b), rule: at.rule })
+  } by {
+    if walk.is_candidate(pair) { candidate_has_a_position(walk, pair) }
   }
 }
 
-proof fn passes_rule(layouts: [Layout], at: Position, stop: Position) {
-  require at < stop, at.rule < layouts.size, at.row >= row_count(layouts, at.rule)
-  claim rank(layouts, min(Position { rule: at.rule + 1, row: 0, column: 0 }, stop))
-    == rank(layouts, at)
+// The walk has a candidate where its two items first meet.
+proof fn candidate_has_a_position(walk: Walk, pair: Pair) {
+  require walk.is_candidate(pair)
+
+  spec layout = walk.layouts[pair.rule]
+  spec a = layout.first_place(pair.first, pair.second)
+  spec b = layout.first_place(pair.second, pair.first)
+  claim max(a, b) < layout.line.size
+    and layout.line[a] == pair.first
+    and layout.line[b] == pair.second
+  claim walk.has_pair_at(pair.rule, min(a, b), max(a, b))
+}
+
+proof fn passes_row(walk: Walk, at: Position, stop: Position, end: Int) {
+  require at < stop, walk.is_empty_until(at, end)
+  require end == walk.layouts[at.rule].end_at(at.row)
+    or (at.rule == stop.rule and at.row == stop.row and end == stop.column)
+  claim walk.rank(min(Position { rule: at.rule, row: at.row + 1, column: 0 }, stop))
+    == walk.rank(at)
+
+  if at.rule == stop.rule and at.row == stop.row { passes_columns(walk, at, min(end, stop.column)) }
+}
+
+proof fn passes_rule(walk: Walk, at: Position, stop: Position) {
+  require at < stop, at.rule < walk.layouts.size, at.row >= walk.row_count(at.rule)
+  claim walk.rank(min(Position { rule: at.rule + 1, row: 0, column: 0 }, stop)) == walk.rank(at)
 }
 
 // How many of the places before `end` have a new item.
-spec fn count_new(layout: Layout, end: Int) -> Int {
-  layout.line[..end.clamp(0, layout.line.size)].count(item => item >= layout.old_count)
+spec fn Walk.count_new(self, layout: Layout, end: Int) -> Int {
+  layout.line[..end.clamp(0, layout.line.size)].count(item => item >= @old_count)
 }
 
 // In a first rule that's plain, a new item is paired with every place that it meets, and an old one
 // with those of new items.
-proof fn counts_first_row(layouts: [Layout], row: Int, end: Int) {
-  require layouts.size > 0, layouts[0].is_plain(), 0 <= row < end <= layouts[0].end_at(row)
+proof fn counts_first_row(walk: Walk, row: Int, end: Int) {
+  require walk.layouts.size > 0,
+    walk.layouts[0].is_plain(),
+    0 <= row < end <= walk.layouts[0].end_at(row)
   decreases end
-  claim count_in_row(layouts, 0, row, end)
-    == if layouts[0].line[row] >= layouts[0].old_count {
+  claim walk.count_in_row(0, row, end)
+    == if walk.layouts[0].line[row] >= walk.old_count {
       end - row - 1
     } else {
-      count_new(layouts[0], end) - count_new(layouts[0], row + 1)
+      walk.count_new(walk.layouts[0], end) - walk.count_new(walk.layouts[0], row + 1)
     }
 
   if end > row + 1 {
-    counts_first_row(layouts, row, end - 1)
-    prove layouts[0].meets_first(row, end - 1)
+    counts_first_row(walk, row, end - 1)
+    prove walk.layouts[0].meets_first(row, end - 1)
   }
 }
