@@ -1,15 +1,20 @@
 // Finds where to cut the walk so that each piece has the same number of pairs.
 import ./walk { Pair, Position, Walk, adds_row, adds_rule, start }
 
-// Returns `count + 1` positions, from the walk's start to its end. The pieces lie between them.
+// Returns `count + 1` positions, from the walk's start to one that has every pair before it. The
+// pieces lie between them. It panics if there are pairs, and no pieces to hold them.
 pub fn even_cuts(walk: Walk, count: Size) -> List<Position> {
-  require count >= 1
-  claim result.size == count + 1 and result[0] == start and result[count] == walk.end()
+  claim result.size == count + 1 and result[0] == start
+  claim walk.rank(result[count]) == walk.count_in_rules(walk.layouts.size)
+  claim if count >= 1 { result[count] == walk.end() }
   claim ascends_to(result, walk.end())
   claim are_even(walk, result, count)
 
   sizes = List.filled_by(walk.layouts.size, rule => walk.row_sizes(rule))
   total = sizes.sum(rows => rows.sum())
+
+  // As a `require`, this would draw a slow-guard warning wherever a caller works out the count.
+  if count == 0 and total > 0 { panic("a plan that has pairs can't be cut into no pieces") }
 
   prove sizes.map(rows => rows.sum())
     == range_list(0, walk.layouts.size).map(rule => walk.count_in_rows(rule, walk.row_count(rule)))
@@ -20,8 +25,8 @@ pub fn even_cuts(walk: Walk, count: Size) -> List<Position> {
   for rule, rows in sizes {
     // `passed` counts the pairs before this point, and the walk never passes the next cut's share.
     invariant passed == walk.count_in_rules(rule)
-    invariant are_even(walk, cuts, count) and 1 <= cuts.size <= count
-    invariant cuts.size == count or passed <= share_before(cuts.size, count, total)
+    invariant are_even(walk, cuts, count) and 1 <= cuts.size <= max(count, 1)
+    invariant cuts.size >= count or passed <= share_before(cuts.size, count, total)
 
     for row, size in rows {
       invariant passed == walk.count_in_rules(rule) + walk.count_in_rows(rule, row)
@@ -32,7 +37,7 @@ pub fn even_cuts(walk: Walk, count: Size) -> List<Position> {
       var at = Position { rule, row, column: 0 }
       while cuts.size < count and pairs_before(cuts.size, count, total) < row_end {
         invariant passed == walk.rank(at) and row_end == walk.rank(next_row)
-        invariant cuts.size == count or passed <= share_before(cuts.size, count, total)
+        invariant cuts.size >= count or passed <= share_before(cuts.size, count, total)
 
         for done in passed..pairs_before(cuts.size, count, total) {
           invariant passed == done

@@ -178,13 +178,6 @@ pub fn Plan.pieces(self, count: Size) -> List<Piece> {
     @size_of(piece) == @size() / count + Int(i < @size() % count)
   }
 
-  if count == 0 {
-    // As a `require`, this would draw a slow-guard warning wherever a caller works out the count.
-    if @count() > 0 { panic("a plan that has pairs can't be cut into no pieces") }
-    prove every pair: Pair { not @has(pair) } by { walk.candidate_is_counted(@walk(), pair) }
-    return []
-  }
-
   bounds = cuts.even_cuts(@walk(), count)
   pieces = List.filled_by(count, at => @piece(bounds[at], bounds[at + 1]))
   prove every pair: Pair {
@@ -192,6 +185,7 @@ pub fn Plan.pieces(self, count: Size) -> List<Piece> {
       any i in 0..count { @has_in(pieces[i], pair) }
     }
   } by {
+    walk.candidate_is_before(@walk(), bounds[count], pair)
     cuts.leave_no_gap(@walk(), bounds, count, pair)
   }
 

@@ -76,9 +76,10 @@ pub proof fn no_pair_is_repeated(plan: Plan, a: Pair, b: Pair) {
 }
 
 // The pieces yield what a single run does, however many there are, in any order and wherever they
-// stop. Each turn resumes one piece for one pair, and the result is none if the turns leave a piece
-// unfinished.
+// stop. Each turn resumes the piece at that index for one pair, and the result is none if the turns
+// leave a piece unfinished.
 pub fn in_turns(plan: Plan, count: Size, turns: [Size]) -> List<Pair>? {
+  proved require every turn in turns { turn < count }
   claim succeeds
   claim if succeeds and result is some(found) {
     every pair: Pair { found.count_of(pair) == Int(plan.has(pair)) }
@@ -91,10 +92,9 @@ pub fn in_turns(plan: Plan, count: Size, turns: [Size]) -> List<Pair>? {
       found.count_of(pair) + pieces.count(piece => plan.has_in(piece, pair)) == Int(plan.has(pair))
     }
 
-    if count == 0 { break }
-    var run = plan.run(pieces[turn % count])
+    var run = plan.run(pieces[turn])
     if run.next() is some(next) { found.push(next) }
-    pieces[turn % count] = run.rest
+    pieces[turn] = run.rest
   }
 
   for at, piece in pieces {

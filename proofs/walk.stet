@@ -33,16 +33,17 @@ pub proof fn adds_rule(walk: Walk, rule: Size) {
     == walk.count_in_rules(rule) + walk.count_in_rows(rule, walk.row_count(rule))
 }
 
-// So a walk whose count is 0 has no pair to lose.
-pub proof fn candidate_is_counted(walk: Walk, pair: Pair) {
-  claim if walk.is_candidate(pair) { walk.count_in_rules(walk.layouts.size) >= 1 }
+// So cutting the walk short loses no pair, if all that it counts come before the cut.
+pub proof fn candidate_is_before(walk: Walk, cut: Position, pair: Pair) {
+  require walk.is_candidate(pair), walk.rank(cut) == walk.count_in_rules(walk.layouts.size)
+  claim walk.lies_between(start, cut, pair)
 
-  if not walk.is_candidate(pair) { return }
   a = walk.layouts[pair.rule].first_place(pair.first, pair.second)
   b = walk.layouts[pair.rule].first_place(pair.second, pair.first)
   (row, column) = (min(a, b), max(a, b))
   at = Position { rule: pair.rule, row, column }
   finds_pair(walk, at, column)
+  rank_ascends(walk, cut, at)
   rank_ascends(walk, Position { ..at, column: column + 1 }, walk.end())
 }
 
