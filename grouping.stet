@@ -7,6 +7,7 @@ pub type Grouping { numbers: Numbers }
     every list in lists { ascends(list) }
   }
 
+// `one_each` is only there to save time and memory, as plain.stet explains.
 type Numbers = one_each(List<Size?>) | several(List<List<Size>>)
 
 // Stands for the number of the part that blanks go in, which comes before the others.

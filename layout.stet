@@ -50,46 +50,32 @@ pub fn Layout.add(edit self, items: [Size], window: Int) {
 // Whether no item has two places, so that every meeting is a first.
 pub fn Layout.is_plain(self) -> Bool { @spans.is_plain() }
 
-// The next three functions run for each pair. A caller that knows that the layout is plain can pass
-// a literal `true`, so that only the quick half of each is compiled into it.
+// The next three functions run for each pair or row, so each has a short cut for a plain layout.
 
 // Whether this layout pairs two different items.
-pub inline fn Layout.joins(self, a: Size, b: Size, known_plain: Bool = false) -> Bool {
-  proved require if known_plain { @is_plain() }
+pub inline fn Layout.joins(self, a: Size, b: Size) -> Bool {
   claim result == @overlaps(a, b)
 
-  if not (known_plain or @is_plain()) { return @joins_anywhere(a, b) }
-
-  // Either half alone is a coin toss, so `and` would be a branch that's often mispredicted.
-  all = @spans.one_each
-  (all[a].start < all[b].end) & (all[b].start < all[a].end)
+  if @is_plain() { @spans.only(a).meets(@spans.only(b)) } else { @joins_anywhere(a, b) }
 }
 
 // The place just after the last one that `place` meets.
-pub inline fn Layout.reach(self, place: Size, known_plain: Bool = false) -> Size {
-  proved require if known_plain { @is_plain() }
-
+pub inline fn Layout.reach(self, place: Size) -> Size {
   claim place < @line.size and result == @end_at(place)
 
-  if known_plain or @is_plain() { return @spans.one_each[@line[place]].end }
+  if @is_plain() { return @spans.only(@line[place]).end }
   own = @spans_up_to(place)
   own[own.size - 1].end
 }
 
 // Whether two places that meet have different items, which haven't met earlier in the line.
-pub inline fn Layout.is_first_meeting(
-  self,
-  row: Size,
-  column: Size,
-  known_plain: Bool = false,
-) -> Bool {
-  proved require if known_plain { @is_plain() }
+pub inline fn Layout.is_first_meeting(self, row: Size, column: Size) -> Bool {
   proved require row < column < @end_at(row)
   claim result == @meets_first(row, column)
 
   // Two places that meet are a pair, so all that's left to ask is whether they met earlier.
   proof meeting_is_overlap(self, row, column)
-  known_plain or @is_plain() or (@line[row] != @line[column] and not @have_met(row, column))
+  @is_plain() or (@line[row] != @line[column] and not @have_met(row, column))
 }
 
 fn Layout.joins_anywhere(self, a: Size, b: Size) -> Bool { any_overlap(@spans.of(a), @spans.of(b)) }

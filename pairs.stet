@@ -8,7 +8,7 @@ import json { Json }
 import ./cuts
 import ./fingerprint { Fingerprint }
 import ./grouping
-import ./layout { Layout, are_plain, are_same_size }
+import ./layout { Layout, are_same_size }
 import ./order
 import ./rule { Outcome, oversized_entries, set_apart_entries }
 import ./walk { Position, Walk }
@@ -214,13 +214,12 @@ fn Plan.piece(self, from: Position, to: Position) -> Piece {
 fn Plan.run_of(self, piece: Piece) -> Run {
   from self
 
-  Run { walk: @walk(), is_plain: are_plain(@layouts), rest: piece }
+  Run { walk: @walk(), rest: piece }
 }
 
 // An iterator over pairs. `rest` is the piece that it has yet to yield, which a later run can
 // resume. It's unique, since running a copy would leave `rest` behind, and repeat pairs.
-pub unique type Run { walk: Walk, is_plain: Bool, pub readonly rest: Piece }
-  claim @is_plain == are_plain(@walk.layouts)
+pub unique type Run { walk: Walk, pub readonly rest: Piece }
 
 pub Run is Iterator {
   fn next(edit self) -> Pair? {
@@ -246,14 +245,7 @@ pub Run is Iterator {
     claim identical(@walk, old @walk) and @rest.plan == old @rest.plan
 
     proof walk.rank_ascends(@walk, @rest.to, @rest.from)
-    pair = if @is_plain {
-      @walk.next_pair(edit @rest.from, @rest.to, known_plain: true)
-    } else {
-      (found, at) = @walk.next_pair_out_of_line(@rest.from, @rest.to)
-      @rest.from = at
-      found
-    }
-
+    pair = @walk.next_in_run(edit @rest.from, @rest.to)
     proof walk.rank_ascends(@walk, @rest.from, @rest.to)
     pair
   }

@@ -3,10 +3,13 @@
 // A span starts at an item's own place, and covers the later places that it's paired with.
 pub data Span { start: Size = 0, end: Size = 0 }
 
-// Each item's spans, in the order of the line. They're in `one_each`, which is smaller and faster,
-// until some item has two, and then they all move to `several`. In `one_each`, an item that has
-// none has an empty span at 0, which overlaps nothing.
-pub type Spans { pub readonly one_each: List<Span>, several: List<List<Span>> = [] }
+// Whether two spans overlap. Either half alone is a coin toss, so `and` would be a branch that's
+// often mispredicted.
+pub inline fn Span.meets(self, other: Span) -> Bool { (@start < other.end) & (other.start < @end) }
+
+// Each item's spans, in the order of the line. They're in `one_each` until some item has two, and
+// then they all move to `several`. plain.stet says why, and why this isn't a variant.
+pub type Spans { one_each: List<Span>, several: List<List<Span>> = [] }
 
 pub fn Spans.new(item_count: Size) -> Spans { Spans { one_each: List.filled(item_count, Span {}) } }
 
@@ -21,6 +24,13 @@ pub fn Spans.of(self, item: Size) -> [Span] {
   claim result == @listed(item)
 
   if @is_plain() { @one_each[item..item + Int(@one_each[item].end != 0)] } else { @several[item] }
+}
+
+// Returns the item's one span. If it has none, that's an empty span at 0, which overlaps nothing.
+pub inline fn Spans.only(self, item: Size) -> Span {
+  proved require @is_plain()
+
+  @one_each[item]
 }
 
 // Gives an item one more span, after those that it has.

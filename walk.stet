@@ -1,6 +1,6 @@
 // Walks the layouts' pairs in a fixed order. It finds each where its two items first meet, and
 // passes over those of two old items, and those that an earlier layout has.
-part proofs/walk
+part plain, proofs/walk
 
 import parallel
 import ./layout { Layout, are_plain, are_same_size }
@@ -18,13 +18,13 @@ Position is Ordered
 // All that decides a plan's pairs and their order: a layout for each rule, and how many items at
 // the start of the list are old. Old items have places in a layout like any others, so only the
 // walk tells them apart.
-pub type Walk { pub readonly layouts: [Layout], pub readonly old_count: Size }
-  claim are_same_size(@layouts)
+pub type Walk { pub readonly layouts: [Layout], pub readonly old_count: Size, is_plain: Bool }
+  claim are_same_size(@layouts) and @is_plain == are_plain(@layouts)
 
 pub fn Walk.new(layouts: [Layout], old_count: Size) -> Walk {
   proved require are_same_size(layouts)
 
-  Walk { layouts, old_count }
+  Walk { layouts, old_count, is_plain: are_plain(layouts) }
 }
 
 pub const start = Position { rule: 0, row: 0, column: 0 }
@@ -33,14 +33,14 @@ pub const start = Position { rule: 0, row: 0, column: 0 }
 pub fn Walk.end(self) -> Position { Position { rule: @layouts.size, row: 0, column: 0 } }
 
 // Returns the first pair that's at or after `at` and before `stop`, and moves `at` just past it. If
-// there's none, it moves `at` to `stop`. `known_plain` only makes it faster.
+// there's none, it moves `at` to `stop`. `all_plain` only makes it faster, as plain.stet explains.
 pub inline fn Walk.next_pair(
   self,
   edit at: Position,
   stop: Position,
-  known_plain: Bool = false,
+  all_plain: Bool = false,
 ) -> Pair? {
-  proved require if known_plain { are_plain(@layouts) }
+  proved require if all_plain { @is_plain }
   claim every pair: Pair {
     @lies_between(old at, stop, pair) == (result == pair or @lies_between(at, stop, pair))
   }
@@ -71,7 +71,7 @@ pub inline fn Walk.next_pair(
     }
 
     a = layout.line[at.row]
-    reach = layout.reach(at.row, known_plain)
+    reach = if all_plain { layout.spans.only(a).end } else { layout.reach(at.row) }
     end = if at.rule == stop.rule and at.row == stop.row { min(reach, stop.column) } else { reach }
     for column in max(at.column, at.row + 1)..end {
       invariant every passed in max(at.column, at.row + 1)..column {
@@ -79,9 +79,15 @@ pub inline fn Walk.next_pair(
       }
 
       b = layout.line[column]
-      if @has_new_item(a, b)
-          and layout.is_first_meeting(at.row, column, known_plain)
-          and is_free(@layouts[..at.rule], a, b, known_plain) {
+      if not @has_new_item(a, b) { continue }
+      earlier = @layouts[..at.rule]
+      is_pair = if all_plain {
+        is_free_in_plain(earlier, a, b)
+      } else {
+        layout.is_first_meeting(at.row, column) and is_free(earlier, a, b)
+      }
+
+      if is_pair {
         proof finds_pair(self, at, column)
         at.column = column + 1
         return Pair { first: min(a, b), second: max(a, b), rule: at.rule }
@@ -94,14 +100,6 @@ pub inline fn Walk.next_pair(
 
   at = stop
   none
-}
-
-// Returns what `next_pair` does, and where it stops. Runs of layouts that aren't plain call this,
-// so that the loop for plain ones stays small, and can keep its position in registers.
-pub fn Walk.next_pair_out_of_line(self, from: Position, stop: Position) -> (Pair?, Position) {
-  var at = from
-  pair = @next_pair(edit at, stop)
-  (pair, at)
 }
 
 pub fn Walk.count(self) -> Int {
@@ -128,31 +126,6 @@ pub fn Walk.row_sizes(self, rule: Size) -> List<Int> {
   parallel.filled_by(layout.line.size, row => @quick_row_size(new_before, row))
 }
 
-// In a first rule that's plain, two items that meet are a pair unless both are old. So a row is
-// counted without looking at its pairs, however large its group or window is.
-inline fn Walk.quick_row_size(self, new_before: [Int], row: Size) -> Int {
-  proved require @layouts.size > 0 and @layouts[0].is_plain()
-  proved require every place, count in new_before { count == @count_new(@layouts[0], place) }
-  claim result == @count_in_row(0, row, @row_count(0))
-
-  layout = @layouts[0]
-  reach = layout.reach(row)
-  proof counts_first_row(self, row, reach)
-  if layout.line[row] >= @old_count { return reach - row - 1 }
-  new_before[reach] - new_before[row + 1]
-}
-
-// Returns how many new items' places come before each place, and before the end of the line.
-fn Walk.new_places_before(self, layout: Layout) -> List<Int> {
-  claim result.size == layout.line.size + 1
-  claim every place, count in result { count == @count_new(layout, place) }
-
-  var counts = List.filled(layout.line.size + 1, 0)
-  for place, item in layout.line { counts[place + 1] = counts[place] + Int(item >= @old_count) }
-
-  counts
-}
-
 inline fn Walk.row_size(self, rule: Size, row: Size) -> Int {
   claim result == @count_in_row(rule, row, @row_count(rule))
 
@@ -173,10 +146,8 @@ inline fn Walk.row_size(self, rule: Size, row: Size) -> Int {
 
 fn Walk.has_new_item(self, a: Size, b: Size) -> Bool { max(a, b) >= @old_count }
 
-inline fn is_free(earlier: [Layout], a: Size, b: Size, known_plain: Bool = false) -> Bool {
-  proved require if known_plain { are_plain(earlier) }
-
-  not earlier.any(layout => layout.joins(a, b, known_plain))
+inline fn is_free(earlier: [Layout], a: Size, b: Size) -> Bool {
+  not earlier.any(layout => layout.joins(a, b))
 }
 
 // Whether a rule before this one pairs the two items.

@@ -89,7 +89,7 @@ proof fn candidate_has_a_position(walk: Walk, pair: Pair) {
   claim max(a, b) < layout.line.size
     and layout.line[a] == pair.first
     and layout.line[b] == pair.second
-  claim walk.has_pair_at(pair.rule, min(a, b), max(a, b))
+  claim max(a, b) < layout.end_at(min(a, b)) and walk.has_pair_at(pair.rule, min(a, b), max(a, b))
 }
 
 proof fn passes_row(walk: Walk, at: Position, stop: Position, end: Int) {
@@ -98,6 +98,14 @@ proof fn passes_row(walk: Walk, at: Position, stop: Position, end: Int) {
     or (at.rule == stop.rule and at.row == stop.row and end == stop.column)
   claim walk.rank(min(Position { rule: at.rule, row: at.row + 1, column: 0 }, stop))
     == walk.rank(at)
+
+  // This spares `next_pair` a long search.
+  claim every pair: Pair {
+    walk.lies_between(at, stop, pair)
+      == walk.lies_between(Position { rule: at.rule, row: at.row + 1, column: 0 }, stop, pair)
+  } by {
+    if walk.is_candidate(pair) { candidate_has_a_position(walk, pair) }
+  }
 
   if at.rule == stop.rule and at.row == stop.row { passes_columns(walk, at, min(end, stop.column)) }
 }
