@@ -28,6 +28,7 @@ pub fn even_cuts(walk: Walk, count: Size) -> List<Position> {
     invariant are_even(walk, cuts, count) and 1 <= cuts.size <= max(count, 1)
     invariant cuts.size >= count or passed <= share_before(cuts.size, count, total)
 
+    if cuts.size >= count { break }
     for row, size in rows {
       invariant passed == walk.count_in_rules(rule) + walk.count_in_rows(rule, row)
 
