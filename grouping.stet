@@ -2,6 +2,12 @@
 part proofs/grouping
 
 // Says which items share a key's values. Equal values have equal numbers, and a blank has none.
+//
+// The numbers decide the order of the groups, and so of the pairs, which saved pieces rely on. `by`
+// numbers the values as they first appear, and `by_each` sorts the groups by their lists of items.
+// When each item has at most one value, no two groups start with the same item, so both put the
+// groups in order of their first items. That's why a caller can change from one to the other and
+// keep its pieces, which tests/pinned.tests checks.
 pub type Grouping { numbers: Numbers }
   claim if @numbers is :several(lists) {
     every list in lists { ascends(list) }
@@ -248,6 +254,7 @@ internal fn Grouping.items_with_key(self) -> List<Size> {
 }
 
 // Returns the groups of two or more of these items that have the same value, or that all lack one.
+// They come in order of number, so the blanks are first.
 internal fn Grouping.divide(self, take items: List<Size>) -> List<List<Size>> {
   proved require ascends(items) and every item in items { item < @item_count() }
   claim every group in result { group.size >= 2 and @is_part_of(old items, group) }
@@ -258,12 +265,12 @@ internal fn Grouping.divide(self, take items: List<Size>) -> List<List<Size>> {
   match @numbers {
     :one_each(numbers) => gathered(items, item => number_of(numbers, item), item => item)
     :several(lists) => {
-      found = places(lists, items)
+      found = memberships(lists, items)
       prove every n: Int, item: Size {
-        (items.has(item) and @goes_in(item, n)) == found.has(Place { number: n, item })
+        (items.has(item) and @goes_in(item, n)) == found.has(Membership { number: n, item })
       }
 
-      gathered(found, place => place.number, place => place.item)
+      gathered(found, member => member.number, member => member.item)
     }
   }
 }
@@ -274,22 +281,22 @@ fn number_of(numbers: [Size?], item: Size) -> Int {
   if item < numbers.size and numbers[item] is some(number) { number } else { blank }
 }
 
-// An item's place in the part that has this number.
-data Place { number: Int, item: Size }
+// Says that the item goes in the part that has this number.
+data Membership { number: Int, item: Size }
 
-fn places(lists: [List<Size>], items: [Size]) -> List<Place> {
+fn memberships(lists: [List<Size>], items: [Size]) -> List<Membership> {
   proved require ascends(items) and every list in lists { ascends(list) }
   claim every item in items { item < lists.size }
-  claim every place: Place {
-    result.has(place) == (items.has(place.item) and is_place_in(lists, place))
+  claim every member: Membership {
+    result.has(member) == (items.has(member.item) and is_membership_in(lists, member))
   }
 
   claim go_by_item(result)
 
-  var found = List<Place>()
+  var found = List<Membership>()
   for item in items {
-    if lists[item].is_empty() { found.push(Place { number: blank, item }) }
-    for number in lists[item] { found.push(Place { number, item }) }
+    if lists[item].is_empty() { found.push(Membership { number: blank, item }) }
+    for number in lists[item] { found.push(Membership { number, item }) }
   }
 
   found

@@ -9,7 +9,7 @@ pub data KeyRule { key: Grouping, max_group: Int, split_by: List<Grouping> } whe
 // or not they fit. `set_apart` has a list of items for each further key.
 pub data Division { groups: List<List<Size>>, set_apart: List<List<Size>> }
 
-pub fn KeyRule.divide(self, old_count: Size) -> Division {
+pub fn KeyRule.division(self, old_count: Size) -> Division {
   proved require every key in @split_by { key.item_count() == @key.item_count() }
   claim every a: Size, b: Size {
     if a != b {

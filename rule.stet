@@ -148,7 +148,7 @@ internal fn Rule.lay_out(self, item_count: Size, old_count: Size) -> Outcome {
 
   match @kind {
     :same_key(rule) => {
-      Division { groups, set_apart } = rule.divide(old_count)
+      Division { groups, set_apart } = rule.division(old_count)
       var layout = Layout.new(item_count)
       oversized = add_groups(edit layout, groups, rule.max_group)
       Outcome { layout, oversized, set_apart }

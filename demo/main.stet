@@ -3,7 +3,7 @@
 import json
 import pairs { Grouping, Order, Pair, Piece, Plan, Rule }
 
-const batch_size = 2
+const pairs_per_save = 2
 
 data Person { name: Text, town: Text, born: Int, email: Text? = none }
 
@@ -36,7 +36,7 @@ fn compare(pair: Pair) {
 // Compares a saved piece's next few pairs. Returns what to save for next time, unless it's done.
 fn work_on(plan: Plan, saved: Str) -> Text? {
   var run = plan.run(json.decode<Piece>(saved))
-  for _ in 0..batch_size { compare(try run.next()) }
+  for _ in 0..pairs_per_save { compare(try run.next()) }
   json.encode(run.rest)
 }
 

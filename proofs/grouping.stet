@@ -1,16 +1,16 @@
 // Why sorting by number gathers just the items that share a value.
 part of grouping
 
-spec fn is_place_in(lists: [List<Size>], place: Place) -> Bool {
-  place.item < lists.size
-    and if lists[place.item].is_empty() {
-      place.number == blank
+spec fn is_membership_in(lists: [List<Size>], member: Membership) -> Bool {
+  member.item < lists.size
+    and if lists[member.item].is_empty() {
+      member.number == blank
     } else {
-      any number in lists[place.item] { number == place.number }
+      any number in lists[member.item] { number == member.number }
     }
 }
 
-spec fn go_by_item(found: [Place]) -> Bool {
+spec fn go_by_item(found: [Membership]) -> Bool {
   every j in 0..found.size {
     every i in 0..j {
       found[i].number != found[j].number or found[i].item < found[j].item

@@ -5,19 +5,19 @@ pub proof fn rank_ascends(walk: Walk, from: Position, to: Position) {
   claim if from <= to { walk.rank(from) <= walk.rank(to) }
 
   rows = walk.row_count(from.rule)
-  row_count_ascends(walk, from.rule, from.row, from.column, to.column)
-  row_count_ascends(walk, from.rule, from.row, from.column, rows)
-  rows_count_ascends(walk, from.rule, from.row + 1, to.row)
-  rows_count_ascends(walk, from.rule, from.row + 1, rows)
+  count_in_row_ascends(walk, from.rule, from.row, from.column, to.column)
+  count_in_row_ascends(walk, from.rule, from.row, from.column, rows)
+  count_in_rows_ascends(walk, from.rule, from.row + 1, to.row)
+  count_in_rows_ascends(walk, from.rule, from.row + 1, rows)
 }
 
-proof fn row_count_ascends(walk: Walk, rule: Int, row: Int, from: Int, to: Int) {
+proof fn count_in_row_ascends(walk: Walk, rule: Int, row: Int, from: Int, to: Int) {
   claim if from <= to or walk.row_count(rule) <= to {
     walk.count_in_row(rule, row, from) <= walk.count_in_row(rule, row, to)
   }
 }
 
-proof fn rows_count_ascends(walk: Walk, rule: Int, from: Int, to: Int) {
+proof fn count_in_rows_ascends(walk: Walk, rule: Int, from: Int, to: Int) {
   claim if from <= to or walk.row_count(rule) <= to {
     walk.count_in_rows(rule, from) <= walk.count_in_rows(rule, to)
   }

@@ -72,7 +72,7 @@ fn produced_by(items: [Item], rule: ModelRule) -> Set<(Int, Int)> {
       )
     }
     :window(field, size) => {
-      own = List.filled_by(items.size, item => places(items, field, item))
+      own = List.filled_by(items.size, item => places_before(items, field, item))
       every_two(items, (a, b) => own[a].any(x => own[b].any(y => (x - y).abs() < size)))
     }
   }
@@ -152,7 +152,7 @@ fn by_value(items: [Item], group: [Size], field: Field) -> List<List<Size>> {
 }
 
 // How many places sort before each of this item's.
-fn places(items: [Item], field: Field, item: Int) -> List<Int> {
+fn places_before(items: [Item], field: Field, item: Int) -> List<Int> {
   items[item].values(field).map(own => {
     var before = 0
     for index, other in items {
