@@ -12,7 +12,6 @@
 9. Memory grows with the items, the rules and the places that items take in groups, parts and orders, and never with the pairs.
 
 ## Other rules
-- An item with no sort key takes no room in a window.
 - An item that subdividing leaves alone isn't reported, unless it's set apart for lack of the further key.
 - A run goes rule by rule. Two items that share several of a rule's groups or windows come at the first of them.
 - A list of one value gives the same plan as a key with that one value, so changing from one to the other keeps saved pieces.
