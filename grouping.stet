@@ -98,7 +98,6 @@ pub fn Grouping.by_each<T, K: Key + Copy, E>(
   }
 
   prove every a in 0..items.size { grouping.has_key(a) == not values(items[a]).is_empty() } by {
-    prove grouping.has_key(a) == grouping.matches(a, a)
     prove values(items[a]).is_empty() or values(items[a]).has(values(items[a])[0])
   }
 

@@ -27,6 +27,8 @@ pub fn KeyRule.division(self, old_count: Size) -> Division {
   for depth, key in @split_by {
     // Each group shares the keys so far, or else fitted before it came to them.
     invariant @is_divided_to(depth, groups)
+
+    // The lists have just what those keys set apart.
     invariant set_apart.size == depth and @sets_apart_just(set_apart, old_count)
 
     proof finds_what_is_set_apart(self, depth, groups, old_count)

@@ -86,7 +86,11 @@ pub fn Plan.skipping_oversized(
   var layouts = List<Layout>(), skipped = List<OversizedGroup>(), set_apart = List<SetApart>()
   for index, each in rules {
     invariant layouts.size == index
+
+    // The layouts have just the pairs of the rules so far.
     invariant every i in 0..index { rules[i].is_laid_out_in(layouts[i]) }
+
+    // The reports have just what those rules skip and set apart.
     invariant are_skipped_by(rules[..index], skipped)
     invariant are_set_apart_by(rules[..index], set_apart, old_count)
 

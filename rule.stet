@@ -1,7 +1,7 @@
 // The rules that a caller can ask for, and how each becomes a layout.
 part reports, proofs/rule
 
-import ./grouping { Grouping, ascends, has_groups }
+import ./grouping { Grouping, ascends }
 import ./key_rule {
   Division, KeyRule, fit_together, members_share_keys, sharers_are_members, stay_together,
 }
@@ -36,7 +36,6 @@ pub fn Rule.same_key(take key: Grouping) -> Rule {
 
   claim every group: List<Size> { not result.is_too_large(group) }
 
-  proof has_groups(key)
   Rule.same_key_up_to(key, Int.max_value())
 }
 
